@@ -1,0 +1,51 @@
+// cargo-ship --listen HOST:PORT --ship FILE [--data DIR]
+//
+// One ship's agent in a fleet's cargo auction. README.md describes the protocol and the ship's
+// file.
+import cli
+import json { Json }
+import net
+import settings
+import system
+import tasks
+import server/listener
+import server/rules
+import server/saved_state
+import ./ship { Position }
+import ./state { database }
+import ./talk
+
+data Options is cli.Cli {
+  listen: net.Address,  // where callers connect
+  ship: cli.File,       // the JSON file that describes the ship
+  data: cli.File?,      // the folder that holds the plan (data by default)
+}
+
+data ShipFile is Json { start: Position }
+
+// The exit code is 2 for a bad setting, 3 if the data is in use, 4 if it's damaged, and 1 for any
+// other failure.
+fn main() {
+  system.private_file_modes()  // so that this machine's other users can't read the bids
+  options = cli.read<Options>("cargo-ship")
+
+  // allow(mass-assignment): The file is the operator's, who is meant to set every field.
+  file = settings.json_file<ShipFile>(options.ship.path())
+  data: Path = options.data?.path() else "data"
+  with saved_state.Store = database.open_in(data, saved_state.Options {}) {
+    database.change(rules.no_caller(), (state, _) => state.commission(file.start))
+    database.upkeep().run(() => serve(options.listen))
+  }
+}
+
+fn serve(address: net.Address) {
+  has_listened = listener.serve(
+    address.host,
+    address.port,
+    talk.options,
+    port => Console.line("listening on {address.line_with_port(port)}"),
+    connection => talk.handle_connection(edit connection),
+    talk.send_goodbye,
+  )
+  if not has_listened { tasks.quit(1) }
+}
