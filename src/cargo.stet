@@ -13,3 +13,16 @@ fn is_name(text: Str) -> Bool {
 
 pub type Kind = grain | coal | ore
 pub Kind is Json, Bytes
+
+pub type Tonnes = Int where 1 <= it <= 1_000_000
+
+// Loading has to start from `earliest` to `latest`, both included. It may go on after that.
+pub data Cargo {
+  id: Name,
+  kind: Kind,
+  tonnes: Tonnes,
+  from: Name,
+  to: Name,
+  earliest: Moment,
+  latest: Moment,
+} where earliest <= latest
