@@ -1,4 +1,4 @@
-// What callers ask the ship to carry.
+// What callers ask the ship to carry, and the bids that it makes.
 import bytes { Bytes }
 import json { Json }
 
@@ -16,7 +16,8 @@ pub Kind is Json, Bytes
 
 pub type Tonnes = Int where 1 <= it <= 1_000_000
 
-// Loading has to start from `earliest` to `latest`, both included. It may go on after that.
+// A cargo as it was announced. Loading has to start from `earliest` to `latest`, both included, and
+// may go on after that.
 pub data Cargo {
   id: Name,
   kind: Kind,
@@ -25,4 +26,10 @@ pub data Cargo {
   to: Name,
   earliest: Moment,
   latest: Moment,
+  expires: Moment,  // An award has to come before this.
 } where earliest <= latest
+
+pub type BidNumber = Int where it >= 1
+
+// A bid that's open, or that has been awarded and so is a promise. The price is in dollars.
+pub data Bid { number: BidNumber, cargo: Cargo, price: Int, is_promised: Bool = false }

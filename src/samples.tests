@@ -1,6 +1,6 @@
 // A ship with round numbers, for the other tests.
 import json
-import ./cargo { Cargo, Kind, Name }
+import ./cargo { Bid, Cargo, Kind, Name }
 import ./ship { Position, Ship }
 
 // At either speed A to B takes a day, and B to C two. A to C takes ten, so going by B is quicker.
@@ -30,7 +30,20 @@ pub fn day(number: Int) -> Moment { Moment.from_seconds(4_102_444_800) + (number
 
 pub fn start() -> Position { Position { port: "A", last_cargo: :coal, free_at: day(1) } }
 
-// It takes half a day to load, and half a day to discharge.
+// It takes half a day to load, and half a day to discharge. Its bid expires on day 2.
 pub fn cargo(id: Name, kind: Kind, from: Name, to: Name, first_day: Int, last_day: Int) -> Cargo {
-  Cargo { id, kind, tonnes: 10_000, from, to, earliest: day(first_day), latest: day(last_day) }
+  Cargo {
+    id,
+    kind,
+    tonnes: 10_000,
+    from,
+    to,
+    earliest: day(first_day),
+    latest: day(last_day),
+    expires: day(2),
+  }
 }
+
+pub fn open(cargo: Cargo) -> Bid { Bid { number: 1, cargo, price: 0 } }
+
+pub fn promised(cargo: Cargo) -> Bid { Bid { ..open(cargo), is_promised: true } }
