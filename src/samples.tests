@@ -1,6 +1,7 @@
 // A ship with round numbers, for the other tests.
 import json
 import ./cargo { Bid, Cargo, Kind, Name }
+import ./pricing { Costs }
 import ./ship { Position, Ship }
 
 // At either speed A to B takes a day, and B to C two. A to C takes ten, so going by B is quicker.
@@ -47,3 +48,12 @@ pub fn cargo(id: Name, kind: Kind, from: Name, to: Name, first_day: Int, last_da
 pub fn open(cargo: Cargo) -> Bid { Bid { number: 1, cargo, price: 0 } }
 
 pub fn promised(cargo: Cargo) -> Bid { Bid { ..open(cargo), is_promised: true } }
+
+// With these, each digit of a price is the days spent on one activity.
+pub const costs: Costs = Costs {
+  waiting: 1,
+  cleaning: 10,
+  sailing_empty: 100,
+  sailing_laden: 1_000,
+  in_port: 10_000,
+}
