@@ -35,3 +35,12 @@ pub type BidNumber = Int where it >= 1
 pub data Bid { number: BidNumber, cargo: Cargo, price: Int, is_promised: Bool = false }
 
 pub fn Bid.has_expired(self, now: Moment) -> Bool { not @is_promised and @cargo.expires <= now }
+
+// Why the agent makes no bid. The caller is told the case's name.
+pub type Decline =
+  | too_heavy  // The cargo weighs more than the ship can take.
+  | no_route  // No distance is listed between its ports.
+  | no_room  // At each place in the plan, it or another cargo could be late or out of reach.
+  | plan_full  // The plan has as many bids as it can hold.
+  | expired  // The time for an award has already passed.
+  | different_terms  // A cargo with this id and other terms has an open bid, or was won.

@@ -11,7 +11,8 @@ import tasks
 import server/listener
 import server/rules
 import server/saved_state
-import ./ship { Position }
+import ./pricing { Costs }
+import ./ship { Position, Ship }
 import ./state { database }
 import ./talk
 
@@ -21,7 +22,7 @@ data Options is cli.Cli {
   data: cli.File?,      // the folder that holds the plan (data by default)
 }
 
-data ShipFile is Json { start: Position }
+data ShipFile is Json { ship: Ship, costs_per_day: Costs, start: Position }
 
 // The exit code is 2 for a bad setting, 3 if the data is in use, 4 if it's damaged, and 1 for any
 // other failure.
@@ -33,18 +34,18 @@ fn main() {
   file = settings.json_file<ShipFile>(options.ship.path())
   data: Path = options.data?.path() else "data"
   with saved_state.Store = database.open_in(data, saved_state.Options {}) {
-    database.change(rules.no_caller(), (state, _) => state.commission(file.start))
-    database.upkeep().run(() => serve(options.listen))
+    database.change(rules.no_caller(), (state, _) => state.commission(file.ship, file.start))
+    database.upkeep().run(() => serve(options.listen, file.costs_per_day))
   }
 }
 
-fn serve(address: net.Address) {
+fn serve(address: net.Address, costs: Costs) {
   has_listened = listener.serve(
     address.host,
     address.port,
     talk.options,
     port => Console.line("listening on {address.line_with_port(port)}"),
-    connection => talk.handle_connection(edit connection),
+    connection => talk.handle_connection(edit connection, costs),
     talk.send_goodbye,
   )
   if not has_listened { tasks.quit(1) }

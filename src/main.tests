@@ -1,16 +1,27 @@
 // These tests run the real main on a simulated network, disk and clock.
-import server/scenarios { checkpoint, power_loss, send_sigterm, start, write_bytes, write_file }
+import tasks
+import server/scenarios {
+  checkpoint, move_clock, power_loss, send_sigterm, start, write_bytes, write_file,
+}
+import ./samples { day }
 
 with scenarios
 
-const ship_file =
-  `{"start": {"port": "A", "last_cargo": "coal", "free_at": "2100-01-01T00:00:00Z"}}`
+fn ship_file() -> Text {
+  json.encode(ShipFile {
+    ship: samples.ship(),
+    costs_per_day: samples.costs,
+    start: samples.start(),
+  })
+}
+
+const empty_plan = "FREE port=A holds=coal at=2100-01-01T00:00:00Z\nEND"
 
 fn with_server(scenario: fn()) {
   scenarios.run(
     main,
     settings: ["--listen", "127.0.0.1:8090", "--ship", "ship.json"],
-    files: [("ship.json", ship_file)],
+    files: [("ship.json", ship_file())],
     scenario,
   )
 }
@@ -21,15 +32,62 @@ fn send(connection: Str, request: Str) -> Text {
   write_bytes(connection, "{request}\n", 10s).bytes().utf8_lossy().trim_end()
 }
 
+// The bid expires at the start of 2100-01-02.
+fn announcement(id: Str, kind_and_ports: Str, first_day: Int, last_day: Int) -> Text {
+  (kind, ports) = kind_and_ports.cut(' ')
+  dates = "2100-01-{first_day.zero_pad(2)} 2100-01-{last_day.zero_pad(2)}"
+  "ANNOUNCE {id} {kind} 10000 {ports else ""} {dates} 2100-01-02T00:00:00Z"
+}
+
+fn set_clock(to: Moment) { move_clock(to - Moment.from_ms(checkpoint().at)) }
+
+test "a bid is in the plan until it expires" {
+  with_server(() => {
+    expect send("a", announcement("x", "ore B C", 8, 9)) == "BID 1 cargo=x price=12115"
+    expect send("b", "PLAN") == """
+      FREE port=A holds=coal at=2100-01-01T00:00:00Z
+      OPEN 1 cargo=x kind=ore from=B to=C price=12115 expires=2100-01-02T00:00:00Z loads_by=2100-01-08T00:00:00Z
+      END
+      """
+
+    set_clock(day(2))
+    expect send("b", "PLAN") == "FREE port=A holds=coal at=2100-01-02T00:00:00Z\nEND"
+    expect send("a", announcement("x", "ore B C", 8, 9)) == "DECLINE cargo=x reason=expired"
+  })
+}
+
+test "announcing a cargo again gets the same bid, unless its terms have changed" {
+  with_server(() => {
+    for _ in 0..2 {
+      expect send("a", announcement("x", "ore B C", 8, 9)) == "BID 1 cargo=x price=12115"
+    }
+
+    expect send("a", announcement("x", "ore B C", 8, 10))
+      == "DECLINE cargo=x reason=different_terms"
+    expect send("a", announcement("x", "oil B C", 8, 9)) == "ERR bad_kind"
+    expect send("a", "PLAN").count("OPEN") == 1
+  })
+}
+
+test "when callers want the same days at once, only one gets a bid" {
+  with_server(() => {
+    replies = simulate(only: [], () => {
+      tasks.map_index(3, i => send("caller-{i}", announcement("x{i}", "ore B C", 8, 9)))
+    })
+
+    expect replies.count(reply => reply.starts_with("BID 1 ")) == 1
+    expect replies.count(reply => reply.ends_with("reason=no_room")) == 2
+  })
+}
+
 test "the file's start only counts the first time" {
   with_server(() => {
-    plan = "FREE port=A holds=coal at=2100-01-01T00:00:00Z\nEND"
-    expect send("before", "PLAN") == plan
+    expect send("before", "PLAN") == empty_plan
 
     power_loss()
-    write_file("ship.json", ship_file.replace(`"port": "A"`, `"port": "B"`))
+    write_file("ship.json", ship_file().replace(`"port":"A"`, `"port":"B"`))
     start([])
-    expect send("after", "PLAN") == plan
+    expect send("after", "PLAN") == empty_plan
   })
 }
 

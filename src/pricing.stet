@@ -2,7 +2,7 @@
 import json { Json }
 import ./cargo { Bid, BidNumber, Cargo }
 import ./ship { Position, Ship }
-import ./timetable { Passage }
+import ./timetable
 import ./worst_case
 
 pub type DollarsPerDay = Int where 0 <= it <= 1_000_000
@@ -70,17 +70,21 @@ fn added_cost(
   (after - before).ceil_div(seconds_per_day)
 }
 
-// Like `Costs.of_passage`, this is in units of 1/86,400 of a dollar, so that only a price is
-// rounded.
-fn cost_of_promises(ship: Ship, costs: Costs, position: Position, bids: [Bid]) -> Int? {
-  passages = try timetable.passages(ship, position, bids.filter(bid => bid.is_promised))
-  passages.sum(passage => costs.of_passage(passage))
-}
+// This is in units of 1/86,400 of a dollar, so that only a price is rounded.
+fn cost_of_promises(ship: Ship, costs: Costs, start: Position, bids: [Bid]) -> Int? {
+  var total = 0, position = copy start
+  for bid in bids {
+    if not bid.is_promised { continue }
+    approach = try ship.approach(position.port, position.last_cargo, bid.cargo)
+    carriage = try ship.carriage(bid.cargo)
+    passage = try timetable.passage(ship, position, bid)
+    total += (passage.starts_at - position.free_at).seconds() * costs.waiting
+      + approach.cleaning.seconds() * costs.cleaning
+      + approach.sailing.seconds() * costs.sailing_empty
+      + carriage.sailing.seconds() * costs.sailing_laden
+      + carriage.in_port.seconds() * costs.in_port
+    position = passage.end()
+  }
 
-fn Costs.of_passage(self, passage: Passage) -> Int {
-  passage.waiting.seconds() * @waiting
-    + passage.approach.cleaning.seconds() * @cleaning
-    + passage.approach.sailing.seconds() * @sailing_empty
-    + passage.carriage.sailing.seconds() * @sailing_laden
-    + passage.carriage.in_port.seconds() * @in_port
+  total
 }

@@ -1,13 +1,57 @@
 // Parses a line into a request. README.md lists the commands.
+import time
+import ./cargo { Cargo, Kind, Name, Tonnes }
 
-pub type Request = plan
+// A reply can't show a time past the year 9999, so loading has to leave room to finish before then.
+const horizon = time.Date { year: 9900, month: 1, day: 1 }.start_of_day()
 
-pub type BadRequest = unknown_command
+pub type Request = plan | announce(Cargo)
+
+// The caller is told "ERR" and the case's name.
+pub type BadRequest =
+  | unknown_command
+  | bad_arguments  // There are too many or too few.
+  | bad_name
+  | bad_kind
+  | bad_tonnes
+  | bad_time
+  | dates_reversed
+  | same_port
 
 pub fn parse(line: [u8]) -> Request {
   text = line.utf8() else fail BadRequest.unknown_command
   match text.words().list()[..] {
     ["PLAN"] => :plan
+    ["ANNOUNCE", id, kind, tonnes, from, to, first, last, expires] => {
+      (earliest, latest) = parse_loading_dates(first, last)
+      if from == to { fail BadRequest.same_port }
+      :announce(Cargo {
+        id: parse_name(id),
+        kind: Kind.from_name(kind) else fail BadRequest.bad_kind,
+        tonnes: parse_tonnes(tonnes) else fail BadRequest.bad_tonnes,
+        from: parse_name(from),
+        to: parse_name(to),
+        earliest,
+        latest,
+        expires: parse_time(expires),
+      })
+    }
+    ["PLAN" | "ANNOUNCE", ..] => fail BadRequest.bad_arguments
     else => fail BadRequest.unknown_command
   }
 }
+
+fn parse_name(word: Str) -> Name { Name.of(word) else fail BadRequest.bad_name }
+
+fn parse_tonnes(word: Str) -> Tonnes? { Tonnes.of(try word.to_int()) }
+
+// Either may be a time, or a date that stands for the whole of that day in UTC.
+fn parse_loading_dates(first: Str, last: Str) -> (Moment, Moment) {
+  earliest = time.Date.parse(first)?.start_of_day() else parse_time(first)
+  latest = time.Date.parse(last).map(date => date.start_of_day() + 24h - 1s) else parse_time(last)
+  if earliest > latest { fail BadRequest.dates_reversed }
+  if latest >= horizon { fail BadRequest.bad_time }
+  (earliest, latest)
+}
+
+fn parse_time(word: Str) -> Moment { time.parse(word) else fail BadRequest.bad_time }

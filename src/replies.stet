@@ -1,10 +1,50 @@
 // Words the replies. None of them ends with a line break.
 import time
-import ./ship { Position }
+import ./cargo { Bid, Cargo, Decline }
+import ./timetable { Passage }
+import ./voyage { Voyage }
 
-pub fn plan(position: Position) -> Text {
+pub fn bid(made: Bid) -> Text { "BID {made.number} cargo={made.cargo.id} price={made.price}" }
+
+pub fn decline(cargo: Cargo, reason: Decline) -> Text {
+  "DECLINE cargo={cargo.id} reason={reason.name}"
+}
+
+// The lines are in the order that the ship would do the work.
+pub fn plan(voyage: Voyage) -> Text {
+  var lines = List<Text>()
+  if voyage.under_way is some(passage) {
+    lines.push("UNDER_WAY {terms(passage.bid)} {times(passage)}")
+  }
+
+  position = voyage.position
   holds = position.last_cargo?.name else "clean"
-  "FREE port={position.port} holds={holds} at={stamp(position.free_at)}\nEND"
+  lines.push("FREE port={position.port} holds={holds} at={stamp(position.free_at)}")
+
+  passages = voyage.passages()
+  var promises = 0
+  for slot in voyage.slots {
+    line = if slot.bid.is_promised {
+      promises += 1
+      "PROMISED {terms(slot.bid)} {times(passages[promises - 1])}"
+    } else {
+      "OPEN {terms(slot.bid)} expires={stamp(slot.bid.cargo.expires)}"
+    }
+
+    lines.push("{line} loads_by={stamp(slot.loads_by)}")
+  }
+
+  lines.push("END")
+  lines.join("\n")
+}
+
+fn terms(made: Bid) -> Text {
+  cargo = made.cargo
+  "{made.number} cargo={cargo.id} kind={cargo.kind.name} from={cargo.from} to={cargo.to} price={made.price}"
+}
+
+fn times(passage: Passage) -> Text {
+  "starts={stamp(passage.starts_at)} loads={stamp(passage.loads_at)} free={stamp(passage.free_at)}"
 }
 
 fn stamp(moment: Moment) -> Text { "{time.Timestamp.of(moment.round_down(1s))}" }

@@ -1,7 +1,11 @@
 // Handles one connection. A change gets its reply only once it's on disk.
+import error
 import net
 import server/listener
-import ./protocol
+import server/rules
+import ./cargo { Decline }
+import ./pricing { Costs }
+import ./protocol { BadRequest }
 import ./replies
 import ./state { database }
 
@@ -13,20 +17,39 @@ pub const options: listener.Options = listener.Options {
   shutdown_timeout: 4s,
 }
 
-pub fn handle_connection(edit connection: listener.Connection) {
+pub fn handle_connection(edit connection: listener.Connection, costs: Costs) {
   loop {
     connection.mark_idle()  // A shutdown doesn't wait for a connection that is between requests.
     line = connection.read_line(max_line_size)
+    reply = respond(protocol.parse(line), costs) catch e {
+      match e {
+        // The client may be speaking another protocol, so its later lines mustn't run as commands.
+        BadRequest(:unknown_command) => return connection.send("ERR unknown_command\n")
+        BadRequest(reason) => "ERR {reason.name}"
+        error.Error(failure) => {
+          Log.line("can't save a change: {failure}")
+          return connection.send("ERR down\n")
+        }
+      }
+    }
 
-    // The client may be speaking another protocol, so its later lines mustn't run as commands.
-    request = protocol.parse(line) catch _ { return connection.send("ERR unknown_command\n") }
-    connection.send("{respond(request)}\n")
+    connection.send("{reply}\n")
   }
 }
 
-fn respond(request: protocol.Request) -> Text {
+fn respond(request: protocol.Request, costs: Costs) -> Text {
   match request {
-    :plan => replies.plan(database.state().position())
+    :plan => replies.plan(database.state().voyage_at(Clock.now()))
+    :announce(cargo) => {
+      bid = database.change(
+        rules.no_caller(),
+        (state, tx) => state.announce(costs, cargo, tx.now),
+      ) catch Decline(reason) {
+        return replies.decline(cargo, reason)
+      }
+
+      replies.bid(bid)
+    }
   }
 }
 

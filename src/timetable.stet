@@ -1,35 +1,26 @@
 // When the ship does each thing. It waits where it last discharged, and sets out just in time for
 // its next cargo, so that it stays free for another for as long as it can.
 import ./cargo { Bid }
-import ./ship { Approach, Carriage, Position, Ship }
+import ./ship { Position, Ship }
 
 // The ship's work on one cargo.
 pub data Passage {
   bid: Bid,
-  waiting: Duration,
-  approach: Approach,
-  carriage: Carriage,
+  starts_at: Moment,  // Cleaning begins, or the empty sailing if there's no cleaning.
   loads_at: Moment,
+  free_at: Moment,
 }
 
-// When cleaning begins, or the empty sailing if there's no cleaning.
-pub fn Passage.starts_at(self) -> Moment { @loads_at - @approach.total() }
-
 pub fn Passage.end(self) -> Position {
-  Position {
-    port: @bid.cargo.to,
-    last_cargo: @bid.cargo.kind,
-    free_at: @loads_at + @carriage.total(),
-  }
+  Position { port: @bid.cargo.to, last_cargo: @bid.cargo.kind, free_at: @free_at }
 }
 
 // Returns none if the ship can't get to the cargo, or can't carry it. It may be late.
 pub fn passage(ship: Ship, from: Position, bid: Bid) -> Passage? {
-  approach = try ship.approach(from.port, from.last_cargo, bid.cargo)
-  arrival = from.free_at + approach.total()
-  loads_at = max(arrival, bid.cargo.earliest)
-  carriage = try ship.carriage(bid.cargo)
-  Passage { bid, waiting: loads_at - arrival, approach, carriage, loads_at }
+  approach = (try ship.approach(from.port, from.last_cargo, bid.cargo)).total()
+  loads_at = max(from.free_at + approach, bid.cargo.earliest)
+  free_at = loads_at + (try ship.carriage(bid.cargo)).total()
+  Passage { bid, starts_at: loads_at - approach, loads_at, free_at }
 }
 
 // Returns the passages of the promised cargoes, as they will be if no more messages come. The ship

@@ -3,7 +3,7 @@ import ./samples { cargo, day, open, promised }
 // When the ship starts on each promised cargo, loads it, and is free again.
 fn times(bids: [Bid]) -> List<(Moment, Moment, Moment)>? {
   found = try passages(samples.ship(), samples.start(), bids)
-  found.map(next => (next.starts_at(), next.loads_at, next.end().free_at))
+  found.map(next => (next.starts_at, next.loads_at, next.free_at))
 }
 
 test "the ship sets out just in time, and cleans its holds first" {

@@ -2,7 +2,7 @@
 // can't write its fields.
 import bytes { Bytes }
 import json { Json }
-import ./cargo { Bid, BidNumber, Cargo }
+import ./cargo { Bid, BidNumber, Cargo, Decline }
 import ./pricing { Costs }
 import ./ship { Position, Ship }
 import ./timetable { Passage }
@@ -30,12 +30,6 @@ pub fn Voyage.passages(self) -> List<Passage> {
 }
 
 // ## Bids
-
-pub type Decline =
-  | too_heavy  // The cargo weighs more than the ship can take.
-  | no_route   // No distance is listed between its ports.
-  | no_room    // At each place in the plan, it or another cargo could be late or out of reach.
-  | plan_full  // The plan has `max_bids` already.
 
 // Adds an open bid for the cargo, and returns it.
 pub fn Voyage.offer(edit self, costs: Costs, number: BidNumber, cargo: Cargo) -> Bid fails Decline {
@@ -91,13 +85,13 @@ pub fn Voyage.advance(edit self, now: Moment) -> List<BidNumber> {
     expired.push(@drop_open(place))
   }
 
-  if @under_way is some(passage) and passage.end().free_at <= now { @under_way = none }
+  if @under_way is some(passage) and passage.free_at <= now { @under_way = none }
   expired
 }
 
 fn Voyage.set_out_if_due(edit self, now: Moment) -> Bool {
   next = timetable.passage(@ship, @position, @slots[0].bid) else panic("every promise has a route")
-  if now < next.starts_at() { return false }
+  if now < next.starts_at { return false }
 
   _ = @slots.remove(0)
   @position = next.end()

@@ -1,0 +1,35 @@
+import ./samples { day }
+
+const announcement = "ANNOUNCE c-1 ore 10000 A B 2100-01-03 2100-01-04 2100-01-02T00:00:00Z"
+
+fn parse_with(word: Str, replacement: Str) -> Request {
+  parse(announcement.replace(word, replacement))
+}
+
+test "a loading date covers its whole day, and a time is exact" {
+  cargo = samples.cargo("c-1", :ore, "A", "B", 3, 4)
+  expect parse(announcement) == :announce(Cargo { ..cargo, latest: day(5) - 1s })
+  expect parse_with("2100-01-04", "2100-01-04T02:00:00+02:00") == :announce(cargo)
+  expect parse_with("2100-01-04", "2100-01-03") is :announce(_)
+}
+
+test "a malformed request is refused, with the reason" {
+  expect parse("") fails :unknown_command
+  expect parse([0xff]) fails :unknown_command
+  expect parse("PLAN now") fails :bad_arguments
+  expect parse_with(" ore", "") fails :bad_arguments
+  expect parse_with("c-1", each("c=1", "é", "c".repeat(65))) fails :bad_name
+  expect parse_with("ore", "oil") fails :bad_kind
+  expect parse_with("10000", each("0", "-1", "1000001", "1e4", "9".repeat(30))) fails :bad_tonnes
+  expect parse_with("2100-01-04", "2100-02-30") fails :bad_time
+  expect parse_with("2100-01-04", "9900-01-01") fails :bad_time
+  expect parse_with("T00:00:00Z", "") fails :bad_time
+  expect parse_with("2100-01-04", "2100-01-02") fails :dates_reversed
+  expect parse_with(" B ", " A ") fails :same_port
+}
+
+test "no word in any place makes the parser panic" (place: u8, word: Text) {
+  var words = announcement.words().map(each_word => copy each_word)
+  words[place % words.size] = word
+  _ = parse(words.join(" ")) catch _ { return }
+}
