@@ -44,3 +44,9 @@ pub type Decline =
   | plan_full  // The plan has as many bids as it can hold.
   | expired  // The time for an award has already passed.
   | different_terms  // A cargo with this id and other terms has an open bid, or was won.
+
+// What the auction says about a bid.
+pub type Verdict = award | reject | expire
+
+// How a bid ended. It never changes after that.
+pub type Outcome = awarded | rejected | expired

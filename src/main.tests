@@ -80,6 +80,67 @@ test "when callers want the same days at once, only one gets a bid" {
   })
 }
 
+test "an award gets the revised plan, and the ship then follows it" {
+  with_server(() => {
+    expect send("a", announcement("x", "ore B C", 8, 9)).starts_with("BID 1 ")
+    passage = "1 cargo=x kind=ore from=B to=C price=12115 starts=2100-01-06T00:00:00Z"
+      + " loads=2100-01-08T00:00:00Z free=2100-01-11T00:00:00Z"
+    revised = """
+      OK 1 awarded
+      FREE port=A holds=coal at=2100-01-01T00:00:00Z
+      PROMISED {passage} loads_by=2100-01-08T00:00:00Z
+      END
+      """
+    expect send("a", "AWARD 1") == revised
+    expect send("b", "AWARD 1") == revised
+
+    set_clock(day(7))
+    expect send("a", "PLAN")
+      == "UNDER_WAY {passage}\nFREE port=C holds=ore at=2100-01-11T00:00:00Z\nEND"
+  })
+}
+
+test "the first verdict on a bid stands" {
+  (first, outcome) = each(("AWARD", "awarded"), ("REJECT", "rejected"), ("EXPIRE", "expired"))
+  with_server(() => {
+    expect send("a", "{first} 1") == "REFUSED 1 unknown\n{empty_plan}"
+    expect send("a", announcement("x", "ore B C", 8, 9)).starts_with("BID 1 ")
+    (status, plan) = send("a", "{first} 1").cut('\n')
+    expect status == "OK 1 {outcome}"
+    expect (plan == empty_plan) == (first != "AWARD")
+
+    for later in ["AWARD", "REJECT", "EXPIRE"] {
+      word = if (later == "AWARD") == (first == "AWARD") { "OK" } else { "REFUSED" }
+      expect send("a", "{later} 1") == "{word} 1 {outcome}\n{plan else ""}"
+    }
+  })
+}
+
+test "an award for an expired bid is refused, even if the clock is then set back" {
+  with_server(() => {
+    expect send("a", announcement("x", "ore B C", 8, 9)).starts_with("BID 1 ")
+    set_clock(day(2))
+    expect send("a", "AWARD 1").starts_with("REFUSED 1 expired\n")
+    set_clock(day(1))
+    expect send("a", "AWARD 1").starts_with("REFUSED 1 expired\n")
+  })
+}
+
+test "when an award and a rejection come at once, both callers hear the same outcome" {
+  with_server(() => {
+    expect send("a", announcement("x", "ore B C", 8, 9)).starts_with("BID 1 ")
+    replies =
+      simulate(only: [], () => tasks.map(["AWARD", "REJECT"], word => send(word, "{word} 1")))
+    statuses = replies.map(reply => reply.lines()[0]).join(", ")
+    expect statuses
+      == if send("a", "PLAN") == empty_plan {
+        "REFUSED 1 rejected, OK 1 rejected"
+      } else {
+        "OK 1 awarded, REFUSED 1 awarded"
+      }
+  })
+}
+
 test "the file's start only counts the first time" {
   with_server(() => {
     expect send("before", "PLAN") == empty_plan

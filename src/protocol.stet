@@ -1,17 +1,18 @@
 // Parses a line into a request. README.md lists the commands.
 import time
-import ./cargo { Cargo, Kind, Name, Tonnes }
+import ./cargo { BidNumber, Cargo, Kind, Name, Tonnes, Verdict }
 
 // A reply can't show a time past the year 9999, so loading has to leave room to finish before then.
 const horizon = time.Date { year: 9900, month: 1, day: 1 }.start_of_day()
 
-pub type Request = plan | announce(Cargo)
+pub type Request = plan | announce(Cargo) | settle(Verdict, BidNumber)
 
 // The caller is told "ERR" and the case's name.
 pub type BadRequest =
   | unknown_command
   | bad_arguments  // There are too many or too few.
   | bad_name
+  | bad_number
   | bad_kind
   | bad_tonnes
   | bad_time
@@ -36,12 +37,20 @@ pub fn parse(line: [u8]) -> Request {
         expires: parse_time(expires),
       })
     }
-    ["PLAN" | "ANNOUNCE", ..] => fail BadRequest.bad_arguments
+    ["AWARD", number] => :settle(:award, parse_number(number))
+    ["REJECT", number] => :settle(:reject, parse_number(number))
+    ["EXPIRE", number] => :settle(:expire, parse_number(number))
+    ["PLAN" | "ANNOUNCE" | "AWARD" | "REJECT" | "EXPIRE", ..] => fail BadRequest.bad_arguments
     else => fail BadRequest.unknown_command
   }
 }
 
 fn parse_name(word: Str) -> Name { Name.of(word) else fail BadRequest.bad_name }
+
+fn parse_number(word: Str) -> BidNumber {
+  number = word.to_int() else fail BadRequest.bad_number
+  BidNumber.of(number) else fail BadRequest.bad_number
+}
 
 fn parse_tonnes(word: Str) -> Tonnes? { Tonnes.of(try word.to_int()) }
 

@@ -17,6 +17,8 @@ test "a malformed request is refused, with the reason" {
   expect parse("") fails :unknown_command
   expect parse([0xff]) fails :unknown_command
   expect parse("PLAN now") fails :bad_arguments
+  expect parse("AWARD") fails :bad_arguments
+  expect parse("AWARD {each("0", "x", "9".repeat(30))}") fails :bad_number
   expect parse_with(" ore", "") fails :bad_arguments
   expect parse_with("c-1", each("c=1", "é", "c".repeat(65))) fails :bad_name
   expect parse_with("ore", "oil") fails :bad_kind

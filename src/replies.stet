@@ -1,6 +1,6 @@
 // Words the replies. None of them ends with a line break.
 import time
-import ./cargo { Bid, Cargo, Decline }
+import ./cargo { Bid, BidNumber, Cargo, Decline, Outcome, Verdict }
 import ./timetable { Passage }
 import ./voyage { Voyage }
 
@@ -8,6 +8,13 @@ pub fn bid(made: Bid) -> Text { "BID {made.number} cargo={made.cargo.id} price={
 
 pub fn decline(cargo: Cargo, reason: Decline) -> Text {
   "DECLINE cargo={cargo.id} reason={reason.name}"
+}
+
+// A rejection or an expiry is OK if the bid was lost in any way.
+pub fn settled(verdict: Verdict, number: BidNumber, outcome: Outcome?) -> Text {
+  ended = outcome else return "REFUSED {number} unknown"
+  agrees = (verdict is :award) == (ended is :awarded)
+  "{if agrees { "OK" } else { "REFUSED" }} {number} {ended.name}"
 }
 
 // The lines are in the order that the ship would do the work.

@@ -1,19 +1,48 @@
 // The saved data, and what each message does to it. Nothing here waits or reads the clock.
 import server/saved_state
 import server/store
-import ./cargo { Bid, BidNumber, Cargo, Decline }
+import ./cargo { Bid, BidNumber, Cargo, Decline, Name, Outcome, Verdict }
 import ./pricing { Costs }
 import ./ship { Position, Ship }
 import ./voyage { Voyage }
 
-pub type State { saved_voyage: Voyage? = none, next_bid: BidNumber = 1 }
+// An award for a lost bid that's older than these is still refused, but without the reason.
+const max_losses = 100_000
+
+data AwardIndexes { cargo: store.Index<Name> }
+
+AwardIndexes is store.Indexes<BidNumber, Award> {
+  fn add_keys(edit self, _number: BidNumber, award: Award) { @cargo.add_unique(award.cargo.id) }
+}
+
+data Award { cargo: Cargo, price: Int }
+
+// An open bid is only in the voyage. When it ends, it's recorded in one of the tables.
+pub type State {
+  saved_voyage: Voyage? = none,
+  next_bid: BidNumber = 1,
+  awards: store.Table<BidNumber, Award, store.InMemory, AwardIndexes> = store.Table(),
+  losses: store.Table<BidNumber, Outcome> = store.Table(),
+}
 
 pub State is store.Tables
 
 pub const database = saved_state.Database<State>.new()
 
 pub State is saved_state.Stored {
-  fn rules(_before: State, _after: State, edit _tx: saved_state.Tx) {}
+  // This runs after every change, and nothing is saved if a rule is broken.
+  fn rules(before: State, after: State, edit tx: saved_state.Tx) {
+    awards_are_fixed = after.awards.all_old_rows(before.awards, _ => false)
+    tx.guard_rule("an award is never changed or removed", awards_are_fixed)
+
+    were_open = after.awards.all_changes(before.awards, (number, _, _) => {
+      before.voyage().slots.any(slot => {
+        slot.bid.number == number and not slot.bid.is_promised and tx.now < slot.bid.cargo.expires
+      })
+    })
+
+    tx.guard_rule("only an open bid is awarded, before it expires", were_open)
+  }
 }
 
 // `start` only counts the first time, since after that the plan says where the ship is.
@@ -32,10 +61,11 @@ pub fn State.voyage_at(self, now: Moment) -> Voyage {
   voyage
 }
 
-// Announcing a cargo again returns its bid, if that's still open.
+// Announcing a cargo again returns its bid, if that's open or was awarded. Otherwise the cargo gets
+// a new number, so that a late message about the old bid can't be taken for the new one.
 pub fn State.announce(edit self, costs: Costs, cargo: Cargo, now: Moment) -> Bid fails Decline {
-  _ = @voyage().advance(now)
-  if @live_bid_for(cargo) is some(bid) {
+  @advance(now)
+  if @live_bid_for(cargo.id) is some(bid) {
     if bid.cargo != cargo { fail Decline.different_terms }
     return bid
   }
@@ -47,6 +77,53 @@ pub fn State.announce(edit self, costs: Costs, cargo: Cargo, now: Moment) -> Bid
   bid
 }
 
-fn State.live_bid_for(self, cargo: Cargo) -> Bid? {
-  @voyage().slots.first_where(slot => slot.bid.cargo.id == cargo.id)?.bid
+fn State.live_bid_for(self, id: Name) -> Bid? {
+  if @awards.find(it => it.cargo, id) is some((number, award)) {
+    return Bid { number, cargo: award.cargo, price: award.price, is_promised: true }
+  }
+
+  @voyage().slots.first_where(slot => slot.bid.cargo.id == id)?.bid
+}
+
+// The first verdict on a bid decides it, and any later one changes nothing. Returns how the bid
+// ended, or none if it isn't known.
+pub fn State.settle(edit self, verdict: Verdict, number: BidNumber, now: Moment) -> Outcome? {
+  @advance(now)
+  place = @voyage().find_open(number) else return @outcome(number)
+  match verdict {
+    :award => @award(place)
+    :reject => @lose(place, :rejected)
+    :expire => @lose(place, :expired)
+  }
+
+  @outcome(number)
+}
+
+fn State.outcome(self, number: BidNumber) -> Outcome? {
+  if @awards.has(number) { :awarded } else { @losses.get(number) }
+}
+
+fn State.award(edit self, place: Size) {
+  bid = @voyage().slots[place].bid
+  @awards.insert(bid.number, Award { cargo: bid.cargo, price: bid.price })
+  @voyage().promise(place)
+}
+
+fn State.lose(edit self, place: Size, outcome: Outcome) {
+  number = @voyage().drop_open(place)
+  @record_loss(number, outcome)
+}
+
+fn State.advance(edit self, now: Moment) {
+  expired = @voyage().advance(now)
+  for number in expired { @record_loss(number, :expired) }
+}
+
+// The oldest is forgotten first, so that the bid that has just ended can always be reported.
+fn State.record_loss(edit self, number: BidNumber, outcome: Outcome) {
+  if @losses.size() >= max_losses {
+    for oldest in @losses.all().limit(1).keys() { @losses.remove(oldest) }
+  }
+
+  @losses.insert(number, outcome)
 }

@@ -50,6 +50,11 @@ fn respond(request: protocol.Request, costs: Costs) -> Text {
 
       replies.bid(bid)
     }
+    :settle(verdict, number) => database.change(rules.no_caller(), (state, tx) => {
+      tx.allow_when_full()  // The ship has to stand behind its bids even when room is short.
+      outcome = state.settle(verdict, number, tx.now)
+      "{replies.settled(verdict, number, outcome)}\n{replies.plan(state.voyage_at(tx.now))}"
+    })
   }
 }
 

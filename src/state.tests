@@ -1,0 +1,38 @@
+import ./samples { costs, day }
+
+fn commissioned() -> State {
+  var state = State {}
+  state.commission(samples.ship(), samples.start())
+  state
+}
+
+test "a cargo that's announced again after a loss has a new bid, which an old award can't win" {
+  var state = commissioned()
+  ore = samples.cargo("ore", :ore, "B", "C", 8, 9)
+  expect state.announce(costs, ore, day(1)).number == 1
+  expect state.announce(costs, Cargo { ..ore, expires: day(3) }, day(2)).number == 2
+  expect state.settle(:award, 1, day(2)) == :expired
+  expect state.settle(:award, 2, day(3) - 1ms) == :awarded
+}
+
+test "a cargo that was delivered long ago isn't promised again" {
+  var state = commissioned()
+  ore = samples.cargo("ore", :ore, "B", "C", 8, 9)
+  _ = state.announce(costs, ore, day(1))
+  expect state.settle(:award, 1, day(1)) == :awarded
+
+  expect state.settle(:award, 1, day(500)) == :awarded
+  expect state.announce(costs, ore, day(500)).number == 1
+  later = Cargo { ..ore, earliest: day(600), latest: day(600), expires: day(501) }
+  expect state.announce(costs, later, day(500)) fails :different_terms
+  expect state.voyage().slots == []
+}
+
+test "only the oldest losses are forgotten, and their awards are still refused" {
+  var state = commissioned()
+  for number in 1..=max_losses + 1 { state.record_loss(number, :rejected) }
+
+  expect state.losses.size() == max_losses
+  expect state.settle(:award, 1, day(1)) is none
+  expect state.settle(:award, 2, day(1)) == :rejected
+}
