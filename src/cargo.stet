@@ -27,7 +27,11 @@ pub data Cargo {
   earliest: Moment,
   latest: Moment,
   expires: Moment,  // An award has to come before this.
+  group: Name? = none,
 } where earliest <= latest
+
+// At most one of a group's cargoes is carried, so their bids may use the same days.
+pub fn are_alternatives(a: Cargo, b: Cargo) -> Bool { a.group is not none and a.group == b.group }
 
 pub type BidNumber = Int where it >= 1
 
@@ -44,9 +48,10 @@ pub type Decline =
   | plan_full  // The plan has as many bids as it can hold.
   | expired  // The time for an award has already passed.
   | different_terms  // A cargo with this id and other terms has an open bid, or was won.
+  | group_won  // One of its alternatives has been awarded.
 
 // What the auction says about a bid.
 pub type Verdict = award | reject | expire
 
-// How a bid ended. It never changes after that.
-pub type Outcome = awarded | rejected | expired
+// How a bid ended. It never changes after that. A bid is withdrawn when an alternative is awarded.
+pub type Outcome = awarded | rejected | expired | withdrawn

@@ -141,6 +141,20 @@ test "when an award and a rejection come at once, both callers hear the same out
   })
 }
 
+test "when alternatives are awarded at once, only one is promised" {
+  with_server(() => {
+    for id in ["x", "y"] {
+      expect send("a", "{announcement(id, "ore B C", 8, 9)} group").starts_with("BID ")
+    }
+
+    replies = simulate(only: [], () => tasks.map(["1", "2"], bid => send(bid, "AWARD {bid}")))
+    statuses = replies.map(reply => reply.lines()[0]).join(", ")
+    expect statuses is "OK 1 awarded, REFUSED 2 withdrawn" | "REFUSED 1 withdrawn, OK 2 awarded"
+    plan = send("a", "PLAN")
+    expect plan.count("PROMISED") == 1 and plan.count("OPEN") == 0
+  })
+}
+
 test "the file's start only counts the first time" {
   with_server(() => {
     expect send("before", "PLAN") == empty_plan

@@ -21,9 +21,10 @@ pub type BadRequest =
 
 pub fn parse(line: [u8]) -> Request {
   text = line.utf8() else fail BadRequest.unknown_command
-  match text.words().list()[..] {
+  words = text.words().list()
+  match words[..] {
     ["PLAN"] => :plan
-    ["ANNOUNCE", id, kind, tonnes, from, to, first, last, expires] => {
+    ["ANNOUNCE", id, kind, tonnes, from, to, first, last, expires, ..] if words.size <= 10 => {
       (earliest, latest) = parse_loading_dates(first, last)
       if from == to { fail BadRequest.same_port }
       :announce(Cargo {
@@ -35,6 +36,7 @@ pub fn parse(line: [u8]) -> Request {
         earliest,
         latest,
         expires: parse_time(expires),
+        group: if words.get(9) is some(group) { parse_name(group) } else { none },
       })
     }
     ["AWARD", number] => :settle(:award, parse_number(number))

@@ -13,6 +13,12 @@ test "a loading date covers its whole day, and a time is exact" {
   expect parse_with("2100-01-04", "2100-01-03") is :announce(_)
 }
 
+test "a group is optional" {
+  expect parse("{announcement} east") is :announce(Cargo { group: some("east"), .. })
+  expect parse("{announcement} a=b") fails :bad_name
+  expect parse("{announcement} east west") fails :bad_arguments
+}
+
 test "a malformed request is refused, with the reason" {
   expect parse("") fails :unknown_command
   expect parse([0xff]) fails :unknown_command

@@ -9,10 +9,14 @@ import ./voyage { Voyage }
 // An award for a lost bid that's older than these is still refused, but without the reason.
 const max_losses = 100_000
 
-data AwardIndexes { cargo: store.Index<Name> }
+// The store refuses any change that would award a cargo twice, or two cargoes of a group.
+data AwardIndexes { cargo: store.Index<Name>, group: store.Index<Name> }
 
 AwardIndexes is store.Indexes<BidNumber, Award> {
-  fn add_keys(edit self, _number: BidNumber, award: Award) { @cargo.add_unique(award.cargo.id) }
+  fn add_keys(edit self, _number: BidNumber, award: Award) {
+    @cargo.add_unique(award.cargo.id)
+    if award.cargo.group is some(group) { @group.add_unique(group) }
+  }
 }
 
 data Award { cargo: Cargo, price: Int }
@@ -71,6 +75,10 @@ pub fn State.announce(edit self, costs: Costs, cargo: Cargo, now: Moment) -> Bid
   }
 
   if cargo.expires <= now { fail Decline.expired }
+  if cargo.group is some(group) and @awards.count_by(it => it.group, group) > 0 {
+    fail Decline.group_won
+  }
+
   number = @next_bid
   bid = @voyage().offer(costs, number, cargo)
   @next_bid += 1
@@ -106,7 +114,8 @@ fn State.outcome(self, number: BidNumber) -> Outcome? {
 fn State.award(edit self, place: Size) {
   bid = @voyage().slots[place].bid
   @awards.insert(bid.number, Award { cargo: bid.cargo, price: bid.price })
-  @voyage().promise(place)
+  withdrawn = @voyage().promise(place)
+  for number in withdrawn { @record_loss(number, :withdrawn) }
 }
 
 fn State.lose(edit self, place: Size, outcome: Outcome) {

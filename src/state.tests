@@ -36,3 +36,13 @@ test "only the oldest losses are forgotten, and their awards are still refused" 
   expect state.settle(:award, 1, day(1)) is none
   expect state.settle(:award, 2, day(1)) == :rejected
 }
+
+test "a group stays won after its cargo has left the plan" {
+  var state = commissioned()
+  ore = Cargo { ..samples.cargo("ore", :ore, "B", "C", 8, 9), group: "g" }
+  _ = state.announce(costs, ore, day(1))
+  expect state.settle(:award, 1, day(1)) == :awarded
+
+  later = Cargo { ..ore, id: "later", earliest: day(60), latest: day(60), expires: day(51) }
+  expect state.announce(costs, later, day(50)) fails :group_won
+}

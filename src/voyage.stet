@@ -2,7 +2,7 @@
 // can't write its fields.
 import bytes { Bytes }
 import json { Json }
-import ./cargo { Bid, BidNumber, Cargo, Decline }
+import ./cargo { Bid, BidNumber, Cargo, Decline, are_alternatives }
 import ./pricing { Costs }
 import ./ship { Position, Ship }
 import ./timetable { Passage }
@@ -36,6 +36,9 @@ pub fn Voyage.offer(edit self, costs: Costs, number: BidNumber, cargo: Cargo) ->
   if cargo.tonnes > @ship.capacity_tonnes { fail Decline.too_heavy }
   if @ship.carriage(cargo) is none { fail Decline.no_route }
   if @slots.size >= max_bids { fail Decline.plan_full }
+  if @slots.any(slot => slot.bid.is_promised and are_alternatives(slot.bid.cargo, cargo)) {
+    fail Decline.group_won
+  }
 
   bids = @bids()
   quote = pricing.cheapest(@ship, costs, @position, bids, number, cargo) else fail Decline.no_room
@@ -50,11 +53,29 @@ pub fn Voyage.find_open(self, number: BidNumber) -> Size? {
   @slots.find_where(slot => slot.bid.number == number and not slot.bid.is_promised)
 }
 
-// Turns an open bid into a promise. There's nothing to check, since its slot has kept room for it.
-pub fn Voyage.promise(edit self, place: Size) {
+// Turns an open bid into a promise, and returns its alternatives, which are withdrawn. There's
+// nothing to check, since its slot has kept room for it.
+pub fn Voyage.promise(edit self, place: Size) -> List<BidNumber> {
   require place < @slots.size
 
-  @slots[place].bid.is_promised = true
+  var withdrawn = List<BidNumber>(), won = place
+  while @find_alternative(won) is some(other) {
+    withdrawn.push(@drop_open(other))
+    if other < won { won -= 1 }
+  }
+
+  @slots[won].bid.is_promised = true
+  withdrawn
+}
+
+fn Voyage.find_alternative(self, place: Size) -> Size? {
+  require place < @slots.size
+
+  for other, slot in @slots {
+    if other != place and are_alternatives(slot.bid.cargo, @slots[place].bid.cargo) { return other }
+  }
+
+  none
 }
 
 pub fn Voyage.drop_open(edit self, place: Size) -> BidNumber {

@@ -33,7 +33,7 @@ test "a bid is open until the moment that it expires, wherever it is in the plan
 
 test "the ship follows its plan as time passes" {
   var voyage = with_bids([samples.cargo("ore", :ore, "B", "C", 10, 12)])
-  voyage.promise(0)
+  expect voyage.promise(0) == []
   expect voyage.advance(day(8) - 1ms) == [] and voyage.under_way is none
 
   expect voyage.advance(day(8)) == [] and voyage.under_way?.loads_at == day(10)
@@ -49,7 +49,18 @@ test "a bid that expired unseen held the ship only until then" {
     samples.cargo("open", :coal, "A", "B", 1, 2),
     samples.cargo("won", :coal, "B", "C", 1, 9),
   ])
-  voyage.promise(1)
+  expect voyage.promise(1) == []
   expect voyage.advance(day(5)) == [1]
   expect voyage.under_way?.loads_at == day(3)
+}
+
+test "alternatives share their days, and an award withdraws the others of its group" {
+  coal = Cargo { ..samples.cargo("coal", :coal, "B", "C", 5, 6), group: "g" }
+  other = Cargo { ..samples.cargo("other", :coal, "B", "C", 20, 20), group: "h" }
+  var voyage = with_bids([coal, Cargo { ..coal, id: "b" }, Cargo { ..coal, id: "c" }, other])
+  expect voyage.offer(samples.costs, 5, Cargo { ..coal, group: each(none, "h") }) fails :no_room
+
+  expect voyage.promise(1) == [1, 3]
+  expect voyage.bids().map(bid => (bid.number, bid.is_promised)) == [(2, true), (4, false)]
+  expect voyage.offer(samples.costs, 5, coal) fails :group_won
 }

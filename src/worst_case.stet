@@ -6,7 +6,10 @@
 //
 // Nor do we need to try each combination. A cargo can only come straight after the last promise
 // ahead of it, or after an open bid since then, so its worst case follows from theirs.
-import ./cargo { Bid, Cargo }
+//
+// With alternatives this errs on the safe side. A cargo never comes straight after its alternative,
+// but it does allow for a delay that the alternative passes on through a third cargo.
+import ./cargo { Bid, Cargo, are_alternatives }
 import ./ship { Position, Ship }
 
 // A bid's place in the plan, with times that it won't pass whatever becomes of the open bids.
@@ -46,7 +49,10 @@ fn latest_loading(
 ) -> Moment? {
   var loads_by = cargo.earliest
   for slot in reverse ahead {
-    loads_by = max(loads_by, try arrival(ship, slot.end(), cargo, decided_by))
+    if not are_alternatives(slot.bid.cargo, cargo) {
+      loads_by = max(loads_by, try arrival(ship, slot.end(), cargo, decided_by))
+    }
+
     if slot.bid.is_promised { return loads_by }
   }
 
