@@ -1,7 +1,7 @@
 import ./samples { costs, day }
 
 fn commissioned() -> State {
-  var state = State {}
+  var state = State()
   state.commission(samples.ship(), samples.start())
   state
 }

@@ -1,0 +1,126 @@
+// Runs random auctions through the real agent and the model side by side.
+import random
+import ./cargo { Cargo, Decline, Kind, Name, Verdict }
+import ./model { Job, Model }
+import ./samples
+import ./state { State }
+
+fn at(hour: Int) -> Moment { samples.day(1) + hour * 1h }
+
+const routes: List<(Text, Text)> = [
+  ("A", "B"),
+  ("B", "A"),
+  ("B", "C"),
+  ("C", "B"),
+  ("A", "C"),
+  ("C", "D"),
+  ("D", "C"),
+]
+
+data Auction { real: State, model: Model = Model {}, bids: Int = 0, declines: Int = 0 }
+
+// Times are multiples of 12 hours, as the ship's are, so there are many ties.
+fn Auction.draw_job(self, edit rng: random.Rng, has_groups: Bool) -> Job {
+  (from, to) = routes[rng.below(routes.size)]
+  earliest = @model.now + 12 * (rng.below(80) - 4)
+  Job {
+    number: @bids + 1,
+    kind: Kind.all[rng.below(3)].name,
+    from,
+    to,
+    earliest,
+    latest: earliest + 12 * rng.below(50),
+    expires: @model.now + 12 * (1 + rng.below(12)),
+    group: if has_groups and rng.below(2) == 0 { "g{@bids / 4}" } else { none },
+  }
+}
+
+fn Auction.announce(edit self, job: Job) {
+  cargo = Cargo {
+    id: "c{job.number}",
+    kind: Kind.from_name(job.kind) else panic("that's a kind"),
+    tonnes: 10_000,
+    from: job.from,
+    to: job.to,
+    earliest: at(job.earliest),
+    latest: at(job.latest),
+    expires: at(job.expires),
+    group: job.group.map(group => Name(group)),
+  }
+
+  now = at(@model.now)
+  if @model.has_won_alternative(job) {
+    expect @real.announce(samples.costs, cargo, now) fails :group_won
+    return
+  }
+
+  prices = @model.prices(job)
+  cheapest = prices.filter_map(price => price).min()
+
+  // With three bids or more in a row, the agent may be more careful than it need be about two that
+  // are alternatives. Otherwise it has to match the model exactly.
+  groups = (@model.jobs + [job]).filter_map(other => other.group)
+  is_exact = Set.of(groups).size == groups.size or @model.jobs.size < 2
+
+  bid = @real.announce(samples.costs, cargo, now) catch reason {
+    expect reason is :no_room and (cheapest is none or not is_exact)
+    @declines += 1
+    return
+  }
+
+  place = @real.voyage_at(now).find_open(job.number) else panic("the bid isn't in the plan")
+  expect prices[place] == bid.price
+  expect bid.price == cheapest or not is_exact
+  @model.jobs.insert(place, job)
+  @bids += 1
+}
+
+fn Auction.settle(edit self, verdict: Verdict, number: Int) {
+  @model.settle(number, ["awarded", "rejected", "expired"][Int(verdict)])
+  outcome = @real.settle(verdict, number, at(@model.now))
+  expect outcome.map(ended => Text(ended.name)) == @model.outcomes.get(number)
+}
+
+fn Auction.compare_plans(self) {
+  voyage = @real.voyage_at(at(@model.now))
+  expect voyage.bids().map(bid => (Int(bid.number), bid.is_promised))
+    == @model.jobs.map(job => (job.number, job.is_won))
+  expect voyage.position.port == @model.spot.port
+  expect voyage.position.free_at == at(@model.spot.free)
+}
+
+fn run_auction(seed: Int, has_groups: Bool) -> Auction {
+  var rng = random.new(u64(seed)), auction = Auction { real: State() }
+  auction.real.commission(samples.ship(), samples.start())
+  for _ in 0..80 {
+    recent = max(auction.bids + 1 - rng.below(6), 1)
+    match rng.below(10) {
+      0..=4 => auction.announce(auction.draw_job(edit rng, has_groups))
+      5 | 6 => auction.settle(:award, recent)
+      7 => auction.settle(Verdict.all[rng.below(3)], recent)
+      else => auction.model.wait(12 * rng.below(6))
+    }
+
+    auction.model.wait(0)
+    auction.compare_plans()
+  }
+
+  // With no more messages, the ship carries everything that it promised, as the plan said it would.
+  last = auction.real.voyage_at(at(auction.model.now)).passages().last()
+  while not auction.model.jobs.is_empty() { auction.model.wait(1) }
+
+  auction.compare_plans()
+  expect auction.model.carried == auction.model.awarded.size
+  if last is some(passage) { expect passage.free_at == at(auction.model.spot.free) }
+  auction
+}
+
+test "the agent agrees with the model" {
+  has_groups = each(false, true)
+  auctions = List.filled_by(300, seed => run_auction(seed, has_groups))
+
+  // The comparison would mean little if nearly every cargo were declined.
+  expect auctions.sum(auction => auction.bids) > 2_000
+  expect auctions.sum(auction => auction.declines) > 2_000
+  expect auctions.sum(auction => auction.model.carried) > 1_000
+}

@@ -1,0 +1,126 @@
+// A slow, plain agent, written from the spec. It tries every combination of open bids, and moves
+// the ship an hour at a time. It shares no code with the real one. Its ship is that of
+// samples.tests, and its times are hours from the start of day 1.
+
+pub data Job {
+  number: Int,
+  kind: Text,
+  from: Text,
+  to: Text,
+  earliest: Int,
+  latest: Int,
+  expires: Int,
+  group: Text?,
+  is_won: Bool = false,
+}
+
+pub data Spot { port: Text, kind: Text, free: Int }
+
+pub data Model {
+  now: Int = 0,
+  spot: Spot = Spot { port: "A", kind: "coal", free: 0 },
+  jobs: List<Job> = [],
+  outcomes: Map<Int, Text> = Map(),
+  awarded: List<Job> = [],
+  carried: Int = 0,
+}
+
+fn sailing(from: Str, to: Str) -> Int? {
+  match [from, to].sorted().join("") {
+    "AB" | "CD" => 24
+    "BC" => 48
+    "AC" => 240
+    else => if from == to { 0 } else { none }
+  }
+}
+
+fn cleaning(last: Str, next: Str) -> Int {
+  match "{last} {next}" {
+    "coal grain" => 240
+    "ore grain" => 48
+    else => if last == next { 0 } else { 24 }
+  }
+}
+
+fn conflict(a: Job, b: Job) -> Bool { a.number != b.number and a.group is some(g) and b.group == g }
+
+data Trip { starts: Int, end: Spot, cost_in_24ths: Int }
+
+// Returns none if the ship can't load the job in time.
+fn trip(spot: Spot, job: Job) -> Trip? {
+  clean = cleaning(spot.kind, job.kind)
+  empty = try sailing(spot.port, job.from)
+  laden = try sailing(job.from, job.to)
+  idle = max(job.earliest - (spot.free + clean + empty), 0)
+  loads = spot.free + idle + clean + empty
+  if loads > job.latest { return none }
+  Trip {
+    starts: spot.free + idle,
+    end: Spot { port: job.to, kind: job.kind, free: loads + 24 + laden },
+    cost_in_24ths: idle + 10 * clean + 100 * empty + 1_000 * laden + 10_000 * 24,
+  }
+}
+
+// Every open bid is decided at the last moment, and may go either way.
+fn can_honor(spot: Spot, jobs: [Job], won: [Job]) -> Bool {
+  job = jobs.first() else return true
+  held = if job.is_won { spot } else { Spot { ..spot, free: max(spot.free, job.expires) } }
+  if not job.is_won and not can_honor(held, jobs[1..], won) { return false }
+  if won.any(other => conflict(other, job)) { return true }
+  trip(held, job) is some(made) and can_honor(made.end, jobs[1..], won + [job])
+}
+
+fn cost_in_24ths(spot: Spot, jobs: [Job]) -> Int {
+  job = jobs.first() else return 0
+  if not job.is_won { return cost_in_24ths(spot, jobs[1..]) }
+  made = trip(spot, job) else panic("a promise can't be kept")
+  made.cost_in_24ths + cost_in_24ths(made.end, jobs[1..])
+}
+
+pub fn Model.has_won_alternative(self, job: Job) -> Bool { @awarded.any(won => conflict(won, job)) }
+
+// Returns the job's price at each place, or none where some combination couldn't be honored.
+pub fn Model.prices(self, job: Job) -> List<Int?> {
+  List.filled_by(@jobs.size + 1, place => {
+    var jobs = copy @jobs
+    jobs.insert(place, job)
+    if not can_honor(@spot, jobs, []) { return none }
+    jobs[place].is_won = true
+    some((cost_in_24ths(@spot, jobs) - cost_in_24ths(@spot, @jobs)).ceil_div(24))
+  })
+}
+
+pub fn Model.settle(edit self, number: Int, outcome: Str) {
+  place = @jobs.find_where(job => job.number == number and not job.is_won) else return
+  @outcomes[number] = outcome
+  job = @jobs[place]
+  if outcome == "awarded" {
+    @jobs[place].is_won = true
+    @awarded.push(job)
+    for other in @jobs.filter(other => conflict(other, job)) { @settle(other.number, "withdrawn") }
+  } else {
+    _ = @jobs.remove(place)
+  }
+}
+
+pub fn Model.wait(edit self, hours: Int) {
+  @set_out()
+  for _ in 0..hours {
+    @now += 1
+    @spot.free = max(@spot.free, @now)
+    for job in @jobs.filter(job => job.expires <= @now) { @settle(job.number, "expired") }
+
+    @set_out()
+  }
+}
+
+fn Model.set_out(edit self) {
+  next = @jobs.first() else return
+  if not next.is_won { return }
+  made = trip(@spot, next) else panic("a promised cargo would miss its dates")
+  if made.starts == @now {
+    @spot = made.end
+    @carried += 1
+    _ = @jobs.remove(0)
+  }
+}
