@@ -1,4 +1,4 @@
-// cargo-ship --listen HOST:PORT --ship FILE [--data DIR]
+// TOKENS=name:token,… cargo-ship --listen HOST:PORT --ship FILE [--data DIR]
 //
 // One ship's agent in a fleet's cargo auction. README.md describes the protocol and the ship's
 // file.
@@ -8,6 +8,7 @@ import net
 import settings
 import system
 import tasks
+import server/config
 import server/listener
 import server/rules
 import server/saved_state
@@ -29,23 +30,24 @@ data ShipFile is Json { ship: Ship, costs_per_day: Costs, start: Position }
 fn main() {
   system.private_file_modes()  // so that this machine's other users can't read the bids
   options = cli.read<Options>("cargo-ship")
+  tokens = config.tokens_from_env("TOKENS")
 
   // allow(mass-assignment): The file is the operator's, who is meant to set every field.
   file = settings.json_file<ShipFile>(options.ship.path())
   data: Path = options.data?.path() else "data"
   with saved_state.Store = database.open_in(data, saved_state.Options {}) {
     database.change(rules.no_caller(), (state, _) => state.commission(file.ship, file.start))
-    database.upkeep().run(() => serve(options.listen, file.costs_per_day))
+    database.upkeep().run(() => serve(options.listen, tokens, file.costs_per_day))
   }
 }
 
-fn serve(address: net.Address, costs: Costs) {
+fn serve(address: net.Address, tokens: config.Tokens, costs: Costs) {
   has_listened = listener.serve(
     address.host,
     address.port,
     talk.options,
     port => Console.line("listening on {address.line_with_port(port)}"),
-    connection => talk.handle_connection(edit connection, costs),
+    connection => talk.handle_connection(edit connection, tokens, costs),
     talk.send_goodbye,
   )
   if not has_listened { tasks.quit(1) }

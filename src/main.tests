@@ -1,7 +1,8 @@
 // These tests run the real main on a simulated network, disk and clock.
 import tasks
 import server/scenarios {
-  checkpoint, move_clock, power_loss, send_sigterm, start, write_bytes, write_file,
+  checkpoint, close, write_bytes_until, move_clock, power_loss, send_sigterm, start, write_bytes,
+  write_file,
 }
 import ./samples { day }
 
@@ -15,21 +16,27 @@ fn ship_file() -> Text {
   })
 }
 
+const token = "0123456789abcdef0123456789abcdef"
 const empty_plan = "FREE port=A holds=coal at=2100-01-01T00:00:00Z\nEND"
 
 fn with_server(scenario: fn()) {
   scenarios.run(
     main,
-    settings: ["--listen", "127.0.0.1:8090", "--ship", "ship.json"],
+    settings: ["--listen", "127.0.0.1:8090", "--ship", "ship.json", "TOKENS=desk:{token}"],
     files: [("ship.json", ship_file())],
     scenario,
   )
 }
 
-// Sends a request on the named connection, which stays open. Returns the reply, which is empty if
-// there wasn't one.
+// Signs in on a new connection and sends one request. Returns its reply, which is empty if there
+// wasn't one.
 fn send(connection: Str, request: Str) -> Text {
-  write_bytes(connection, "{request}\n", 10s).bytes().utf8_lossy().trim_end()
+  reply = write_bytes_until(connection, "AUTH {token}\n{request}\n", 10s, so_far => {
+    so_far.bytes().count(byte => byte == '\n') >= 2
+  })
+
+  close(connection)
+  reply.bytes().utf8_lossy().trim_prefix("OK desk\n").trim_end()
 }
 
 // The bid expires at the start of 2100-01-02.
@@ -168,16 +175,27 @@ test "the file's start only counts the first time" {
 
 test "a line that isn't a command closes the connection, and the lines after it aren't run" {
   with_server(() => {
-    reply = write_bytes("stranger", "HELLO\nPLAN\n", 1s)
-    expect reply.bytes() == "ERR unknown_command\n"
+    reply = write_bytes("stranger", "AUTH {token}\nAWARD\nHELLO\nPLAN\n", 1s)
+    expect reply.bytes() == "OK desk\nERR bad_arguments\nERR unknown_command\n"
     expect reply.is_closed()
     expect send("talker", "x".repeat(2_000)) == "ERR too_long"
   })
 }
 
+test "a caller without a token can do nothing" {
+  first_line = each("AWARD 1", "AUTH", "AUTH desk", "AUTH {token}0")
+  with_server(() => {
+    expect send("a", announcement("x", "ore B C", 8, 9)).starts_with("BID 1 ")
+    reply = write_bytes("stranger", "{first_line}\nAWARD 1\n", 1s)
+    expect reply.bytes() == "ERR unauthorized\n"
+    expect reply.is_closed()
+    expect send("a", "PLAN").contains("OPEN 1 ")
+  })
+}
+
 test "a shutdown doesn't wait for an idle client" {
   with_server(() => {
-    expect send("a", "PLAN").ends_with("END")
+    expect write_bytes("a", "AUTH {token}\r\n", 1s).bytes() == "OK desk\n"
     since = checkpoint()
     send_sigterm()
     expect since.exit_codes() == [0]

@@ -19,6 +19,9 @@ pub type BadRequest =
   | dates_reversed
   | same_port
 
+// Returns the token from a connection's first line.
+pub fn parse_auth(line: [u8]) -> Text? { try (try line.utf8()).trim().strip_prefix("AUTH ") }
+
 pub fn parse(line: [u8]) -> Request {
   text = line.utf8() else fail BadRequest.unknown_command
   words = text.words().list()

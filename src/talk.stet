@@ -1,6 +1,8 @@
 // Handles one connection. A change gets its reply only once it's on disk.
 import error
 import net
+import server/auth_throttle
+import server/config
 import server/listener
 import server/rules
 import ./cargo { Decline }
@@ -12,12 +14,28 @@ import ./state { database }
 const max_line_size = 1_024
 
 pub const options: listener.Options = listener.Options {
-  idle_timeout: 1h,  // An auctioneer may stay connected between a bid and its award.
   request_read_timeout: 30s,
   shutdown_timeout: 4s,
 }
 
-pub fn handle_connection(edit connection: listener.Connection, costs: Costs) {
+pub fn handle_connection(
+  edit connection: listener.Connection,
+  tokens: config.Tokens,
+  costs: Costs,
+) {
+  // Nothing reaches the plan until the caller has shown a token.
+  claim before respond(_, _) { auth_throttle.verify_token_text returned :valid(_) }
+
+  connection.mark_idle()
+  token = protocol.parse_auth(connection.read_line(max_line_size))
+    else return connection.send("ERR unauthorized\n")
+  match auth_throttle.verify_token_text(connection.socket, token, tokens) {
+    :valid(caller) => connection.send("OK {caller}\n")
+    :invalid => return connection.send("ERR unauthorized\n")
+    :try_later => return connection.send("ERR busy\n")
+  }
+
+  connection.idle_timeout = 1h  // An auctioneer may stay connected between a bid and its award.
   loop {
     connection.mark_idle()  // A shutdown doesn't wait for a connection that is between requests.
     line = connection.read_line(max_line_size)
