@@ -91,7 +91,7 @@ fn Auction.compare_plans(self) {
 
 fn run_auction(seed: Int, has_groups: Bool) -> Auction {
   var rng = random.new(u64(seed)), auction = Auction { real: State() }
-  auction.real.commission(samples.ship(), samples.start())
+  auction.real.commission(samples.ship(), samples.start(), samples.day(1))
   for _ in 0..80 {
     recent = max(auction.bids + 1 - rng.below(6), 1)
     match rng.below(10) {

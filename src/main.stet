@@ -16,6 +16,7 @@ import ./pricing { Costs }
 import ./ship { Position, Ship }
 import ./state { database }
 import ./talk
+import ./voyage { CannotRefit }
 
 data Options is cli.Cli {
   listen: net.Address,  // where callers connect
@@ -36,8 +37,20 @@ fn main() {
   file = settings.json_file<ShipFile>(options.ship.path())
   data: Path = options.data?.path() else "data"
   with saved_state.Store = database.open_in(data, saved_state.Options {}) {
-    database.change(rules.no_caller(), (state, _) => state.commission(file.ship, file.start))
+    commission(file)
     database.upkeep().run(() => serve(options.listen, tokens, file.costs_per_day))
+  }
+}
+
+fn commission(file: ShipFile) {
+  database.change(
+    rules.no_caller(),
+    (state, tx) => state.commission(file.ship, file.start, tx.now),
+  ) catch CannotRefit(_) {
+    fail config.exit_error(
+      2,
+      "with the ship's new figures, a promise or an open bid might not be kept",
+    )
   }
 }
 

@@ -1,8 +1,8 @@
 // These tests run the real main on a simulated network, disk and clock.
 import tasks
 import server/scenarios {
-  checkpoint, close, write_bytes_until, move_clock, power_loss, send_sigterm, start, write_bytes,
-  write_file,
+  checkpoint, run_command, close, write_bytes_until, move_clock, power_loss, send_sigterm, start,
+  write_bytes, write_file,
 }
 import ./samples { day }
 
@@ -170,6 +170,22 @@ test "the file's start only counts the first time" {
     write_file("ship.json", ship_file().replace(`"port":"A"`, `"port":"B"`))
     start([])
     expect send("after", "PLAN") == empty_plan
+  })
+}
+
+test "new figures for the ship are taken up, unless they could break a bid" {
+  with_server(() => {
+    expect send("a", announcement("x", "ore B C", 8, 9)).starts_with("BID 1 ")
+    send_sigterm()
+
+    // At one knot, A to B takes ten days.
+    write_file("ship.json", ship_file().replace(`"empty_knots":10.0`, `"empty_knots":1.0`))
+    refused = run_command("--listen 127.0.0.1:8090 --ship ship.json")
+    expect refused.exit_code == 2 and refused.stderr.contains("might not be kept")
+
+    write_file("ship.json", ship_file().replace(`"empty_knots":10.0`, `"empty_knots":5.0`))
+    start([])
+    expect send("a", "AWARD 1").contains("price=12115 starts=2100-01-05T00:00:00Z")
   })
 }
 

@@ -4,7 +4,7 @@ import server/store
 import ./cargo { Bid, BidNumber, Cargo, Decline, Name, Outcome, Verdict }
 import ./pricing { Costs }
 import ./ship { Position, Ship }
-import ./voyage { Voyage }
+import ./voyage { CannotRefit, Voyage }
 
 // An award for a lost bid that's older than these is still refused, but without the reason.
 const max_losses = 100_000
@@ -51,9 +51,15 @@ pub State is saved_state.Stored {
   }
 }
 
-// `start` only counts the first time, since after that the plan says where the ship is.
-pub fn State.commission(edit self, ship: Ship, start: Position) {
-  if @saved_voyage is none { @saved_voyage = Voyage(ship, start) }
+// Takes up the operator's file. `start` only counts the first time, since after that the plan says
+// where the ship is.
+pub fn State.commission(edit self, ship: Ship, start: Position, now: Moment) fails CannotRefit {
+  if @saved_voyage is none {
+    @saved_voyage = Voyage(ship, start)
+  } else if @voyage().ship != ship {
+    @advance(now)  // What the ship has already done, it did at its old speeds.
+    @voyage().refit(ship)
+  }
 }
 
 fn State.voyage(self) -> edit Voyage {

@@ -2,7 +2,7 @@ import ./samples { costs, day }
 
 fn commissioned() -> State {
   var state = State()
-  state.commission(samples.ship(), samples.start())
+  state.commission(samples.ship(), samples.start(), day(1))
   state
 }
 

@@ -29,6 +29,14 @@ pub fn Voyage.passages(self) -> List<Passage> {
   timetable.passages(@ship, @position, @bids()) else panic("every promise has a route")
 }
 
+pub data CannotRefit {}
+
+// Changes the ship's speeds, distances or other figures, if it can still stand behind every bid.
+pub fn Voyage.refit(edit self, ship: Ship) fails CannotRefit {
+  @slots = worst_case.fit(ship, @position, @bids()) else fail CannotRefit {}
+  @ship = ship
+}
+
 // ## Bids
 
 // Adds an open bid for the cargo, and returns it.
