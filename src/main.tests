@@ -1,8 +1,8 @@
 // These tests run the real main on a simulated network, disk and clock.
 import tasks
 import server/scenarios {
-  checkpoint, run_command, close, write_bytes_until, move_clock, power_loss, send_sigterm, start,
-  write_bytes, write_file,
+  checkpoint, set_disk_fault, run_command, close, write_bytes_until, move_clock, power_loss,
+  send_sigterm, start, write_bytes, write_file,
 }
 import ./samples { day }
 
@@ -217,5 +217,51 @@ test "a shutdown doesn't wait for an idle client" {
     expect since.exit_codes() == [0]
     elapsed_ms = checkpoint().at - since.at
     expect elapsed_ms < 1000
+  })
+}
+
+test "an award that can't be saved isn't confirmed, and can be sent again" {
+  with_server(() => {
+    expect send("a", announcement("x", "ore B C", 8, 9)).starts_with("BID 1 ")
+    set_disk_fault(:full)
+    expect send("a", "AWARD 1") == "ERR down"
+    expect send("a", "PLAN").contains("OPEN 1 ")
+
+    set_disk_fault(:ok)
+    expect send("a", "AWARD 1").starts_with("OK 1 awarded\n")
+  })
+}
+
+// These run many times, each with a different fault inside `simulate`: a crash, a power loss, a
+// full disk or a failed sync, at each write and sync in turn.
+test "whatever fails, a bid that was sent can be awarded" {
+  with_server(() => {
+    reply = simulate(() => send("a", announcement("x", "ore B C", 8, 9)))
+    bid = "BID 1 cargo=x price=12115"
+    if reply != bid { expect send("b", announcement("x", "ore B C", 8, 9)) == bid }
+
+    power_loss()
+    start([])
+    expect send("b", "AWARD 1").starts_with("OK 1 awarded\n")
+  })
+}
+
+test "whatever fails, an award happens whole or not at all, and a confirmed one is kept" {
+  with_server(() => {
+    for id in ["x", "y"] {
+      expect send("a", "{announcement(id, "ore B C", 8, 9)} group").starts_with("BID ")
+    }
+
+    before = send("a", "PLAN")
+    reply = simulate(() => send("a", "AWARD 2"))
+
+    after = send("b", "PLAN")
+    was_saved = after.count("PROMISED 2 ") == 1 and not after.contains("OPEN")
+    expect was_saved or (after == before and not reply.starts_with("OK"))
+    expect send("b", "AWARD 2").count("PROMISED") == 1
+
+    power_loss()
+    start([])
+    expect send("b", "AWARD 1").starts_with("REFUSED 1 withdrawn\n")
   })
 }

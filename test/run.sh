@@ -1,0 +1,73 @@
+#!/bin/bash
+# Fills the built server's plan with the bids that are slowest to price, on a chart of 100 ports.
+# Then it kills the server, and checks that every bid can still be awarded.
+# The test runner sets PROGRAM and PORT.
+set -e
+trap 'kill "$pid" 2> /dev/null || true' EXIT
+
+token=0123456789abcdef0123456789abcdef
+
+write_ship() {
+  hours='{"grain": 72, "coal": 24, "ore": 36}'
+  echo '{"start": {"port": "P0", "free_at": "2100-01-01T00:00:00Z"},
+    "costs_per_day": {"waiting": 1000000, "cleaning": 1000000, "sailing_empty": 1000000,
+      "sailing_laden": 1000000, "in_port": 1000000},
+    "ship": {"capacity_tonnes": 1000000, "empty_knots": 13, "laden_knots": 11.5,
+      "load_tonnes_per_day": 90000, "discharge_tonnes_per_day": 60000,'
+  echo "\"cleaning_hours\": {\"grain\": $hours, \"coal\": $hours, \"ore\": $hours}, \"miles\": {"
+  for ((from = 1; from < 100; from++)); do
+    row=
+    for ((to = 0; to < from; to++)); do row+=",\"P$to\": $((100 + from * to * 7919 % 9000))"; done
+    ((from == 1)) || echo ,
+    echo "\"P$from\": {${row#,}}"
+  done
+  echo '}}}'
+}
+
+# Sends the request $1, and exits with an error unless the reply's first line matches the pattern $2.
+expect_reply() {
+  printf '%s\n' "$1" >&3
+  read -r -t 30 reply <&3 || reply='no reply'
+  [[ $reply == $2 ]] || { echo "$1 gave $reply"; exit 1; }
+}
+
+start_server() {
+  TOKENS="desk:$token" "$PROGRAM" --listen "127.0.0.1:$PORT" --ship ship.json &
+  pid=$!
+  for _ in $(seq 300); do
+    (exec 3<> "/dev/tcp/127.0.0.1/$PORT") 2> /dev/null && break
+    sleep 0.1
+  done
+  exec 3<> "/dev/tcp/127.0.0.1/$PORT"
+  expect_reply "AUTH $token" 'OK desk'
+}
+
+# Announces the cargo numbered $1, with the loading dates $2, and expects the reply $3.
+announce() {
+  kinds=(grain coal ore)
+  ports="P$(($1 % 100)) P$((($1 + 37) % 100))"
+  expect_reply "ANNOUNCE c$1 ${kinds[$1 % 3]} 1000000 $ports $2 2100-01-02T00:00:00Z" "$3"
+}
+
+write_ship > ship.json
+start_server
+for n in $(seq 198); do announce "$n" '2100-01-01 9000-01-01' "BID $n *"; done
+announce 199 '9899-12-31 9899-12-31' 'BID 199 *'
+
+# This one fits nowhere, but at most places that only shows at the end of the plan.
+announce 200 '9899-12-31 9899-12-31' 'DECLINE cargo=c200 reason=no_room'
+announce 200 '2100-01-01 9000-01-01' 'BID 200 *'
+announce 201 '2100-01-01 9000-01-01' 'DECLINE cargo=c201 reason=plan_full'
+
+kill -9 "$pid"
+wait "$pid" 2> /dev/null || true
+start_server
+for n in $(seq 200); do
+  number=$((n * 77 % 200 + 1))
+  expect_reply "AWARD $number" "OK $number awarded"
+  promises=$(sed '/^END$/q' <&3 | grep -c '^PROMISED')
+  [ "$promises" = "$n" ] || { echo "$n awards left $promises promises"; exit 1; }
+done
+
+kill "$pid"
+wait "$pid" || { echo "the server didn't exit cleanly on SIGTERM"; exit 1; }
