@@ -1,6 +1,7 @@
 // What callers ask the ship to carry, and the bids that it makes.
 import bytes { Bytes }
 import json { Json }
+import time
 
 // The name of a port, a cargo or a group. It's one word of the protocol.
 pub type Name = Text
@@ -16,6 +17,9 @@ pub Kind is Json, Bytes
 
 pub type Tonnes = Int where 1 <= it <= 1_000_000
 
+// A reply can't show a time past the year 9999, so loading has to leave room to finish before then.
+pub const horizon = time.Date { year: 9900, month: 1, day: 1 }.start_of_day()
+
 // A cargo as it was announced. Loading has to start from `earliest` to `latest`, both included, and
 // may go on after that.
 pub data Cargo {
@@ -28,7 +32,7 @@ pub data Cargo {
   latest: Moment,
   expires: Moment,  // An award has to come before this.
   group: Name? = none,
-} where earliest <= latest
+} where earliest <= latest < horizon
 
 // At most one of a group's cargoes is carried, so their bids may use the same days.
 pub fn are_alternatives(a: Cargo, b: Cargo) -> Bool { a.group is not none and a.group == b.group }

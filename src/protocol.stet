@@ -1,9 +1,6 @@
 // Parses a line into a request. README.md lists the commands.
 import time
-import ./cargo { BidNumber, Cargo, Kind, Name, Tonnes, Verdict }
-
-// A reply can't show a time past the year 9999, so loading has to leave room to finish before then.
-const horizon = time.Date { year: 9900, month: 1, day: 1 }.start_of_day()
+import ./cargo { BidNumber, Cargo, Kind, Name, Tonnes, Verdict, horizon }
 
 pub type Request = plan | announce(Cargo) | settle(Verdict, BidNumber)
 

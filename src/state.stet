@@ -19,6 +19,8 @@ AwardIndexes is store.Indexes<BidNumber, Award> {
   }
 }
 
+type Loss = Outcome where it is not :awarded
+
 data Award { cargo: Cargo, price: Int }
 
 // An open bid is only in the voyage. When it ends, it's recorded in one of the tables.
@@ -26,7 +28,7 @@ pub type State {
   saved_voyage: Voyage? = none,
   next_bid: BidNumber = 1,
   awards: store.Table<BidNumber, Award, store.InMemory, AwardIndexes> = store.Table(),
-  losses: store.Table<BidNumber, Outcome> = store.Table(),
+  losses: store.Table<BidNumber, Loss> = store.Table(),
 }
 
 pub State is store.Tables
@@ -104,6 +106,17 @@ fn State.live_bid_for(self, id: Name) -> Bid? {
 // The first verdict on a bid decides it, and any later one changes nothing. Returns how the bid
 // ended, or none if it isn't known.
 pub fn State.settle(edit self, verdict: Verdict, number: BidNumber, now: Moment) -> Outcome? {
+  spec is_open = any slot in (old self).voyage().slots {
+    slot.bid.number == number and not slot.bid.is_promised and now < slot.bid.cargo.expires
+  }
+
+  // An award in time is always accepted.
+  claim if verdict is :award and is_open { result == :awarded and @awards.has(number) }
+
+  // A late or repeated award adds nothing, and nor does any other verdict.
+  claim if verdict is not :award or not is_open { identical(@awards, old @awards) }
+  claim (result == :awarded) == @awards.has(number)
+
   @advance(now)
   place = @voyage().find_open(number) else return @outcome(number)
   match verdict {
@@ -120,27 +133,31 @@ fn State.outcome(self, number: BidNumber) -> Outcome? {
 }
 
 fn State.award(edit self, place: Size) {
+  proved require place < @voyage().slots.size
+
   bid = @voyage().slots[place].bid
   @awards.insert(bid.number, Award { cargo: bid.cargo, price: bid.price })
   withdrawn = @voyage().promise(place)
-  for number in withdrawn { @record_loss(number, :withdrawn) }
+  for number in withdrawn { record_loss(edit @losses, number, :withdrawn) }
 }
 
-fn State.lose(edit self, place: Size, outcome: Outcome) {
+fn State.lose(edit self, place: Size, loss: Loss) {
+  proved require place < @voyage().slots.size and not @voyage().slots[place].bid.is_promised
+
   number = @voyage().drop_open(place)
-  @record_loss(number, outcome)
+  record_loss(edit @losses, number, loss)
 }
 
 fn State.advance(edit self, now: Moment) {
   expired = @voyage().advance(now)
-  for number in expired { @record_loss(number, :expired) }
+  for number in expired { record_loss(edit @losses, number, :expired) }
 }
 
 // The oldest is forgotten first, so that the bid that has just ended can always be reported.
-fn State.record_loss(edit self, number: BidNumber, outcome: Outcome) {
-  if @losses.size() >= max_losses {
-    for oldest in @losses.all().limit(1).keys() { @losses.remove(oldest) }
+fn record_loss(edit losses: store.Table<BidNumber, Loss>, number: BidNumber, loss: Loss) {
+  if losses.size() >= max_losses {
+    for oldest in losses.all().limit(1).keys() { losses.remove(oldest) }
   }
 
-  @losses.insert(number, outcome)
+  losses.insert(number, loss)
 }

@@ -30,7 +30,7 @@ test "a cargo that was delivered long ago isn't promised again" {
 
 test "only the oldest losses are forgotten, and their awards are still refused" {
   var state = commissioned()
-  for number in 1..=max_losses + 1 { state.record_loss(number, :rejected) }
+  for number in 1..=max_losses + 1 { record_loss(edit state.losses, number, :rejected) }
 
   expect state.losses.size() == max_losses
   expect state.settle(:award, 1, day(1)) is none

@@ -18,6 +18,31 @@ pub type Voyage {
   pub readonly position: Position,  // This is after the cargo that's under way.
   pub readonly slots: List<Slot> = [],
 }
+  // Every bid can be honored, whichever of the open ones are won.
+  // allow(slow-guard): It's only read from our own store, and has at most `max_bids` slots.
+  claim worst_case.is_safe(@ship, @position, @slots)
+  // allow(slow-guard): as above
+  claim promises_have_no_alternatives(@slots)
+  // A promise only leaves the plan when the ship sets out on it.
+  claim every method except [advance, set_out] {
+    every slot in old @slots {
+      if slot.bid.is_promised { holds(@slots, slot.bid) }
+    }
+  }
+
+spec fn promises_have_no_alternatives(slots: [Slot]) -> Bool {
+  every a in 0..slots.size {
+    every b in 0..slots.size {
+      if a != b and slots[a].bid.is_promised {
+        not are_alternatives(slots[a].bid.cargo, slots[b].bid.cargo)
+      }
+    }
+  }
+}
+
+pub spec fn holds(slots: [Slot], bid: Bid) -> Bool {
+  any slot in slots { slot.bid == bid }
+}
 
 pub Voyage is Json, Bytes
 
@@ -41,6 +66,12 @@ pub fn Voyage.refit(edit self, ship: Ship) fails CannotRefit {
 
 // Adds an open bid for the cargo, and returns it.
 pub fn Voyage.offer(edit self, costs: Costs, number: BidNumber, cargo: Cargo) -> Bid fails Decline {
+  claim if succeeds {
+    holds(@slots, result) and result.cargo == cargo and result.number == number
+  }
+
+  claim every slot in old @slots { holds(@slots, slot.bid) }
+
   if cargo.tonnes > @ship.capacity_tonnes { fail Decline.too_heavy }
   if @ship.carriage(cargo) is none { fail Decline.no_route }
   if @slots.size >= max_bids { fail Decline.plan_full }
@@ -64,10 +95,26 @@ pub fn Voyage.find_open(self, number: BidNumber) -> Size? {
 // Turns an open bid into a promise, and returns its alternatives, which are withdrawn. There's
 // nothing to check, since its slot has kept room for it.
 pub fn Voyage.promise(edit self, place: Size) -> List<BidNumber> {
-  require place < @slots.size
+  proved require place < @slots.size
+  claim holds(@slots, Bid { ..(old @slots)[place].bid, is_promised: true })
 
+  // Only an alternative is lost by it.
+  claim every at, slot in old @slots {
+    at == place
+      or holds(@slots, slot.bid)
+      or are_alternatives(slot.bid.cargo, (old @slots)[place].bid.cargo)
+  }
+
+  spec before = @slots
   var withdrawn = List<BidNumber>(), won = place
   while @find_alternative(won) is some(other) {
+    invariant won < @slots.size and @slots[won] == before[place]
+    invariant every at, slot in before {
+      at == place
+        or (any kept in 0..@slots.size { kept != won and @slots[kept].bid == slot.bid })
+        or (not slot.bid.is_promised and are_alternatives(slot.bid.cargo, before[place].bid.cargo))
+    }
+
     withdrawn.push(@drop_open(other))
     if other < won { won -= 1 }
   }
@@ -78,6 +125,14 @@ pub fn Voyage.promise(edit self, place: Size) -> List<BidNumber> {
 
 fn Voyage.find_alternative(self, place: Size) -> Size? {
   require place < @slots.size
+  claim match result {
+    some(found) => found < @slots.size
+      and found != place
+      and are_alternatives(@slots[found].bid.cargo, @slots[place].bid.cargo)
+    none => every at in 0..@slots.size {
+      at == place or not are_alternatives(@slots[at].bid.cargo, @slots[place].bid.cargo)
+    }
+  }
 
   for other, slot in @slots {
     if other != place and are_alternatives(slot.bid.cargo, @slots[place].bid.cargo) { return other }
@@ -87,7 +142,8 @@ fn Voyage.find_alternative(self, place: Size) -> Size? {
 }
 
 pub fn Voyage.drop_open(edit self, place: Size) -> BidNumber {
-  require place < @slots.size and not @slots[place].bid.is_promised
+  proved require place < @slots.size and not @slots[place].bid.is_promised
+  claim @slots == (old @slots)[..place] + (old @slots)[place + 1..]
 
   @slots.remove(place).bid.number
 }
@@ -97,20 +153,39 @@ pub fn Voyage.drop_open(edit self, place: Size) -> BidNumber {
 // Brings the plan up to `now`, and returns the bids that have expired. The outcome is the same
 // whether this is called often or seldom, so it needs no timer.
 pub fn Voyage.advance(edit self, now: Moment) -> List<BidNumber> {
+  // An open bid is dropped exactly when its time is up.
+  claim every slot in @slots { slot.bid.is_promised or now < slot.bid.cargo.expires }
+  claim every slot in old @slots {
+    if not slot.bid.is_promised and now < slot.bid.cargo.expires { holds(@slots, slot.bid) }
+  }
+
+  claim every slot in @slots { holds(old @slots, slot.bid) }
+
   var expired = List<BidNumber>()
   while not @slots.is_empty() {
+    invariant every slot in old @slots {
+      if not slot.bid.is_promised and now < slot.bid.cargo.expires { holds(@slots, slot.bid) }
+    }
+
+    invariant every slot in @slots { holds(old @slots, slot.bid) }
+
+    if now < @next_event() { break }
     if @slots[0].bid.is_promised {
-      if not @set_out_if_due(now) { break }
+      @set_out()
     } else {
-      expires = @slots[0].bid.cargo.expires
-      if now < expires { break }
-      @wait_until(expires)
+      @wait_until(@next_event())
       expired.push(@drop_open(0))
     }
   }
 
   @wait_until(now)
   while @slots.find_where(slot => slot.bid.has_expired(now)) is some(place) {
+    invariant every slot in old @slots {
+      if not slot.bid.is_promised and now < slot.bid.cargo.expires { holds(@slots, slot.bid) }
+    }
+
+    invariant every slot in @slots { holds(old @slots, slot.bid) }
+
     expired.push(@drop_open(place))
   }
 
@@ -118,14 +193,38 @@ pub fn Voyage.advance(edit self, now: Moment) -> List<BidNumber> {
   expired
 }
 
-fn Voyage.set_out_if_due(edit self, now: Moment) -> Bool {
-  next = timetable.passage(@ship, @position, @slots[0].bid) else panic("every promise has a route")
-  if now < next.starts_at { return false }
+// When the first bid expires, or the ship has to set out for it if it's a promise.
+fn Voyage.next_event(self) -> Moment {
+  require not @slots.is_empty()
 
+  if @slots[0].bid.is_promised { @next_passage().starts_at } else { @slots[0].bid.cargo.expires }
+}
+
+fn Voyage.next_passage(self) -> Passage {
+  proved require not @slots.is_empty()
+  claim never panics
+
+  timetable.passage(@ship, @position, @slots[0].bid) else panic("every bid has a route")
+}
+
+fn Voyage.set_out(edit self) {
+  proved require not @slots.is_empty() and @slots[0].bid.is_promised
+  claim @slots == (old @slots)[1..]
+
+  // The ship never starts before it's free, and it always loads within the cargo's dates.
+  claim @under_way is some(passage)
+    and passage.bid == (old @slots)[0].bid
+    and passage.starts_at >= (old @position).free_at
+    and passage.bid.cargo.earliest <= passage.loads_at <= passage.bid.cargo.latest
+
+  next = @next_passage()
   _ = @slots.remove(0)
   @position = next.end()
   @under_way = next
-  true
 }
 
-fn Voyage.wait_until(edit self, time: Moment) { @position.free_at = max(@position.free_at, time) }
+fn Voyage.wait_until(edit self, time: Moment) {
+  proved require @slots.is_empty() or time <= @next_event()
+
+  @position.free_at = max(@position.free_at, time)
+}

@@ -25,10 +25,57 @@ pub fn Slot.end(self) -> Position {
   Position { port: @bid.cargo.to, last_cargo: @bid.cargo.kind, free_at: @free_by }
 }
 
+// Whichever cargo the ship last carried, it gets to each slot's cargo by that slot's times, and
+// those are within the cargo's dates.
+pub spec fn is_safe(ship: Ship, position: Position, slots: [Slot]) -> Bool {
+  every at in 0..slots.size { is_safe_at(ship, position, slots, at) }
+}
+
+pub spec fn is_safe_at(ship: Ship, position: Position, slots: [Slot], at: Int) -> Bool {
+  0 <= at < slots.size
+    and keeps_dates(ship, slots[at])
+    and (every ahead in 0..=at {
+      slots[ahead].bid.is_promised or slots[ahead].bid.cargo.expires <= slots[at].decided_by
+    })
+    and (not are_all_open(slots, 0, at) or reaches(ship, position, slots[at]))
+    and every last in 0..at {
+      if are_all_open(slots, last + 1, at)
+          and not are_alternatives(slots[last].bid.cargo, slots[at].bid.cargo) {
+        reaches(ship, slots[last].end(), slots[at])
+      }
+    }
+}
+
+pub spec fn are_all_open(slots: [Slot], from: Int, to: Int) -> Bool {
+  every at in 0..slots.size {
+    if from <= at < to { not slots[at].bid.is_promised }
+  }
+}
+
+pub spec fn keeps_dates(ship: Ship, slot: Slot) -> Bool {
+  slot.bid.cargo.earliest <= slot.loads_by <= slot.bid.cargo.latest
+    and ship.carriage(slot.bid.cargo) is some(carriage)
+    and slot.loads_by + carriage.total() <= slot.free_by
+}
+
+pub spec fn reaches(ship: Ship, from: Position, slot: Slot) -> Bool {
+  ship.approach(from.port, from.last_cargo, slot.bid.cargo) is some(approach)
+    and max(from.free_at, slot.decided_by) + approach.total() <= slot.loads_by
+}
+
 // Returns a slot for each bid, in the same order, or none if one of them could miss its dates.
 pub fn fit(ship: Ship, position: Position, bids: [Bid]) -> List<Slot>? {
+  claim if result is some(fitted) { is_safe(ship, position, fitted) }
+  claim if result is some(fitted) {
+    fitted.size == bids.size and every at in 0..bids.size { fitted[at].bid == bids[at] }
+  }
+
   var slots = List<Slot>(), decided_by = position.free_at
-  for bid in bids {
+  for at, bid in bids {
+    invariant slots.size == at and every done in 0..at { slots[done].bid == bids[done] }
+    invariant every slot in slots { slot.bid.is_promised or slot.bid.cargo.expires <= decided_by }
+    invariant is_safe(ship, position, slots)
+
     if not bid.is_promised { decided_by = max(decided_by, bid.cargo.expires) }
     loads_by = try latest_loading(ship, position, slots, bid.cargo, decided_by)
     if loads_by > bid.cargo.latest { return none }
@@ -47,8 +94,29 @@ fn latest_loading(
   cargo: Cargo,
   decided_by: Moment,
 ) -> Moment? {
+  claim if result is some(time) { cargo.earliest <= time }
+  claim if result is some(time) and are_all_open(ahead, 0, ahead.size) {
+    arrival(ship, position, cargo, decided_by) is some(arrives) and arrives <= time
+  }
+
+  claim if result is some(time) {
+    every last in 0..ahead.size {
+      if are_all_open(ahead, last + 1, ahead.size)
+          and not are_alternatives(ahead[last].bid.cargo, cargo) {
+        arrival(ship, ahead[last].end(), cargo, decided_by) is some(arrives) and arrives <= time
+      }
+    }
+  }
+
   var loads_by = cargo.earliest
-  for slot in reverse ahead {
+  for at, slot in reverse ahead {
+    invariant cargo.earliest <= loads_by
+    invariant every last in at..ahead.size {
+      are_alternatives(ahead[last].bid.cargo, cargo)
+        or (arrival(ship, ahead[last].end(), cargo, decided_by) is some(arrives)
+          and arrives <= loads_by)
+    }
+
     if not are_alternatives(slot.bid.cargo, cargo) {
       loads_by = max(loads_by, try arrival(ship, slot.end(), cargo, decided_by))
     }
