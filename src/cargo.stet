@@ -42,6 +42,8 @@ pub type BidNumber = Int where it >= 1
 // A bid that's open, or that has been awarded and so is a promise. The price is in dollars.
 pub data Bid { number: BidNumber, cargo: Cargo, price: Int, is_promised: Bool = false }
 
+pub spec fn Bid.is_open(self, now: Moment) -> Bool { not @is_promised and now < @cargo.expires }
+
 pub fn Bid.has_expired(self, now: Moment) -> Bool { not @is_promised and @cargo.expires <= now }
 
 // Why the agent makes no bid. The caller is told the case's name.

@@ -4,7 +4,7 @@ import server/store
 import ./cargo { Bid, BidNumber, Cargo, Decline, Name, Outcome, Verdict }
 import ./pricing { Costs }
 import ./ship { Position, Ship }
-import ./voyage { CannotRefit, Voyage }
+import ./voyage { CannotRefit, Voyage, holds }
 
 // An award for a lost bid that's older than these is still refused, but without the reason.
 const max_losses = 100_000
@@ -107,7 +107,7 @@ fn State.live_bid_for(self, id: Name) -> Bid? {
 // ended, or none if it isn't known.
 pub fn State.settle(edit self, verdict: Verdict, number: BidNumber, now: Moment) -> Outcome? {
   spec is_open = any slot in (old self).voyage().slots {
-    slot.bid.number == number and not slot.bid.is_promised and now < slot.bid.cargo.expires
+    slot.bid.number == number and slot.bid.is_open(now)
   }
 
   // An award in time is always accepted.
@@ -116,6 +116,16 @@ pub fn State.settle(edit self, verdict: Verdict, number: BidNumber, now: Moment)
   // A late or repeated award adds nothing, and nor does any other verdict.
   claim if verdict is not :award or not is_open { identical(@awards, old @awards) }
   claim (result == :awarded) == @awards.has(number)
+  claim if verdict is :award and is_open {
+    any slot in @voyage().slots { slot.bid.number == number and slot.bid.is_promised }
+  }
+
+  // Every other bid that's in time stays open, unless it's in a group.
+  claim every slot in (old self).voyage().slots {
+    if slot.bid.is_open(now) and slot.bid.number != number and slot.bid.cargo.group is none {
+      holds(@voyage().slots, slot.bid)
+    }
+  }
 
   @advance(now)
   place = @voyage().find_open(number) else return @outcome(number)

@@ -17,6 +17,14 @@ pub fn Passage.end(self) -> Position {
 
 // Returns none if the ship can't get to the cargo, or can't carry it. It may be late.
 pub fn passage(ship: Ship, from: Position, bid: Bid) -> Passage? {
+  // A passage leaves time for all of its work.
+  claim if result is some(made) {
+    ship.approach(from.port, from.last_cargo, bid.cargo) is some(before_loading)
+      and ship.carriage(bid.cargo) is some(after_loading)
+      and from.free_at + before_loading.total() <= made.loads_at
+      and made.loads_at + after_loading.total() == made.free_at
+  }
+
   approach = (try ship.approach(from.port, from.last_cargo, bid.cargo)).total()
   loads_at = max(from.free_at + approach, bid.cargo.earliest)
   free_at = loads_at + (try ship.carriage(bid.cargo)).total()

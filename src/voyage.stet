@@ -40,6 +40,8 @@ spec fn promises_have_no_alternatives(slots: [Slot]) -> Bool {
   }
 }
 
+spec fn count_promises(slots: [Slot]) -> Int { slots.count(slot => slot.bid.is_promised) }
+
 pub spec fn holds(slots: [Slot], bid: Bid) -> Bool {
   any slot in slots { slot.bid == bid }
 }
@@ -154,17 +156,21 @@ pub fn Voyage.drop_open(edit self, place: Size) -> BidNumber {
 // whether this is called often or seldom, so it needs no timer.
 pub fn Voyage.advance(edit self, now: Moment) -> List<BidNumber> {
   // An open bid is dropped exactly when its time is up.
-  claim every slot in @slots { slot.bid.is_promised or now < slot.bid.cargo.expires }
+  claim every slot in @slots { slot.bid.is_promised or slot.bid.is_open(now) }
   claim every slot in old @slots {
-    if not slot.bid.is_promised and now < slot.bid.cargo.expires { holds(@slots, slot.bid) }
+    if slot.bid.is_open(now) { holds(@slots, slot.bid) }
   }
 
   claim every slot in @slots { holds(old @slots, slot.bid) }
 
+  // A promise only leaves by `set_out`.
+  claim count_promises(@slots) + Voyage.set_out.calls.size == count_promises(old @slots)
+
   var expired = List<BidNumber>()
   while not @slots.is_empty() {
+    invariant count_promises(@slots) + Voyage.set_out.calls.size == count_promises(old @slots)
     invariant every slot in old @slots {
-      if not slot.bid.is_promised and now < slot.bid.cargo.expires { holds(@slots, slot.bid) }
+      if slot.bid.is_open(now) { holds(@slots, slot.bid) }
     }
 
     invariant every slot in @slots { holds(old @slots, slot.bid) }
@@ -180,8 +186,9 @@ pub fn Voyage.advance(edit self, now: Moment) -> List<BidNumber> {
 
   @wait_until(now)
   while @slots.find_where(slot => slot.bid.has_expired(now)) is some(place) {
+    invariant count_promises(@slots) + Voyage.set_out.calls.size == count_promises(old @slots)
     invariant every slot in old @slots {
-      if not slot.bid.is_promised and now < slot.bid.cargo.expires { holds(@slots, slot.bid) }
+      if slot.bid.is_open(now) { holds(@slots, slot.bid) }
     }
 
     invariant every slot in @slots { holds(old @slots, slot.bid) }
@@ -214,6 +221,7 @@ fn Voyage.set_out(edit self) {
   // The ship never starts before it's free, and it always loads within the cargo's dates.
   claim @under_way is some(passage)
     and passage.bid == (old @slots)[0].bid
+    and @position == passage.end()
     and passage.starts_at >= (old @position).free_at
     and passage.bid.cargo.earliest <= passage.loads_at <= passage.bid.cargo.latest
 
