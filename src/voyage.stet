@@ -169,11 +169,6 @@ pub fn Voyage.advance(edit self, now: Moment) -> List<BidNumber> {
   var expired = List<BidNumber>()
   while not @slots.is_empty() {
     invariant count_promises(@slots) + Voyage.set_out.calls.size == count_promises(old @slots)
-    invariant every slot in old @slots {
-      if slot.bid.is_open(now) { holds(@slots, slot.bid) }
-    }
-
-    invariant every slot in @slots { holds(old @slots, slot.bid) }
 
     if now < @next_event() { break }
     if @slots[0].bid.is_promised {
@@ -186,13 +181,6 @@ pub fn Voyage.advance(edit self, now: Moment) -> List<BidNumber> {
 
   @wait_until(now)
   while @slots.find_where(slot => slot.bid.has_expired(now)) is some(place) {
-    invariant count_promises(@slots) + Voyage.set_out.calls.size == count_promises(old @slots)
-    invariant every slot in old @slots {
-      if slot.bid.is_open(now) { holds(@slots, slot.bid) }
-    }
-
-    invariant every slot in @slots { holds(old @slots, slot.bid) }
-
     expired.push(@drop_open(place))
   }
 

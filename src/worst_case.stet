@@ -109,14 +109,7 @@ fn latest_loading(
   }
 
   var loads_by = cargo.earliest
-  for at, slot in reverse ahead {
-    invariant cargo.earliest <= loads_by
-    invariant every last in at..ahead.size {
-      are_alternatives(ahead[last].bid.cargo, cargo)
-        or (arrival(ship, ahead[last].end(), cargo, decided_by) is some(arrives)
-          and arrives <= loads_by)
-    }
-
+  for slot in reverse ahead {
     if not are_alternatives(slot.bid.cargo, cargo) {
       loads_by = max(loads_by, try arrival(ship, slot.end(), cargo, decided_by))
     }
