@@ -1,3 +1,4 @@
+import server/saved_state { fake_tx, run_rules }
 import ./samples { costs, day }
 
 fn commissioned() -> State {
@@ -45,4 +46,22 @@ test "a group stays won after its cargo has left the plan" {
 
   later = Cargo { ..ore, id: "later", earliest: day(60), latest: day(60), expires: day(51) }
   expect state.announce(costs, later, day(50)) fails :group_won
+}
+
+test "the store refuses a late award, and the loss of an award" {
+  var open = commissioned()
+  _ = open.announce(costs, samples.cargo("ore", :ore, "B", "C", 8, 9), day(1))
+  var awarded = copy open
+  expect awarded.settle(:award, 1, day(1)) == :awarded
+
+  expect keeps_rules(open, awarded, day(2) - 1ms)
+  expect not keeps_rules(open, awarded, day(2))
+  expect not keeps_rules(commissioned(), awarded, day(1))
+  expect not keeps_rules(awarded, open, day(1))
+}
+
+fn keeps_rules(before: State, after: State, now: Moment) -> Bool {
+  var tx = fake_tx("", now)
+  run_rules(before, after, edit tx)
+  tx.broken_rule is none
 }
