@@ -43,6 +43,11 @@ fn main() {
 }
 
 fn commission(file: ShipFile) {
+  // The start is saved for good, so a misspelled port would leave the ship unable to bid.
+  if not file.ship.has_routes_from(file.start.port) {
+    fail config.exit_error(2, "the ship's start port has no routes in \"miles\"")
+  }
+
   database.change(
     rules.no_caller(),
     (state, tx) => state.commission(file.ship, file.start, tx.now),

@@ -189,6 +189,14 @@ test "new figures for the ship are taken up, unless they could break a bid" {
   })
 }
 
+test "a start port that has no routes is refused" {
+  with_server(() => {
+    write_file("typo.json", ship_file().replace(`"port":"A"`, `"port":"a"`))
+    refused = run_command("--listen 127.0.0.1:8091 --ship typo.json --data other")
+    expect refused.exit_code == 2 and refused.stderr.contains("has no routes")
+  })
+}
+
 test "a line that isn't a command closes the connection, and the lines after it aren't run" {
   with_server(() => {
     reply = write_bytes("stranger", "AUTH {token}\nAWARD\nHELLO\nPLAN\n", 1s)

@@ -45,6 +45,10 @@ pub data Carriage { in_port: Duration, sailing: Duration }
 
 pub fn Carriage.total(self) -> Duration { @in_port + @sailing }
 
+pub fn Ship.has_routes_from(self, port: Name) -> Bool {
+  @miles.any((from, routes) => routes.has(port) or (from == port and not routes.is_empty()))
+}
+
 // Returns none if there's no route.
 pub fn Ship.approach(self, port: Name, last_cargo: Kind?, next: Cargo) -> Approach? {
   sailing = try @sailing_time(port, next.from, @empty_knots)
