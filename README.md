@@ -68,4 +68,4 @@ All of this takes the ship's sailing, cleaning and handling times as given. Work
 
 **Checked at each change,** which isn't saved otherwise: no cargo or group is awarded twice, an award is never changed or removed, and only an open bid is awarded, before it expires.
 
-**Only tested:** prices, that the place is the cheapest, and that the agent doesn't decline what it could take. Those are compared with a model that tries every combination. Parsing, the replies and the times that they show, passing the right clock to the rules, and surviving crashes and disk faults are tested too. With a full plan of 200 bids and 100 ports, the slowest announcement that we found takes about 0.1 s.
+**Only tested:** prices, that the place is the cheapest, and that the agent doesn't decline what it could take. Those are compared with a model that tries every combination. Parsing, the replies and the times that they show, passing the right clock to the rules, and keeping the plan through restarts, crashes and disk faults are tested too. With a full plan of 200 bids and 100 ports, the slowest announcement that we found takes about 0.1 s.

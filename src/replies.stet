@@ -47,7 +47,8 @@ pub fn plan(voyage: Voyage) -> Text {
 
 fn terms(made: Bid) -> Text {
   cargo = made.cargo
-  "{made.number} cargo={cargo.id} kind={cargo.kind.name} from={cargo.from} to={cargo.to} price={made.price}"
+  route = "from={cargo.from} to={cargo.to}"
+  "{made.number} cargo={cargo.id} kind={cargo.kind.name} {route} price={made.price}"
 }
 
 fn times(passage: Passage) -> Text {

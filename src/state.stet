@@ -1,7 +1,7 @@
 // The saved data, and what each message does to it. Nothing here waits or reads the clock.
 import server/saved_state
 import server/store
-import ./cargo { Bid, BidNumber, Cargo, Decline, Name, Outcome, Verdict }
+import ./cargo { Bid, BidNumber, Cargo, Decline, Name, Outcome, Verdict, are_alternatives }
 import ./pricing { Costs }
 import ./ship { Position, Ship }
 import ./voyage { CannotRefit, Voyage, holds }
@@ -120,10 +120,13 @@ pub fn State.settle(edit self, verdict: Verdict, number: BidNumber, now: Moment)
     any slot in @voyage().slots { slot.bid.number == number and slot.bid.is_promised }
   }
 
-  // Every other bid that's in time stays open, unless it's in a group.
+  // Every other bid that's in time stays open, unless it's an alternative to this one.
   claim every slot in (old self).voyage().slots {
-    if slot.bid.is_open(now) and slot.bid.number != number and slot.bid.cargo.group is none {
+    if slot.bid.is_open(now) and slot.bid.number != number {
       holds(@voyage().slots, slot.bid)
+        or (verdict is :award and any won in (old self).voyage().slots {
+          won.bid.number == number and are_alternatives(slot.bid.cargo, won.bid.cargo)
+        })
     }
   }
 

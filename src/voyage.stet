@@ -205,6 +205,7 @@ fn Voyage.next_passage(self) -> Passage {
 fn Voyage.set_out(edit self) {
   proved require not @slots.is_empty() and @slots[0].bid.is_promised
   claim @slots == (old @slots)[1..]
+  claim @under_way == timetable.passage(@ship, old @position, (old @slots)[0].bid)
 
   // The ship never starts before it's free, and it always loads within the cargo's dates.
   claim @under_way is some(passage)
