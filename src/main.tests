@@ -2,7 +2,7 @@
 import tasks
 import server/scenarios {
   checkpoint, set_disk_fault, run_command, close, write_bytes_until, move_clock, power_loss,
-  send_sigterm, start, write_bytes, write_file,
+  send_sigterm, start, wait, write_bytes, write_file,
 }
 import ./samples { day }
 
@@ -214,6 +214,28 @@ test "a caller without a token can do nothing" {
     expect reply.bytes() == "ERR unauthorized\n"
     expect reply.is_closed()
     expect send("a", "PLAN").contains("OPEN 1 ")
+  })
+}
+
+test "a connection is closed after an hour of silence, or a minute if it hasn't signed in" {
+  (greeting, allowed) = each(("AUTH {token}\n", 1h), ("", 1m))
+  with_server(() => {
+    _ = write_bytes("a", greeting, 1s)
+    wait(allowed - 5s, jumps: 10)
+    expect not write_bytes("a", "", 1s).is_closed()
+
+    wait(10s)
+    expect write_bytes("a", "", 1s).is_closed()
+  })
+}
+
+test "each request starts the hour of silence again" {
+  with_server(() => {
+    expect write_bytes("a", "AUTH {token}\n", 1s).bytes() == "OK desk\n"
+    for _ in 0..3 {
+      wait(59m, jumps: 10)
+      expect write_bytes("a", "PLAN\n", 1s).bytes() == "{empty_plan}\n"
+    }
   })
 }
 

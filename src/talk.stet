@@ -5,11 +5,12 @@ import server/auth_throttle
 import server/config
 import server/listener
 import server/rules
+import server/saved_state
 import ./cargo { Decline }
 import ./pricing { Costs }
 import ./protocol { BadRequest }
 import ./replies
-import ./state { database }
+import ./state { State, database }
 
 const max_line_size = 1_024
 
@@ -56,6 +57,9 @@ pub fn handle_connection(
 }
 
 fn respond(request: protocol.Request, costs: Costs) -> Text {
+  // A verdict isn't turned away because memory or the disk is nearly full.
+  claim before State.settle(_, _, _, _) { saved_state.Tx.allow_when_full called }
+
   match request {
     :plan => replies.plan(database.state().voyage_at(Clock.now()))
     :announce(cargo) => {
