@@ -20,7 +20,7 @@
 - The ship doesn't set out for a cargo while its bid, or one ahead of it, is open. So a late expiry can get a cargo declined, and an expiry after its last loading date always does.
 - A price compares the promised cargoes with and without the new one, as if it were awarded at once. Other open bids don't affect it, except by ruling out places. It counts waiting up to the last cargo's loading, is rounded up to a dollar, and never changes afterward.
 - Bids keep their order. Of equally cheap places, a new one takes the last.
-- With alternatives in the plan, the agent may decline a cargo, or pass over a place, that trying every combination would allow. It never errs the other way.
+- The agent knows that a cargo never comes straight after its alternative, but it leaves room for both if a third cargo could come between them. So with alternatives in the plan, it may decline a cargo, or pass over a place, that trying every combination would allow. It never errs the other way.
 - A group that has been won stays won, so its name can't be used again.
 - A cargo whose bid was lost can be announced again, and gets a new number. A decline isn't remembered.
 - A verdict on a number that hasn't been given out is refused as `unknown`, and isn't remembered.

@@ -1,6 +1,6 @@
 // Runs random auctions through the real agent and the model side by side.
 import random
-import ./cargo { Cargo, Decline, Kind, Name, Verdict }
+import ./cargo { Bid, Cargo, Decline, Kind, Name, Verdict }
 import ./model { Job, Model }
 import ./samples
 import ./state { State }
@@ -17,7 +17,13 @@ const routes: List<(Text, Text)> = [
   ("D", "C"),
 ]
 
-data Auction { real: State, model: Model = Model {}, bids: Int = 0, declines: Int = 0 }
+data Auction {
+  real: State,
+  model: Model = Model {},
+  bids: Int = 0,
+  crowded_bids: Int = 0,  // those made beside an alternative, in a plan of more than three
+  declines: Int = 0,
+}
 
 // Times are multiples of 12 hours, as the ship's are, so there are many ties.
 fn Auction.draw_job(self, edit rng: random.Rng, has_groups: Bool) -> Job {
@@ -54,25 +60,16 @@ fn Auction.announce(edit self, job: Job) {
     return
   }
 
-  prices = @model.prices(job)
-  cheapest = prices.filter_map(price => price).min()
-
-  // With three bids or more in a row, the agent may be more careful than it need be about two that
-  // are alternatives. Otherwise it has to match the model exactly.
-  groups = (@model.jobs + [job]).filter_map(other => other.group)
-  is_exact = Set.of(groups).size == groups.size or @model.jobs.size < 2
-
-  bid = @real.announce(samples.costs, cargo, now) catch reason {
-    expect reason is :no_room and (cheapest is none or not is_exact)
+  is_crowded = @model.jobs.size > 3 and @model.has_open_alternative(job)
+  price = @model.bid(job) else {
+    expect @real.announce(samples.costs, cargo, now) fails :no_room
     @declines += 1
     return
   }
 
-  place = @real.voyage_at(now).find_open(job.number) else panic("the bid isn't in the plan")
-  expect prices[place] == bid.price
-  expect bid.price == cheapest or not is_exact
-  @model.jobs.insert(place, job)
+  expect @real.announce(samples.costs, cargo, now) == Bid { number: job.number, cargo, price }
   @bids += 1
+  if is_crowded { @crowded_bids += 1 }
 }
 
 fn Auction.settle(edit self, verdict: Verdict, number: Int) {
@@ -123,4 +120,9 @@ test "the agent agrees with the model" {
   expect auctions.sum(auction => auction.bids) > 2_000
   expect auctions.sum(auction => auction.declines) > 2_000
   expect auctions.sum(auction => auction.model.carried) > 1_000
+  if has_groups { expect auctions.sum(auction => auction.crowded_bids) > 200 }
+}
+
+test "the agent agrees with the model on other seeds" (seed: u32, has_groups: Bool) {
+  _ = run_auction(seed, has_groups)
 }

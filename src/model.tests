@@ -44,7 +44,7 @@ fn cleaning(last: Str, next: Str) -> Int {
 
 fn conflict(a: Job, b: Job) -> Bool { a.number != b.number and a.group is some(g) and b.group == g }
 
-data Trip { starts: Int, end: Spot, cost_in_24ths: Int }
+data Trip { starts: Int, loads: Int, end: Spot, cost_in_24ths: Int }
 
 // Returns none if the ship can't load the job in time.
 fn trip(spot: Spot, job: Job) -> Trip? {
@@ -56,6 +56,7 @@ fn trip(spot: Spot, job: Job) -> Trip? {
   if loads > job.latest { return none }
   Trip {
     starts: spot.free + idle,
+    loads,
     end: Spot { port: job.to, kind: job.kind, free: loads + 24 + laden },
     cost_in_24ths: idle + 10 * clean + 100 * empty + 1_000 * laden + 10_000 * 24,
   }
@@ -70,6 +71,19 @@ fn can_honor(spot: Spot, jobs: [Job], won: [Job]) -> Bool {
   trip(held, job) is some(made) and can_honor(made.end, jobs[1..], won + [job])
 }
 
+// The agent is more careful than `can_honor`, as NOTES.md says: it only rules out a job straight
+// after its alternative. Returns each job's number with each time that it might then load, or none
+// if one could be late.
+fn careful_loadings(spot: Spot, jobs: [Job], last: Job?) -> List<(Int, Int)>? {
+  job = jobs.first() else return []
+  held = if job.is_won { spot } else { Spot { ..spot, free: max(spot.free, job.expires) } }
+  var found = List<(Int, Int)>()
+  if not job.is_won { found += try careful_loadings(held, jobs[1..], last) }
+  if last is some(other) and conflict(other, job) { return found }
+  made = try trip(held, job)
+  found + [(job.number, made.loads)] + try careful_loadings(made.end, jobs[1..], job)
+}
+
 fn cost_in_24ths(spot: Spot, jobs: [Job]) -> Int {
   job = jobs.first() else return 0
   if not job.is_won { return cost_in_24ths(spot, jobs[1..]) }
@@ -77,17 +91,34 @@ fn cost_in_24ths(spot: Spot, jobs: [Job]) -> Int {
   made.cost_in_24ths + cost_in_24ths(made.end, jobs[1..])
 }
 
+pub fn Model.has_open_alternative(self, job: Job) -> Bool {
+  @jobs.any(other => conflict(other, job))
+}
+
 pub fn Model.has_won_alternative(self, job: Job) -> Bool { @awarded.any(won => conflict(won, job)) }
 
-// Returns the job's price at each place, or none where some combination couldn't be honored.
-pub fn Model.prices(self, job: Job) -> List<Int?> {
-  List.filled_by(@jobs.size + 1, place => {
+// Puts the job at the last of the cheapest places and returns its price, or none if it's declined.
+pub fn Model.bid(edit self, job: Job) -> Int? {
+  var offers = List<(Int, List<Job>)>()
+  for place in reverse 0..=@jobs.size {
     var jobs = copy @jobs
     jobs.insert(place, job)
-    if not can_honor(@spot, jobs, []) { return none }
-    jobs[place].is_won = true
-    some((cost_in_24ths(@spot, jobs) - cost_in_24ths(@spot, @jobs)).ceil_div(24))
-  })
+    is_possible = can_honor(@spot, jobs, [])
+    is_allowed = careful_loadings(@spot, jobs, none) is not none
+
+    // Being careful never lets in a bid that can't be honored, and only matters with alternatives.
+    has_alternatives = jobs.any(a => jobs.any(b => conflict(a, b)))
+    expect is_allowed == is_possible or (is_possible and has_alternatives and jobs.size >= 3)
+    if not is_allowed { continue }
+
+    var won = copy jobs
+    won[place].is_won = true
+    offers.push(((cost_in_24ths(@spot, won) - cost_in_24ths(@spot, @jobs)).ceil_div(24), jobs))
+  }
+
+  (price, jobs) = try offers.min_by(offer => offer.0)
+  @jobs = jobs
+  price
 }
 
 pub fn Model.settle(edit self, number: Int, outcome: Str) {

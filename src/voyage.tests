@@ -64,3 +64,11 @@ test "alternatives share their days, and an award withdraws the others of its gr
   expect voyage.bids().map(bid => (bid.number, bid.is_promised)) == [(2, true), (4, false)]
   expect voyage.offer(samples.costs, 5, coal) fails :group_won
 }
+
+test "forty alternatives can bid for the same days, and any of them can be won" {
+  coal = Cargo { ..samples.cargo("coal", :coal, "B", "C", 5, 6), group: "g" }
+  var voyage = with_bids(List.filled_by(40, index => Cargo { ..coal, id: "c{index}" }))
+  place = each(0, 17, 39)
+  expect voyage.promise(place).size == 39
+  expect voyage.bids().map(bid => (bid.number, bid.is_promised)) == [(place + 1, true)]
+}
