@@ -1,7 +1,9 @@
 // Runs random auctions through the real agent and the model side by side.
 import random
+import time
 import ./cargo { Bid, Cargo, Decline, Kind, Name, Verdict }
-import ./model { Job, Model }
+import ./model { Job, Model, Trip }
+import ./replies
 import ./samples
 import ./state { State }
 
@@ -86,10 +88,43 @@ fn Auction.compare_plans(self) {
   expect voyage.position.free_at == at(@model.spot.free)
 }
 
+// The times of the promises come from letting the model run on with no more messages.
+fn Auction.compare_plan_reply(self) {
+  var lines = List<Text>(), later = copy @model
+  later.wait_until_done()
+
+  if @model.carried.last() is some((job, trip)) and @model.now < trip.end.free {
+    lines.push("UNDER_WAY {terms(job)} {times(trip)}")
+  }
+
+  lines.push("FREE port={@model.spot.port} holds={@model.spot.kind} at={stamp(@model.spot.free)}")
+  for job in @model.jobs {
+    line = match later.carried.first_where(done => done.0.number == job.number) {
+      some((_, trip)) => "PROMISED {terms(job)} {times(trip)}"
+      none => "OPEN {terms(job)} expires={stamp(job.expires)}"
+    }
+
+    lines.push("{line} loads_by={stamp(job.loads_by)}")
+  }
+
+  lines.push("END")
+  expect replies.plan(@real.voyage_at(at(@model.now))) == lines.join("\n")
+}
+
+fn terms(job: Job) -> Text {
+  "{job.number} cargo=c{job.number} kind={job.kind} from={job.from} to={job.to} price={job.price}"
+}
+
+fn times(trip: Trip) -> Text {
+  "starts={stamp(trip.starts)} loads={stamp(trip.loads)} free={stamp(trip.end.free)}"
+}
+
+fn stamp(hour: Int) -> Text { "{time.Timestamp.of(at(hour))}" }
+
 fn run_auction(seed: Int, has_groups: Bool) -> Auction {
   var rng = random.new(u64(seed)), auction = Auction { real: State() }
   auction.real.commission(samples.ship(), samples.start(), samples.day(1))
-  for _ in 0..80 {
+  for step in 1..=80 {
     recent = max(auction.bids + 1 - rng.below(6), 1)
     match rng.below(10) {
       0..=4 => auction.announce(auction.draw_job(edit rng, has_groups))
@@ -100,26 +135,27 @@ fn run_auction(seed: Int, has_groups: Bool) -> Auction {
 
     auction.model.wait(0)
     auction.compare_plans()
+    if step % 16 == 0 { auction.compare_plan_reply() }
   }
 
   // With no more messages, the ship carries everything that it promised, as the plan said it would.
   last = auction.real.voyage_at(at(auction.model.now)).passages().last()
-  while not auction.model.jobs.is_empty() { auction.model.wait(1) }
-
+  auction.model.wait_until_done()
   auction.compare_plans()
-  expect auction.model.carried == auction.model.awarded.size
+  expect auction.model.carried.size == auction.model.awarded.size
   if last is some(passage) { expect passage.free_at == at(auction.model.spot.free) }
   auction
 }
 
 test "the agent agrees with the model" {
+  set_time_limit(120s)
   has_groups = each(false, true)
   auctions = List.filled_by(300, seed => run_auction(seed, has_groups))
 
   // The comparison would mean little if nearly every cargo were declined.
   expect auctions.sum(auction => auction.bids) > 2_000
   expect auctions.sum(auction => auction.declines) > 2_000
-  expect auctions.sum(auction => auction.model.carried) > 1_000
+  expect auctions.sum(auction => auction.model.carried.size) > 1_000
   if has_groups { expect auctions.sum(auction => auction.crowded_bids) > 200 }
 }
 

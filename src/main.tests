@@ -107,6 +107,25 @@ test "an award gets the revised plan, and the ship then follows it" {
   })
 }
 
+test "the plan shows each promise's own times, and the latest that each cargo could load" {
+  with_server(() => {
+    expect send("a", announcement("x", "coal A B", 1, 9)).starts_with("BID 1 ")
+    expect send("a", announcement("y", "coal B C", 1, 9)).starts_with("BID 2 ")
+    expect send("a", announcement("z", "coal C D", 1, 20)).starts_with("BID 3 ")
+    expect send("a", "AWARD 2").starts_with("OK 2 awarded\n")
+
+    // If x is awarded at the last moment, y loads a day later than if x expires.
+    expect send("a", "AWARD 3") == """
+      OK 3 awarded
+      FREE port=A holds=coal at=2100-01-01T00:00:00Z
+      OPEN 1 cargo=x kind=coal from=A to=B price=11000 expires=2100-01-02T00:00:00Z loads_by=2100-01-02T00:00:00Z
+      PROMISED 2 cargo=y kind=coal from=B to=C price=12100 starts=2100-01-02T00:00:00Z loads=2100-01-03T00:00:00Z free=2100-01-06T00:00:00Z loads_by=2100-01-04T00:00:00Z
+      PROMISED 3 cargo=z kind=coal from=C to=D price=12000 starts=2100-01-06T00:00:00Z loads=2100-01-06T00:00:00Z free=2100-01-08T00:00:00Z loads_by=2100-01-12T00:00:00Z
+      END
+      """
+  })
+}
+
 test "the first verdict on a bid stands" {
   (first, outcome) = each(("AWARD", "awarded"), ("REJECT", "rejected"), ("EXPIRE", "expired"))
   with_server(() => {

@@ -12,6 +12,8 @@ pub data Job {
   expires: Int,
   group: Text?,
   is_won: Bool = false,
+  price: Int = 0,
+  loads_by: Int = 0,  // the latest that it might load, as of the last bid
 }
 
 pub data Spot { port: Text, kind: Text, free: Int }
@@ -22,7 +24,7 @@ pub data Model {
   jobs: List<Job> = [],
   outcomes: Map<Int, Text> = Map(),
   awarded: List<Job> = [],
-  carried: Int = 0,
+  carried: List<(Job, Trip)> = [],
 }
 
 fn sailing(from: Str, to: Str) -> Int? {
@@ -44,7 +46,7 @@ fn cleaning(last: Str, next: Str) -> Int {
 
 fn conflict(a: Job, b: Job) -> Bool { a.number != b.number and a.group is some(g) and b.group == g }
 
-data Trip { starts: Int, loads: Int, end: Spot, cost_in_24ths: Int }
+pub data Trip { starts: Int, loads: Int, end: Spot, cost_in_24ths: Int }
 
 // Returns none if the ship can't load the job in time.
 fn trip(spot: Spot, job: Job) -> Trip? {
@@ -117,8 +119,17 @@ pub fn Model.bid(edit self, job: Job) -> Int? {
   }
 
   (price, jobs) = try offers.min_by(offer => offer.0)
-  @jobs = jobs
+  @jobs = jobs.map(other => if other.number == job.number { Job { ..job, price } } else { other })
+  @set_limits()
   price
+}
+
+pub fn Model.set_limits(edit self) {
+  loadings = careful_loadings(@spot, @jobs, none) else panic("a bid can't be honored")
+  for edit job in @jobs {
+    times = loadings.filter(loading => loading.0 == job.number).map(loading => loading.1)
+    job.loads_by = times.max() else panic("a job is in no voyage")
+  }
 }
 
 pub fn Model.settle(edit self, number: Int, outcome: Str) {
@@ -145,13 +156,18 @@ pub fn Model.wait(edit self, hours: Int) {
   }
 }
 
+pub fn Model.wait_until_done(edit self) {
+  while not @jobs.is_empty() { @wait(1) }
+}
+
 fn Model.set_out(edit self) {
   next = @jobs.first() else return
   if not next.is_won { return }
   made = trip(@spot, next) else panic("a promised cargo would miss its dates")
   if made.starts == @now {
+    expect made.loads <= next.loads_by
     @spot = made.end
-    @carried += 1
+    @carried.push((next, made))
     _ = @jobs.remove(0)
   }
 }
