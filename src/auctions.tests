@@ -5,6 +5,7 @@ import ./cargo { Bid, Cargo, Decline, Kind, Name, Verdict }
 import ./model { Job, Model, Trip }
 import ./replies
 import ./samples
+import ./ship { Ship }
 import ./state { State }
 
 fn at(hour: Int) -> Moment { samples.day(1) + hour * 1h }
@@ -80,6 +81,13 @@ fn Auction.settle(edit self, verdict: Verdict, number: Int) {
   expect outcome.map(ended => Text(ended.name)) == @model.outcomes.get(number)
 }
 
+// The new figures only differ in a capacity that no job needs, so they have to be taken up.
+fn Auction.refit(edit self, spare_tonnes: Int) {
+  ship = Ship { ..samples.ship(), capacity_tonnes: 50_000 + spare_tonnes }
+  @real.commission(ship, samples.start(), at(@model.now))
+  @model.set_limits()
+}
+
 fn Auction.compare_plans(self) {
   voyage = @real.voyage_at(at(@model.now))
   expect voyage.bids().map(bid => (Int(bid.number), bid.is_promised))
@@ -134,6 +142,7 @@ fn run_auction(seed: Int, has_groups: Bool) -> Auction {
     }
 
     auction.model.wait(0)
+    if step % 25 == 0 { auction.refit(step) }
     auction.compare_plans()
     if step % 16 == 0 { auction.compare_plan_reply() }
   }

@@ -13,7 +13,7 @@ pub data Job {
   group: Text?,
   is_won: Bool = false,
   price: Int = 0,
-  loads_by: Int = 0,  // the latest that it might load, as of the last bid
+  loads_by: Int = 0,  // the latest that it might load, as of the last bid or refit
 }
 
 pub data Spot { port: Text, kind: Text, free: Int }

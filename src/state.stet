@@ -56,6 +56,20 @@ pub State is saved_state.Stored {
 // Takes up the operator's file. `start` only counts the first time, since after that the plan says
 // where the ship is.
 pub fn State.commission(edit self, ship: Ship, start: Position, now: Moment) fails CannotRefit {
+  claim if succeeds { @voyage().ship == ship }
+  claim if (old @saved_voyage) is none { @voyage().position == start and @voyage().slots == [] }
+
+  // The plan is left alone, or else it's brought up to date with the old figures and kept whole.
+  claim if (old @saved_voyage) is some(was) {
+    if was.ship == ship {
+      identical(self, old self)
+    } else {
+      @voyage().bids() == was.as_of(now).bids()
+        and @voyage().position == was.as_of(now).position
+        and @voyage().under_way == was.as_of(now).under_way
+    }
+  }
+
   if @saved_voyage is none {
     @saved_voyage = Voyage(ship, start)
   } else if @voyage().ship != ship {
@@ -69,11 +83,7 @@ fn State.voyage(self) -> edit Voyage {
   voyage
 }
 
-pub fn State.voyage_at(self, now: Moment) -> Voyage {
-  var voyage = copy @voyage()
-  _ = voyage.advance(now)
-  voyage
-}
+pub fn State.voyage_at(self, now: Moment) -> Voyage { @voyage().as_of(now) }
 
 // Announcing a cargo again returns its bid, if that's open or was awarded. Otherwise the cargo gets
 // a new number, so that a late message about the old bid can't be taken for the new one.
@@ -162,6 +172,8 @@ fn State.lose(edit self, place: Size, loss: Loss) {
 }
 
 fn State.advance(edit self, now: Moment) {
+  claim identical(@voyage(), (old self).voyage_at(now))
+
   expired = @voyage().advance(now)
   for number in expired { record_loss(edit @losses, number, :expired) }
 }

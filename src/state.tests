@@ -48,6 +48,28 @@ test "a group stays won after its cargo has left the plan" {
   expect state.announce(costs, later, day(50)) fails :group_won
 }
 
+test "new figures don't change what the ship has already set out on" {
+  var state = commissioned()
+  _ = state.announce(costs, samples.cargo("ore", :ore, "B", "C", 10, 12), day(1))
+  expect state.settle(:award, 1, day(1)) == :awarded
+
+  state.commission(Ship { ..samples.ship(), laden_knots: 5 }, samples.start(), day(9))
+  expect state.voyage_at(day(9)).under_way?.free_at == day(13)
+}
+
+test "an open bid stands in the way of new figures until it expires" {
+  var state = commissioned()
+  _ = state.announce(costs, samples.cargo("first", :coal, "A", "B", 5, 6), day(1))
+  _ = state.announce(costs, samples.cargo("second", :coal, "B", "C", 8, 8), day(1))
+
+  slow = Ship { ..samples.ship(), laden_knots: 1 }
+  expect state.commission(slow, samples.start(), day(2) - 1ms) fails CannotRefit {}
+  expect state.voyage().bids().size == 2 and state.voyage().ship == samples.ship()
+
+  state.commission(slow, samples.start(), day(2))
+  expect state.voyage().ship == slow and state.settle(:award, 2, day(2)) == :expired
+}
+
 test "the store refuses a late award, and the loss of an award" {
   var open = commissioned()
   _ = open.announce(costs, samples.cargo("ore", :ore, "B", "C", 8, 9), day(1))

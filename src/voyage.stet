@@ -60,6 +60,13 @@ pub data CannotRefit {}
 
 // Changes the ship's speeds, distances or other figures, if it can still stand behind every bid.
 pub fn Voyage.refit(edit self, ship: Ship) fails CannotRefit {
+  claim if fails { identical(self, old self) }
+  claim if succeeds { identical(@ship, ship) }
+
+  // No bid is dropped, moved or changed, and the ship stays where it is.
+  claim @bids() == (old self).bids()
+  claim @position == old @position and @under_way == old @under_way
+
   @slots = worst_case.fit(ship, @position, @bids()) else fail CannotRefit {}
   @ship = ship
 }
@@ -151,6 +158,13 @@ pub fn Voyage.drop_open(edit self, place: Size) -> BidNumber {
 }
 
 // ## Time
+
+// The plan as it will be at `now`, if no message comes first.
+pub fn Voyage.as_of(self, now: Moment) -> Voyage {
+  var voyage = copy self
+  _ = voyage.advance(now)
+  voyage
+}
 
 // Brings the plan up to `now`, and returns the bids that have expired. The outcome is the same
 // whether this is called often or seldom, so it needs no timer.
