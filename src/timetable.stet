@@ -25,6 +25,14 @@ pub fn passage(ship: Ship, from: Position, bid: Bid) -> Passage? {
       and made.loads_at + after_loading.total() == made.free_at
   }
 
+  // If it's in time, it loads as soon as the ship and the cargo are both ready, and starts just
+  // early enough for that.
+  claim if result is some(made) and made.loads_at <= bid.cargo.latest {
+    ship.approach(from.port, from.last_cargo, bid.cargo) is some(before_loading)
+      and made.starts_at + before_loading.total() == made.loads_at
+      and (made.starts_at == from.free_at or made.loads_at == bid.cargo.earliest)
+  }
+
   approach = (try ship.approach(from.port, from.last_cargo, bid.cargo)).total()
   loads_at = max(from.free_at + approach, bid.cargo.earliest)
   free_at = loads_at + (try ship.carriage(bid.cargo)).total()

@@ -29,6 +29,8 @@ pub type Voyage {
       if slot.bid.is_promised { holds(@slots, slot.bid) }
     }
   }
+  // Verdicts and passing time don't move a limit that the plan has shown.
+  claim every method except [offer, refit] { keeps_limits(old @slots, @slots) }
 
 spec fn promises_have_no_alternatives(slots: [Slot]) -> Bool {
   every a in 0..slots.size {
@@ -36,6 +38,14 @@ spec fn promises_have_no_alternatives(slots: [Slot]) -> Bool {
       if a != b and slots[a].bid.is_promised {
         not are_alternatives(slots[a].bid.cargo, slots[b].bid.cargo)
       }
+    }
+  }
+}
+
+spec fn keeps_limits(before: [Slot], after: [Slot]) -> Bool {
+  every slot in after {
+    any was in before {
+      was.bid.number == slot.bid.number and was.loads_by == slot.loads_by
     }
   }
 }
@@ -180,6 +190,11 @@ pub fn Voyage.advance(edit self, now: Moment) -> List<BidNumber> {
   // A promise only leaves by `set_out`.
   claim count_promises(@slots) + Voyage.set_out.calls.size == count_promises(old @slots)
 
+  // The ship sets out when it's time to, and no sooner.
+  claim before Voyage.set_out(voyage) { voyage.next_passage().starts_at <= now }
+  claim @slots.is_empty() or now < @next_event()
+  claim now <= @position.free_at
+
   var expired = List<BidNumber>()
   while not @slots.is_empty() {
     invariant count_promises(@slots) + Voyage.set_out.calls.size == count_promises(old @slots)
@@ -221,12 +236,14 @@ fn Voyage.set_out(edit self) {
   claim @slots == (old @slots)[1..]
   claim @under_way == timetable.passage(@ship, old @position, (old @slots)[0].bid)
 
-  // The ship never starts before it's free, and it always loads within the cargo's dates.
+  // The ship never starts before it's free, and it always loads within the cargo's dates and by
+  // the limit that the plan showed.
   claim @under_way is some(passage)
     and passage.bid == (old @slots)[0].bid
     and @position == passage.end()
     and passage.starts_at >= (old @position).free_at
     and passage.bid.cargo.earliest <= passage.loads_at <= passage.bid.cargo.latest
+    and passage.loads_at <= (old @slots)[0].loads_by
 
   next = @next_passage()
   _ = @slots.remove(0)
