@@ -5,6 +5,7 @@ import ./cargo { Bid, BidNumber, Cargo, Decline, Name, Outcome, Verdict, are_alt
 import ./pricing { Costs }
 import ./ship { Position, Ship }
 import ./voyage { CannotRefit, Voyage, holds }
+import ./worst_case { Slot }
 
 // An award for a lost bid that's older than these is still refused, but without the reason.
 const max_losses = 100_000
@@ -50,12 +51,59 @@ pub State is saved_state.Stored {
     })
 
     tx.guard_rule("only an open bid is awarded, before it expires", were_open)
+
+    kept_counting = tx.keeps_rule("bid numbers never go back", after.next_bid >= before.next_bid)
+    proved require kept_counting
+
+    // These are proved for every change that the server makes, and never run.
+    if not tx.skips_proof {
+      proved require keeps_terms(before, after)
+      proved require if before.is_valid() { after.is_valid() }
+    }
   }
+}
+
+// Each bid in the plan was there before with the same cargo and price, or has an unused number.
+spec fn keeps_terms(before: State, after: State) -> Bool {
+  every slot in after.slots() {
+    slot.bid.number >= before.next_bid
+      or holds(before.slots(), slot.bid)
+      or holds(before.slots(), Bid { ..slot.bid, is_promised: false })
+  }
+}
+
+// The plan, the tables and the counter agree about every bid.
+spec fn State.is_valid(self) -> Bool {
+  (every number: BidNumber {
+    if @has_ended(number) { number < @next_bid }
+  })
+    and (every number: BidNumber { @awards.row(number) is none or @losses.row(number) is none })
+    and every slot in @slots() { @agrees_with(slot.bid) }
+}
+
+spec fn State.slots(self) -> [Slot] {
+  if @saved_voyage is some(voyage) { voyage.slots } else { [] }
+}
+
+pub proof fn new_state_is_valid() { claim State.new().is_valid() }
+
+spec fn State.has_ended(self, number: BidNumber) -> Bool {
+  @awards.row(number) is not none or @losses.row(number) is not none
+}
+
+spec fn State.agrees_with(self, bid: Bid) -> Bool {
+  bid.number < @next_bid
+    and if bid.is_promised {
+      @awards.row(bid.number) == Award { cargo: bid.cargo, price: bid.price }
+    } else {
+      not @has_ended(bid.number)
+    }
 }
 
 // Takes up the operator's file. `start` only counts the first time, since after that the plan says
 // where the ship is.
 pub fn State.commission(edit self, ship: Ship, start: Position, now: Moment) fails CannotRefit {
+  claim if (old self).is_valid() { @is_valid() }
   claim if succeeds { @voyage().ship == ship }
   claim if (old @saved_voyage) is none { @voyage().position == start and @voyage().slots == [] }
 
@@ -88,6 +136,8 @@ pub fn State.voyage_at(self, now: Moment) -> Voyage { @voyage().as_of(now) }
 // Announcing a cargo again returns its bid, if that's open or was awarded. Otherwise the cargo gets
 // a new number, so that a late message about the old bid can't be taken for the new one.
 pub fn State.announce(edit self, costs: Costs, cargo: Cargo, now: Moment) -> Bid fails Decline {
+  claim if (old self).is_valid() { @is_valid() }
+
   @advance(now)
   if @live_bid_for(cargo.id) is some(bid) {
     if bid.cargo != cargo { fail Decline.different_terms }
@@ -119,6 +169,8 @@ pub fn State.settle(edit self, verdict: Verdict, number: BidNumber, now: Moment)
   spec is_open = any slot in (old self).voyage().slots {
     slot.bid.number == number and slot.bid.is_open(now)
   }
+
+  claim if (old self).is_valid() { @is_valid() }
 
   // An award in time is always accepted.
   claim if verdict is :award and is_open { result == :awarded and @awards.has(number) }
@@ -156,30 +208,48 @@ fn State.outcome(self, number: BidNumber) -> Outcome? {
 }
 
 fn State.award(edit self, place: Size) {
-  proved require place < @voyage().slots.size
+  proved require place < @voyage().slots.size and not @voyage().slots[place].bid.is_promised
+  claim if (old self).is_valid() { @is_valid() }
 
   bid = @voyage().slots[place].bid
   @awards.insert(bid.number, Award { cargo: bid.cargo, price: bid.price })
   withdrawn = @voyage().promise(place)
-  for number in withdrawn { record_loss(edit @losses, number, :withdrawn) }
+  record_losses(edit @losses, withdrawn, :withdrawn)
 }
 
 fn State.lose(edit self, place: Size, loss: Loss) {
   proved require place < @voyage().slots.size and not @voyage().slots[place].bid.is_promised
+  claim if (old self).is_valid() { @is_valid() }
 
   number = @voyage().drop_open(place)
   record_loss(edit @losses, number, loss)
 }
 
 fn State.advance(edit self, now: Moment) {
+  claim if (old self).is_valid() { @is_valid() }
   claim identical(@voyage(), (old self).voyage_at(now))
 
   expired = @voyage().advance(now)
-  for number in expired { record_loss(edit @losses, number, :expired) }
+  record_losses(edit @losses, expired, :expired)
+}
+
+fn record_losses(edit losses: store.Table<BidNumber, Loss>, numbers: [BidNumber], loss: Loss) {
+  claim every number: BidNumber {
+    losses.row(number) is none
+      or losses.row(number) == (old losses).row(number)
+      or numbers.has(number)
+  }
+
+  for number in numbers { record_loss(edit losses, number, loss) }
 }
 
 // The oldest is forgotten first, so that the bid that has just ended can always be reported.
 fn record_loss(edit losses: store.Table<BidNumber, Loss>, number: BidNumber, loss: Loss) {
+  claim losses.row(number) == loss
+  claim every other: BidNumber {
+    other == number or losses.row(other) is none or losses.row(other) == (old losses).row(other)
+  }
+
   if losses.size() >= max_losses {
     for oldest in losses.all().limit(1).keys() { losses.remove(oldest) }
   }

@@ -16,6 +16,17 @@ test "a cargo that's announced again after a loss has a new bid, which an old aw
   expect state.settle(:award, 2, day(3) - 1ms) == :awarded
 }
 
+test "a number is never used again, however many bids come and go" {
+  var state = commissioned()
+  kept = state.announce(costs, samples.cargo("kept", :ore, "B", "C", 20, 40), day(1))
+  ore = samples.cargo("ore", :ore, "B", "C", 8, 9)
+  for number in 2..=3_000 {
+    expect state.announce(costs, ore, day(1)).number == number
+    expect state.settle(:reject, number, day(1)) == :rejected
+    expect state.voyage().bids() == [kept]
+  }
+}
+
 test "a cargo that was delivered long ago isn't promised again" {
   var state = commissioned()
   ore = samples.cargo("ore", :ore, "B", "C", 8, 9)
@@ -80,6 +91,11 @@ test "the store refuses a late award, and the loss of an award" {
   expect not keeps_rules(open, awarded, day(2))
   expect not keeps_rules(commissioned(), awarded, day(1))
   expect not keeps_rules(awarded, open, day(1))
+}
+
+test "the store refuses to count bids from an earlier number" {
+  expect keeps_rules(State { next_bid: 7 }, State { next_bid: 8 }, day(1))
+  expect not keeps_rules(State { next_bid: 7 }, State { next_bid: 6 }, day(1))
 }
 
 fn keeps_rules(before: State, after: State, now: Moment) -> Bool {

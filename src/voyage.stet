@@ -23,6 +23,8 @@ pub type Voyage {
   claim worst_case.is_safe(@ship, @position, @slots)
   // allow(slow-guard): as above
   claim promises_have_no_alternatives(@slots)
+  // allow(slow-guard): as above
+  claim numbers_differ(@slots)
   // A promise only leaves the plan when the ship sets out on it.
   claim every method except [advance, set_out] {
     every slot in old @slots {
@@ -42,6 +44,12 @@ spec fn promises_have_no_alternatives(slots: [Slot]) -> Bool {
   }
 }
 
+spec fn numbers_differ(slots: [Slot]) -> Bool {
+  every a in 0..slots.size {
+    every b in 0..slots.size { a == b or slots[a].bid.number != slots[b].bid.number }
+  }
+}
+
 spec fn keeps_limits(before: [Slot], after: [Slot]) -> Bool {
   every slot in after {
     any was in before {
@@ -54,6 +62,10 @@ spec fn count_promises(slots: [Slot]) -> Int { slots.count(slot => slot.bid.is_p
 
 pub spec fn holds(slots: [Slot], bid: Bid) -> Bool {
   any slot in slots { slot.bid == bid }
+}
+
+pub spec fn was_open(slots: [Slot], number: BidNumber) -> Bool {
+  any slot in slots { slot.bid.number == number and not slot.bid.is_promised }
 }
 
 pub Voyage is Json, Bytes
@@ -85,11 +97,19 @@ pub fn Voyage.refit(edit self, ship: Ship) fails CannotRefit {
 
 // Adds an open bid for the cargo, and returns it.
 pub fn Voyage.offer(edit self, costs: Costs, number: BidNumber, cargo: Cargo) -> Bid fails Decline {
+  require @slots.all(slot => slot.bid.number != number)
   claim if succeeds {
     holds(@slots, result) and result.cargo == cargo and result.number == number
   }
 
+  // It adds that bid, and does nothing else.
   claim every slot in old @slots { holds(@slots, slot.bid) }
+  claim if succeeds {
+    not result.is_promised
+      and every slot in @slots { slot.bid == result or holds(old @slots, slot.bid) }
+  }
+
+  claim if fails { identical(self, old self) }
 
   if cargo.tonnes > @ship.capacity_tonnes { fail Decline.too_heavy }
   if @ship.carriage(cargo) is none { fail Decline.no_route }
@@ -124,6 +144,15 @@ pub fn Voyage.promise(edit self, place: Size) -> List<BidNumber> {
       or are_alternatives(slot.bid.cargo, (old @slots)[place].bid.cargo)
   }
 
+  // What's left is the promise, and bids that were there and weren't withdrawn.
+  claim every slot in @slots {
+    not result.has(slot.bid.number)
+      and (slot.bid == Bid { ..(old @slots)[place].bid, is_promised: true }
+        or holds(old @slots, slot.bid))
+  }
+
+  claim every number in result { was_open(old @slots, number) }
+
   spec before = @slots
   var withdrawn = List<BidNumber>(), won = place
   while @find_alternative(won) is some(other) {
@@ -133,6 +162,12 @@ pub fn Voyage.promise(edit self, place: Size) -> List<BidNumber> {
         or (any kept in 0..@slots.size { kept != won and @slots[kept].bid == slot.bid })
         or (not slot.bid.is_promised and are_alternatives(slot.bid.cargo, before[place].bid.cargo))
     }
+
+    invariant every slot in @slots {
+      not withdrawn.has(slot.bid.number) and holds(before, slot.bid)
+    }
+
+    invariant every number in withdrawn { was_open(before, number) }
 
     withdrawn.push(@drop_open(other))
     if other < won { won -= 1 }
@@ -162,6 +197,7 @@ fn Voyage.find_alternative(self, place: Size) -> Size? {
 
 pub fn Voyage.drop_open(edit self, place: Size) -> BidNumber {
   proved require place < @slots.size and not @slots[place].bid.is_promised
+  claim result == (old @slots)[place].bid.number
   claim @slots == (old @slots)[..place] + (old @slots)[place + 1..]
 
   @slots.remove(place).bid.number
@@ -186,6 +222,10 @@ pub fn Voyage.advance(edit self, now: Moment) -> List<BidNumber> {
   }
 
   claim every slot in @slots { holds(old @slots, slot.bid) }
+
+  // It only reports bids that were open, and are gone.
+  claim every number in result { was_open(old @slots, number) }
+  claim every slot in @slots { not result.has(slot.bid.number) }
 
   // A promise only leaves by `set_out`.
   claim count_promises(@slots) + Voyage.set_out.calls.size == count_promises(old @slots)
