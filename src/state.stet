@@ -42,7 +42,8 @@ pub State is saved_state.Stored {
   // This runs after every change, and nothing is saved if a rule is broken.
   fn rules(before: State, after: State, edit tx: saved_state.Tx) {
     awards_are_fixed = after.awards.all_old_rows(before.awards, _ => false)
-    tx.guard_rule("an award is never changed or removed", awards_are_fixed)
+    kept_awards = tx.keeps_rule("an award is never changed or removed", awards_are_fixed)
+    proved require kept_awards
 
     were_open = after.awards.all_changes(before.awards, (number, _, _) => {
       before.voyage().slots.any(slot => {
@@ -50,7 +51,8 @@ pub State is saved_state.Stored {
       })
     })
 
-    tx.guard_rule("only an open bid is awarded, before it expires", were_open)
+    kept_in_time = tx.keeps_rule("only an open bid is awarded, before it expires", were_open)
+    proved require kept_in_time
 
     kept_counting = tx.keeps_rule("bid numbers never go back", after.next_bid >= before.next_bid)
     proved require kept_counting
@@ -58,6 +60,8 @@ pub State is saved_state.Stored {
     // These are proved for every change that the server makes, and never run.
     if not tx.skips_proof {
       proved require keeps_terms(before, after)
+      proved require follows_the_plan(before, after, tx.now)
+      proved require promises_each_award(before, after)
       proved require if before.is_valid() { after.is_valid() }
     }
   }
@@ -69,6 +73,28 @@ spec fn keeps_terms(before: State, after: State) -> Bool {
     slot.bid.number >= before.next_bid
       or holds(before.slots(), slot.bid)
       or holds(before.slots(), Bid { ..slot.bid, is_promised: false })
+  }
+}
+
+// A change leaves the voyage alone, or else takes it as time has left it. So only the passing of
+// time moves the ship or takes a promise out of the plan, and `Voyage.advance` says when it does.
+spec fn follows_the_plan(before: State, after: State, now: Moment) -> Bool {
+  was = before.saved_voyage else return true
+  voyage = after.saved_voyage else return false
+  identical(voyage, was) or voyage.continues(was.as_of(now))
+}
+
+// A new award is a promise in the plan, with the same cargo and price.
+spec fn promises_each_award(before: State, after: State) -> Bool {
+  every number: BidNumber {
+    if before.awards.row(number) is none and after.awards.row(number) is some(award) {
+      holds(after.slots(), Bid {
+        number,
+        cargo: award.cargo,
+        price: award.price,
+        is_promised: true,
+      })
+    }
   }
 }
 
@@ -137,6 +163,16 @@ pub fn State.voyage_at(self, now: Moment) -> Voyage { @voyage().as_of(now) }
 // a new number, so that a late message about the old bid can't be taken for the new one.
 pub fn State.announce(edit self, costs: Costs, cargo: Cargo, now: Moment) -> Bid fails Decline {
   claim if (old self).is_valid() { @is_valid() }
+
+  // It never awards a bid, or costs the plan one.
+  claim identical(@awards, old @awards)
+  claim every slot in (old self).voyage_at(now).slots { holds(@slots(), slot.bid) }
+
+  // The bid is for this cargo, and it's either awarded already or open in the plan.
+  claim if succeeds and (old self).is_valid() {
+    result.cargo == cargo
+      and (@awards.has(result.number) or (result.is_open(now) and holds(@slots(), result)))
+  }
 
   @advance(now)
   if @live_bid_for(cargo.id) is some(bid) {

@@ -64,6 +64,15 @@ pub spec fn holds(slots: [Slot], bid: Bid) -> Bool {
   any slot in slots { slot.bid == bid }
 }
 
+// The ship is where `earlier` has it, and still has all of its promises.
+pub spec fn Voyage.continues(self, earlier: Voyage) -> Bool {
+  @position == earlier.position
+    and @under_way == earlier.under_way
+    and every slot in earlier.slots {
+      if slot.bid.is_promised { holds(@slots, slot.bid) }
+    }
+}
+
 pub spec fn was_open(slots: [Slot], number: BidNumber) -> Bool {
   any slot in slots { slot.bid.number == number and not slot.bid.is_promised }
 }
