@@ -104,7 +104,38 @@ spec fn State.is_valid(self) -> Bool {
     if @has_ended(number) { number < @next_bid }
   })
     and (every number: BidNumber { @awards.row(number) is none or @losses.row(number) is none })
-    and every slot in @slots() { @agrees_with(slot.bid) }
+    and (every slot in @slots() { @agrees_with(slot.bid) })
+    and @has_one_bid_for_each_cargo()
+    and @awards_never_clash()
+}
+
+spec fn State.has_one_bid_for_each_cargo(self) -> Bool {
+  every a in @slots() {
+    every b in @slots() {
+      a.bid.cargo.id != b.bid.cargo.id or a.bid.number == b.bid.number
+    }
+  }
+}
+
+// No cargo or group is awarded twice, and awarding an open bid wouldn't do that either. So the
+// unique indexes never refuse an award.
+spec fn State.awards_never_clash(self) -> Bool {
+  every number: BidNumber {
+    if @awards.row(number) is some(award) {
+      (every slot in @slots() {
+        slot.bid.number == number or not clash(slot.bid.cargo, award.cargo)
+      })
+        and every other: BidNumber {
+          if other != number and @awards.row(other) is some(rival) {
+            not clash(rival.cargo, award.cargo)
+          }
+        }
+    }
+  }
+}
+
+spec fn clash(a: Cargo, b: Cargo) -> Bool {
+  a.id == b.id or (a.group is some(group) and b.group is some(other) and group == other)
 }
 
 spec fn State.slots(self) -> [Slot] {
