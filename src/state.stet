@@ -205,6 +205,13 @@ pub fn State.announce(edit self, costs: Costs, cargo: Cargo, now: Moment) -> Bid
       and (@awards.has(result.number) or (result.is_open(now) and holds(@slots(), result)))
   }
 
+  // A new cargo gets a bid if it's in time and the plan can take it.
+  claim if cargo.expires > now
+      and (old self).is_new(cargo, now)
+      and (old self).voyage_at(now).can_take(old @next_bid, cargo) {
+    succeeds and result.number == old @next_bid
+  }
+
   @advance(now)
   if @live_bid_for(cargo.id) is some(bid) {
     if bid.cargo != cargo { fail Decline.different_terms }
@@ -212,14 +219,27 @@ pub fn State.announce(edit self, costs: Costs, cargo: Cargo, now: Moment) -> Bid
   }
 
   if cargo.expires <= now { fail Decline.expired }
-  if cargo.group is some(group) and @awards.count_by(it => it.group, group) > 0 {
-    fail Decline.group_won
-  }
+  if @has_won_alternative(cargo) { fail Decline.group_won }
 
   number = @next_bid
   bid = @voyage().offer(costs, number, cargo)
   @next_bid += 1
   bid
+}
+
+spec fn State.is_new(self, cargo: Cargo, now: Moment) -> Bool {
+  (every slot in @voyage_at(now).slots { slot.bid.cargo.id != cargo.id })
+    and every number: BidNumber {
+      if @awards.row(number) is some(award) { not clash(award.cargo, cargo) }
+    }
+}
+
+fn State.has_won_alternative(self, cargo: Cargo) -> Bool {
+  claim result == any number: BidNumber {
+    @awards.row(number) is some(award) and are_alternatives(award.cargo, cargo)
+  }
+
+  cargo.group is some(group) and @awards.find(it => it.group, group) is not none
 }
 
 fn State.live_bid_for(self, id: Name) -> Bid? {

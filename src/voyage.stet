@@ -104,6 +104,16 @@ pub fn Voyage.refit(edit self, ship: Ship) fails CannotRefit {
 
 // ## Bids
 
+pub spec fn Voyage.can_take(self, number: BidNumber, cargo: Cargo) -> Bool {
+  @slots.size < max_bids
+    and (every slot in @slots {
+      not (slot.bid.is_promised and are_alternatives(slot.bid.cargo, cargo))
+    })
+    and any place in 0..=@slots.size {
+      pricing.fits_at(@ship, @position, @bids(), place, Bid { number, cargo, price: 0 })
+    }
+}
+
 // Adds an open bid for the cargo, and returns it.
 pub fn Voyage.offer(edit self, costs: Costs, number: BidNumber, cargo: Cargo) -> Bid fails Decline {
   require @slots.all(slot => slot.bid.number != number)
@@ -119,6 +129,14 @@ pub fn Voyage.offer(edit self, costs: Costs, number: BidNumber, cargo: Cargo) ->
   }
 
   claim if fails { identical(self, old self) }
+
+  // It bids whenever it can, at the place and the price that were quoted.
+  claim succeeds == (old self).can_take(number, cargo)
+  claim if succeeds {
+    pricing.cheapest(@ship, costs, @position, (old self).bids(), number, cargo) is some(quote)
+      and result.price == quote.price
+      and @bids() == pricing.inserted((old self).bids(), quote.place, result)
+  }
 
   if cargo.tonnes > @ship.capacity_tonnes { fail Decline.too_heavy }
   if @ship.carriage(cargo) is none { fail Decline.no_route }

@@ -63,6 +63,19 @@ pub spec fn reaches(ship: Ship, from: Position, slot: Slot) -> Bool {
     and max(from.free_at, slot.decided_by) + approach.total() <= slot.loads_by
 }
 
+// Some choice of times is safe for these bids, in this order.
+pub spec fn has_room(ship: Ship, position: Position, bids: [Bid]) -> Bool {
+  any slots: List<Slot> { is_schedule_for(ship, position, bids, slots) }
+}
+
+pub spec fn is_schedule_for(ship: Ship, position: Position, bids: [Bid], slots: [Slot]) -> Bool {
+  slots.size == bids.size
+    and (every at in 0..bids.size {
+      slots[at].bid == bids[at] and position.free_at <= slots[at].decided_by
+    })
+    and is_safe(ship, position, slots)
+}
+
 // Returns a slot for each bid, in the same order, or none if one of them could miss its dates.
 pub fn fit(ship: Ship, position: Position, bids: [Bid]) -> List<Slot>? {
   claim if result is some(fitted) { is_safe(ship, position, fitted) }
@@ -70,20 +83,63 @@ pub fn fit(ship: Ship, position: Position, bids: [Bid]) -> List<Slot>? {
     fitted.size == bids.size and every at in 0..bids.size { fitted[at].bid == bids[at] }
   }
 
+  // It only gives up if no choice of times would do.
+  claim (result is not none) == has_room(ship, position, bids)
+
   var slots = List<Slot>(), decided_by = position.free_at
   for at, bid in bids {
     invariant slots.size == at and every done in 0..at { slots[done].bid == bids[done] }
     invariant every slot in slots { slot.bid.is_promised or slot.bid.cargo.expires <= decided_by }
     invariant is_safe(ship, position, slots)
+    invariant position.free_at <= decided_by
+      and every slot in slots { position.free_at <= slot.decided_by }
+    invariant decided_by == position.free_at or any done in 0..at {
+      not bids[done].is_promised and bids[done].cargo.expires == decided_by
+    }
+
+    invariant every other: List<Slot> {
+      if is_schedule_for(ship, position, bids, other) {
+        every done in 0..at { slots[done].free_by <= other[done].free_by }
+      }
+    }
 
     if not bid.is_promised { decided_by = max(decided_by, bid.cargo.expires) }
+    prove every other: List<Slot> {
+      if is_schedule_for(ship, position, bids, other) {
+        decided_by <= other[at].decided_by
+          and is_safe_at(ship, position, other, at)
+          and is_reached_by(ship, position, slots, bid.cargo, decided_by, other[at].loads_by)
+      }
+    }
+
     loads_by = try latest_loading(ship, position, slots, bid.cargo, decided_by)
     if loads_by > bid.cargo.latest { return none }
     free_by = loads_by + (try ship.carriage(bid.cargo)).total()
     slots.push(Slot { bid, decided_by, loads_by, free_by })
   }
 
+  prove is_schedule_for(ship, position, bids, slots)
   slots
+}
+
+// Whichever cargo the ship last carried, it can start loading this one by `time`.
+spec fn is_reached_by(
+  ship: Ship,
+  position: Position,
+  ahead: [Slot],
+  cargo: Cargo,
+  decided_by: Moment,
+  time: Moment,
+) -> Bool {
+  cargo.earliest <= time
+    and (not are_all_open(ahead, 0, ahead.size)
+      or (arrival(ship, position, cargo, decided_by) is some(arrives) and arrives <= time))
+    and every last in 0..ahead.size {
+      if are_all_open(ahead, last + 1, ahead.size)
+          and not are_alternatives(ahead[last].bid.cargo, cargo) {
+        arrival(ship, ahead[last].end(), cargo, decided_by) is some(arrives) and arrives <= time
+      }
+    }
 }
 
 // Returns none if the ship might find itself in a port with no route to the cargo.
@@ -94,17 +150,14 @@ fn latest_loading(
   cargo: Cargo,
   decided_by: Moment,
 ) -> Moment? {
-  claim if result is some(time) { cargo.earliest <= time }
-  claim if result is some(time) and are_all_open(ahead, 0, ahead.size) {
-    arrival(ship, position, cargo, decided_by) is some(arrives) and arrives <= time
+  claim if result is some(time) {
+    is_reached_by(ship, position, ahead, cargo, decided_by, time)
   }
 
-  claim if result is some(time) {
-    every last in 0..ahead.size {
-      if are_all_open(ahead, last + 1, ahead.size)
-          and not are_alternatives(ahead[last].bid.cargo, cargo) {
-        arrival(ship, ahead[last].end(), cargo, decided_by) is some(arrives) and arrives <= time
-      }
+  // No earlier time would do.
+  claim every limit: Moment {
+    if is_reached_by(ship, position, ahead, cargo, decided_by, limit) {
+      result is some(time) and time <= limit
     }
   }
 
