@@ -62,6 +62,7 @@ pub State is saved_state.Stored {
       proved require keeps_terms(before, after)
       proved require follows_the_plan(before, after, tx.now)
       proved require promises_each_award(before, after)
+      proved require accounts_for_open_bids(before, after)
       proved require if before.is_valid() { after.is_valid() }
     }
   }
@@ -95,6 +96,14 @@ spec fn promises_each_award(before: State, after: State) -> Bool {
         is_promised: true,
       })
     }
+  }
+}
+
+// An open bid only leaves the plan with a record of how it ended, though once the table of losses
+// is full, that may be the one that's forgotten.
+spec fn accounts_for_open_bids(before: State, after: State) -> Bool {
+  after.losses.size() >= max_losses or every slot in before.slots() {
+    slot.bid.is_promised or holds(after.slots(), slot.bid) or after.has_ended(slot.bid.number)
   }
 }
 
@@ -205,6 +214,11 @@ pub fn State.announce(edit self, costs: Costs, cargo: Cargo, now: Moment) -> Bid
       and (@awards.has(result.number) or (result.is_open(now) and holds(@slots(), result)))
   }
 
+  // Announcing it again gets the same bid.
+  claim every slot in (old self).voyage_at(now).slots {
+    if slot.bid.cargo == cargo and (old self).is_valid() { succeeds and result == slot.bid }
+  }
+
   // A new cargo gets a bid if it's in time and the plan can take it.
   claim if cargo.expires > now
       and (old self).is_new(cargo, now)
@@ -262,6 +276,12 @@ pub fn State.settle(edit self, verdict: Verdict, number: BidNumber, now: Moment)
   // An award in time is always accepted.
   claim if verdict is :award and is_open { result == :awarded and @awards.has(number) }
 
+  // A rejection or an expiry in time frees the bid's place.
+  claim if verdict is not :award and is_open and (old self).is_valid() {
+    result == if verdict is :reject { Outcome.rejected } else { Outcome.expired }
+      and every slot in @slots() { slot.bid.number != number }
+  }
+
   // A late or repeated award adds nothing, and nor does any other verdict.
   claim if verdict is not :award or not is_open { identical(@awards, old @awards) }
   claim (result == :awarded) == @awards.has(number)
@@ -315,6 +335,7 @@ fn State.lose(edit self, place: Size, loss: Loss) {
 fn State.advance(edit self, now: Moment) {
   claim if (old self).is_valid() { @is_valid() }
   claim identical(@voyage(), (old self).voyage_at(now))
+  claim accounts_for_open_bids(old self, self)
 
   expired = @voyage().advance(now)
   record_losses(edit @losses, expired, :expired)
@@ -327,6 +348,13 @@ fn record_losses(edit losses: store.Table<BidNumber, Loss>, numbers: [BidNumber]
       or numbers.has(number)
   }
 
+  claim losses.size() >= (old losses).size()
+  claim losses.size() >= max_losses or every number: BidNumber {
+    if numbers.has(number) or (old losses).row(number) is not none {
+      losses.row(number) is not none
+    }
+  }
+
   for number in numbers { record_loss(edit losses, number, loss) }
 }
 
@@ -336,6 +364,9 @@ fn record_loss(edit losses: store.Table<BidNumber, Loss>, number: BidNumber, los
   claim every other: BidNumber {
     other == number or losses.row(other) is none or losses.row(other) == (old losses).row(other)
   }
+
+  claim losses.size() >= (old losses).size()
+  claim losses.size() >= max_losses or losses.differs_only_at(old losses, number)
 
   if losses.size() >= max_losses {
     for oldest in losses.all().limit(1).keys() { losses.remove(oldest) }

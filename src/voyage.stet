@@ -164,11 +164,12 @@ pub fn Voyage.promise(edit self, place: Size) -> List<BidNumber> {
   proved require place < @slots.size
   claim holds(@slots, Bid { ..(old @slots)[place].bid, is_promised: true })
 
-  // Only an alternative is lost by it.
+  // Only an alternative is lost by it, and each of those is reported.
   claim every at, slot in old @slots {
     at == place
       or holds(@slots, slot.bid)
-      or are_alternatives(slot.bid.cargo, (old @slots)[place].bid.cargo)
+      or (result.has(slot.bid.number)
+        and are_alternatives(slot.bid.cargo, (old @slots)[place].bid.cargo))
   }
 
   // What's left is the promise, and bids that were there and weren't withdrawn.
@@ -187,7 +188,9 @@ pub fn Voyage.promise(edit self, place: Size) -> List<BidNumber> {
     invariant every at, slot in before {
       at == place
         or (any kept in 0..@slots.size { kept != won and @slots[kept].bid == slot.bid })
-        or (not slot.bid.is_promised and are_alternatives(slot.bid.cargo, before[place].bid.cargo))
+        or (not slot.bid.is_promised
+          and withdrawn.has(slot.bid.number)
+          and are_alternatives(slot.bid.cargo, before[place].bid.cargo))
     }
 
     invariant every slot in @slots {
@@ -250,7 +253,11 @@ pub fn Voyage.advance(edit self, now: Moment) -> List<BidNumber> {
 
   claim every slot in @slots { holds(old @slots, slot.bid) }
 
-  // It only reports bids that were open, and are gone.
+  // It reports just the bids that were open, and are gone.
+  claim every slot in old @slots {
+    slot.bid.is_promised or holds(@slots, slot.bid) or result.has(slot.bid.number)
+  }
+
   claim every number in result { was_open(old @slots, number) }
   claim every slot in @slots { not result.has(slot.bid.number) }
 
