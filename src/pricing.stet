@@ -1,10 +1,8 @@
 // Tries a new cargo at each place in the plan, and finds what it adds to the ship's costs.
-part proofs/routes
-
 import json { Json }
 import ./cargo { Bid, BidNumber, Cargo, are_alternatives }
 import ./ship { Position, Ship }
-import ./timetable
+import ./timetable { has_routes, none_promised }
 import ./worst_case
 
 pub type DollarsPerDay = Int where 0 <= it <= 1_000_000
@@ -151,4 +149,13 @@ fn cost_of_promises(ship: Ship, costs: Costs, start: Position, bids: [Bid]) -> I
   }
 
   total
+}
+
+// The worst case has tried every route that a price needs.
+proof fn room_gives_routes(ship: Ship, position: Position, bids: [Bid], place: Size, bid: Bid) {
+  require not bid.is_promised and can_promise(bids, bid.cargo)
+  claim if fits_at(ship, position, bids, place, bid) { has_routes(ship, position, bids) }
+  claim if fits_at(ship, position, bids, place, bid) {
+    has_routes(ship, position, bids[..place] + [Bid { ..bid, is_promised: true }] + bids[place..])
+  }
 }

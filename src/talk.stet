@@ -60,6 +60,10 @@ fn respond(request: protocol.Request, costs: Costs) -> Text {
   // A verdict isn't turned away because memory or the disk is nearly full.
   claim before State.settle(_, _, _, _) { saved_state.Tx.allow_when_full called }
 
+  // The plan is told just what the caller said.
+  claim before State.settle(_, said, about, _) { request == :settle(said, about) }
+  claim before State.announce(_, _, announced, _) { request == :announce(announced) }
+
   match request {
     :plan => replies.plan(database.state().voyage_at(Clock.now()))
     :announce(cargo) => {

@@ -39,15 +39,50 @@ pub fn passage(ship: Ship, from: Position, bid: Bid) -> Passage? {
   Passage { bid, starts_at: loads_at - approach, loads_at, free_at }
 }
 
+pub spec fn none_promised(bids: [Bid], from: Int, to: Int) -> Bool {
+  every at in 0..bids.size {
+    if from <= at < to { not bids[at].is_promised }
+  }
+}
+
+// The ship can get to each promise from the one before, and carry it.
+pub spec fn has_routes(ship: Ship, start: Position, bids: [Bid]) -> Bool {
+  every at in 0..bids.size {
+    if bids[at].is_promised {
+      ship.carriage(bids[at].cargo) is not none
+        and (not none_promised(bids, 0, at)
+          or ship.approach(start.port, start.last_cargo, bids[at].cargo) is not none)
+        and every last in 0..at {
+          if bids[last].is_promised and none_promised(bids, last + 1, at) {
+            ship.approach(bids[last].cargo.to, bids[last].cargo.kind, bids[at].cargo) is not none
+          }
+        }
+    }
+  }
+}
+
 // Returns the passages of the promised cargoes, as they will be if no more messages come. The ship
 // then waits for each open bid to expire before it goes on to the cargoes behind it.
 pub fn passages(ship: Ship, start: Position, bids: [Bid]) -> List<Passage>? {
+  claim if has_routes(ship, start, bids) { result is not none }
+
   var found = List<Passage>(), position = copy start
-  for bid in bids {
+  spec var last = -1
+  for at, bid in bids {
+    invariant -1 <= last < at and none_promised(bids, last + 1, at)
+    invariant if last < 0 {
+      position.port == start.port and position.last_cargo == start.last_cargo
+    } else {
+      bids[last].is_promised
+        and position.port == bids[last].cargo.to
+        and position.last_cargo == bids[last].cargo.kind
+    }
+
     if bid.is_promised {
       next = try passage(ship, position, bid)
       position = next.end()
       found.push(next)
+      spec last = at
     } else {
       position.free_at = max(position.free_at, bid.cargo.expires)
     }

@@ -84,6 +84,10 @@ pub fn Voyage.new(ship: Ship, position: Position) -> Voyage { Voyage { ship, pos
 pub fn Voyage.bids(self) -> List<Bid> { @slots.map(slot => slot.bid) }
 
 pub fn Voyage.passages(self) -> List<Passage> {
+  // A verdict's reply needs these, so a panic here would stop every award.
+  claim never panics
+
+  prove timetable.has_routes(@ship, @position, @bids())
   timetable.passages(@ship, @position, @bids()) else panic("every promise has a route")
 }
 
