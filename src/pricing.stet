@@ -70,6 +70,8 @@ pub fn cheapest(
   var best: Quote? = none
   for place in reverse 0..bids.size + 1 {
     invariant if best is some(quote) { quote.place >= place }
+
+    // No place that has been tried is better than the best so far.
     invariant every tried in place..bids.size + 1 {
       if fits_at(ship, position, bids, tried, bid) {
         added_cost(ship, costs, position, bids, tried, bid) is some(cost)
