@@ -1,0 +1,104 @@
+// What `State.rules` has proved of every change. None of this runs.
+part of state
+
+spec fn State.slots(self) -> [Slot] {
+  if @saved_voyage is some(voyage) { voyage.slots } else { [] }
+}
+
+// ## Changes
+
+// Each bid in the plan was there before with the same cargo and price, or has an unused number.
+spec fn keeps_terms(before: State, after: State) -> Bool {
+  every slot in after.slots() {
+    slot.bid.number >= before.next_bid
+      or holds(before.slots(), slot.bid)
+      or holds(before.slots(), Bid { ..slot.bid, is_promised: false })
+  }
+}
+
+// A change leaves the voyage alone, or else takes it as time has left it. So only the passing of
+// time moves the ship or takes a promise out of the plan, and `Voyage.advance` says when it does.
+spec fn follows_the_plan(before: State, after: State, now: Moment) -> Bool {
+  was = before.saved_voyage else return true
+  voyage = after.saved_voyage else return false
+  identical(voyage, was) or voyage.continues(was.as_of(now))
+}
+
+// A new award is a promise in the plan, with the same cargo and price.
+spec fn promises_each_award(before: State, after: State) -> Bool {
+  every number: BidNumber {
+    if before.awards.row(number) is none and after.awards.row(number) is some(award) {
+      holds(after.slots(), Bid {
+        number,
+        cargo: award.cargo,
+        price: award.price,
+        is_promised: true,
+      })
+    }
+  }
+}
+
+// An open bid only leaves the plan with a record of how it ended, though once the table of losses
+// is full, that may be the one that's forgotten.
+spec fn accounts_for_open_bids(before: State, after: State) -> Bool {
+  after.losses.size() >= max_losses or every slot in before.slots() {
+    slot.bid.is_promised or holds(after.slots(), slot.bid) or after.has_ended(slot.bid.number)
+  }
+}
+
+// ## Valid states
+
+// The plan, the tables and the counter agree about every bid.
+spec fn State.is_valid(self) -> Bool {
+  (every number: BidNumber {
+    if @has_ended(number) { number < @next_bid }
+  })
+    and (every number: BidNumber { @awards.row(number) is none or @losses.row(number) is none })
+    and (every slot in @slots() { @agrees_with(slot.bid) })
+    and @has_one_bid_for_each_cargo()
+    and @awards_never_clash()
+}
+
+pub proof fn new_state_is_valid() { claim State.new().is_valid() }
+
+spec fn State.has_one_bid_for_each_cargo(self) -> Bool {
+  every a in @slots() {
+    every b in @slots() {
+      a.bid.cargo.id != b.bid.cargo.id or a.bid.number == b.bid.number
+    }
+  }
+}
+
+// No cargo or group is awarded twice, and awarding an open bid wouldn't do that either. So the
+// unique indexes never refuse an award.
+spec fn State.awards_never_clash(self) -> Bool {
+  every number: BidNumber {
+    if @awards.row(number) is some(award) {
+      (every slot in @slots() {
+        slot.bid.number == number or not clash(slot.bid.cargo, award.cargo)
+      })
+        and every other: BidNumber {
+          if other != number and @awards.row(other) is some(rival) {
+            not clash(rival.cargo, award.cargo)
+          }
+        }
+    }
+  }
+}
+
+spec fn clash(a: Cargo, b: Cargo) -> Bool {
+  a.id == b.id or (a.group is some(group) and b.group is some(other) and group == other)
+}
+
+spec fn State.has_ended(self, number: BidNumber) -> Bool {
+  @awards.row(number) is not none or @losses.row(number) is not none
+}
+
+spec fn State.agrees_with(self, bid: Bid) -> Bool {
+  bid.number < @next_bid
+    and if bid.is_promised {
+      @awards.row(bid.number) == Award { cargo: bid.cargo, price: bid.price }
+    } else {
+      not @has_ended(bid.number)
+    }
+}
