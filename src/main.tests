@@ -181,6 +181,36 @@ test "when alternatives are awarded at once, only one is promised" {
   })
 }
 
+test "PLAN and a decline save nothing, so a clock that was fast for them does no harm" {
+  with_server(() => {
+    expect send("a", announcement("x", "ore B C", 8, 9)).starts_with("BID 1 ")
+    set_clock(day(30))
+    expect not send("a", "PLAN").contains("OPEN")
+    expect send("a", announcement("y", "ore B C", 8, 9)) == "DECLINE cargo=y reason=expired"
+
+    set_clock(day(1))
+    expect send("a", "AWARD 1").starts_with("OK 1 awarded\nFREE port=A holds=coal at=2100-01-01T")
+  })
+}
+
+test "prices, outcomes and the count of bids outlast a restart with other costs" {
+  with_server(() => {
+    expect send("a", announcement("x", "ore B C", 8, 9)) == "BID 1 cargo=x price=12115"
+    expect send("a", announcement("y", "ore C B", 20, 21)).starts_with("BID 2 ")
+    expect send("a", "REJECT 2").starts_with("OK 2 rejected\n")
+    before = send("a", "PLAN")
+
+    power_loss()
+    write_file("ship.json", ship_file().replace(`"in_port":10000`, `"in_port":20000`))
+    start([])
+    expect send("b", "PLAN") == before
+    expect send("b", announcement("x", "ore B C", 8, 9)) == "BID 1 cargo=x price=12115"
+    expect send("b", "REJECT 1").starts_with("OK 1 rejected\n")
+    expect send("b", announcement("x", "ore B C", 8, 9)) == "BID 3 cargo=x price=22115"
+    expect send("b", "AWARD 2").starts_with("REFUSED 2 rejected\n")
+  })
+}
+
 test "the file's start only counts the first time" {
   with_server(() => {
     expect send("before", "PLAN") == empty_plan

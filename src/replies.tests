@@ -1,3 +1,11 @@
+import ./samples
+import ./ship { Position }
+
+test "holds that have had no cargo are shown as clean" {
+  voyage = Voyage(samples.ship(), Position { ..samples.start(), last_cargo: none })
+  expect plan(voyage) == "FREE port=A holds=clean at=2100-01-01T00:00:00Z\nEND"
+}
+
 test settled {
   :award, 7, :awarded    => "OK 7 awarded"
   :award, 7, :rejected   => "REFUSED 7 rejected"
