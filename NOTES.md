@@ -13,12 +13,13 @@
 5. Of a group of alternatives, at most one is ever promised.
 6. A bid is what the cargo adds to the ship's costs, at the cheapest place that keeps these rules.
 7. A bid or an award that I was told of survives a crash.
+8. A bid's number is never given to another bid.
 
 ## Other rules
 - The ship carries one cargo at a time. It waits where it last discharged, and then cleans its holds and sails empty, just in time to load. Each of those, and each of loading, laden sailing and discharge, is rounded up to an hour.
 - Once the ship has begun cleaning or sailing for a cargo, nothing can go ahead of that one.
 - The ship doesn't set out for a cargo while its bid, or one ahead of it, is open. So a late expiry can get a cargo declined, and an expiry after its last loading date always does.
-- A price compares the promised cargoes with and without the new one, as if it were awarded at once. Other open bids don't affect it, except by ruling out places. It counts waiting up to the last cargo's loading, is rounded up to a dollar, and never changes afterward.
+- A price compares the promised cargoes with and without the new one, as if it were awarded at once. Other open bids don't affect it, except by ruling out places. It counts waiting in whole seconds up to the last cargo's loading, is rounded up to a dollar, and never changes afterward.
 - Bids keep their order. Of equally cheap places, a new one takes the last.
 - The agent knows that a cargo never comes straight after its alternative, but it leaves room for both if a third cargo could come between them. So with alternatives in the plan, it may decline a cargo, or pass over a place, that trying every combination would allow. It never errs the other way.
 - A group that has been won stays won, so its name can't be used again.
@@ -28,4 +29,5 @@
 - Setting the clock back doesn't reopen a bid once a verdict or a new bid has saved its expiry. PLAN and a decline save nothing.
 - The plan holds 200 bids. Awards are remembered for good, and so are the 100,000 newest lost bids. An older one is `unknown`.
 - Loading dates have to end before the year 9900, and a cargo's two ports have to differ.
+- When the store's memory or disk is nearly full, verdicts may use its reserve, and new bids may not.
 - A connection is closed after an hour of silence, or a minute if it hasn't signed in.

@@ -59,13 +59,31 @@ A request is one line of words, of up to 1,024 bytes. A name has up to 64 letter
 `start` only counts the first time. The rest can be changed for a restart, but the server won't start with figures that could break a promise or an open bid.
 
 ## What's proved
-All of this takes the ship's sailing, cleaning and handling times as given. Working those out is only tested, as is telling which cargoes are alternatives.
-- The plan always has room for every open bid, whatever mix of announcements, verdicts and passing time led to it.
-- An award for an open bid is accepted if it comes before the bid expires, and makes that bid a promise. Awarding a bid withdraws only its alternatives, and the plan never holds a promise beside one of its alternatives.
-- A promise leaves the plan only when the ship sets out on it. The ship then has time to clean and sail, and starts loading within the cargo's dates.
+**The plan**
+- It always has room for every open bid, whatever mix of announcements, verdicts, new figures and passing time led to it, and it never holds a promise beside one of its alternatives.
+- The ship sets out on a promise when it's time to, and no sooner. It then has time to clean and sail, and starts loading within the cargo's dates and by its `loads_by`. Only a new bid or new figures can move that limit.
+- New figures keep every bid, in order and at its price, and don't change what the ship has already set out on.
+
+**Each request**
+- A new cargo gets a bid if it's in time, its group isn't won, the plan isn't full and some place has room. The bid takes the cheapest such place, and costs the plan no other bid. Announcing a cargo that's in the plan again gets the same bid.
+- An award for an open bid is accepted if it comes before the bid expires, and withdraws only that bid's alternatives. A rejection or an expiry in time takes the bid out of the plan.
 - A late award, a repeated one, a rejection or an expiry adds no award and removes none.
-- No request is carried out on a connection until its token has been accepted.
+- No request is carried out on a connection until its token has been accepted. The plan is given the cargo or the verdict that was parsed, and a verdict asks the store to take it even when room is short.
 
-**Checked at each change,** which isn't saved otherwise: no cargo or group is awarded twice, an award is never changed or removed, and only an open bid is awarded, before it expires.
+**Every change to the saved data,** including any that's added later
+- Only an open bid is awarded, before it expires by the store's clock. An award is never changed or removed, and no cargo or group is awarded twice.
+- An award puts a promise in the plan, with the same cargo and price, and every promise has its award. A promise only leaves when the ship sets out on it.
+- A bid's number is never used again, and its cargo and price never change.
+- An open bid only leaves the plan with a record of how it ended. Once 100,000 lost bids are remembered, that's only tested.
 
-**Only tested:** prices, that the place is the cheapest, and that the agent doesn't decline what it could take. Those are compared with a model that tries every combination. Parsing, the replies and the times that they show, passing the right clock to the rules, and keeping the plan through restarts, crashes and disk faults are tested too. With a full plan of 200 bids and 100 ports, the slowest announcement that we found takes about 0.1 s.
+**Where the proofs stop**
+- They take the ship's sailing, cleaning and handling times as given, and the cost of each place too.
+- "Room" is by the agent's own check, which is more careful than it need be about alternatives (NOTES.md).
+- They're about requests that finish. They don't rule out a panic, which saves nothing and ends that connection.
+- They assume that the store works as its authors say. Those that relate the plan to the awards, the losses and the count of bids start from an empty store, and nothing checks that data from an earlier version agrees in that way.
+
+**Also checked as it runs:** a change isn't saved if it would award a cargo or a group twice, change or remove an award, award a bid that isn't open, or set the count of bids back. A saved plan isn't read unless it has room for its bids.
+
+**Only tested:** the ship's times, prices, the reason for a decline, and which of the ways to lose is reported for a bid that timed out or was withdrawn. Random auctions have to match a slow model on every bid, place, price, decline and outcome, and on the plan's reply, and the model tries every combination of open bids. Parsing, the wording of replies, the clock that PLAN uses, the time limits on a connection, callers who act at once, and keeping the plan through restarts, crashes and disk faults are tested too. With a full plan of 200 bids and 100 ports, the slowest announcement that we found takes about 0.1 s.
+
+**Neither proved nor tested:** that the store does take a verdict when memory is nearly full, and the `ERR busy` replies.

@@ -140,6 +140,8 @@ pub fn State.announce(edit self, costs: Costs, cargo: Cargo, now: Moment) -> Bid
   if @has_won_alternative(cargo) { fail Decline.group_won }
 
   number = @next_bid
+
+  // allow(slow-guard): It reads at most `max_bids` numbers, which is little beside the pricing.
   bid = @voyage().offer(costs, number, cargo)
   @next_bid += 1
   bid
