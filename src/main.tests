@@ -4,6 +4,7 @@ import server/scenarios {
   checkpoint, set_disk_fault, run_command, close, write_bytes_until, move_clock, power_loss,
   send_sigterm, start, wait, write_bytes, write_file,
 }
+import ./cargo { Name }
 import ./samples { day }
 
 with scenarios
@@ -243,6 +244,40 @@ test "a start port that has no routes is refused" {
     write_file("typo.json", ship_file().replace(`"port":"A"`, `"port":"a"`))
     refused = run_command("--listen 127.0.0.1:8091 --ship typo.json --data other")
     expect refused.exit_code == 2 and refused.stderr.contains("has no routes")
+  })
+}
+
+// The chart in this file has no port A, where the ship first started.
+fn file_without_a(start_port: Name) -> Text {
+  json.encode(ShipFile {
+    ship: samples.ship_without("A"),
+    costs_per_day: samples.costs,
+    start: Position { ..samples.start(), port: start_port },
+  })
+}
+
+test "a chart that leaves out the port where the ship is gets refused" {
+  with_server(() => {
+    send_sigterm()
+    write_file("new.json", file_without_a("B"))
+    refused = run_command("--listen 127.0.0.1:8090 --ship new.json")
+    expect refused.exit_code == 2 and refused.stderr.contains("has no routes")
+
+    start([])
+    expect send("a", announcement("x", "ore B C", 8, 9)) == "BID 1 cargo=x price=12115"
+  })
+}
+
+test "a chart can leave out the start port once the ship has left it" {
+  with_server(() => {
+    expect send("a", announcement("x", "ore B C", 8, 9)).starts_with("BID 1 ")
+    expect send("a", "AWARD 1").starts_with("OK 1 awarded\n")
+    set_clock(day(20))
+
+    power_loss()
+    write_file("ship.json", file_without_a("A"))
+    start([])
+    expect send("b", "PLAN") == "FREE port=C holds=ore at=2100-01-20T00:00:00Z\nEND"
   })
 }
 

@@ -26,6 +26,15 @@ pub fn ship() -> Ship {
   json.decode<Ship>(ship_json) catch e { panic("{e}") }
 }
 
+// The same ship, with no route to or from `port`.
+pub fn ship_without(port: Name) -> Ship {
+  var smaller = ship()
+  smaller.miles.retain((from, _) => from != port)
+  for _, edit routes in smaller.miles { routes.retain((to, _) => to != port) }
+
+  smaller
+}
+
 // Day 1 is 2100-01-01.
 pub fn day(number: Int) -> Moment { Moment.from_seconds(4_102_444_800) + (number - 1) * 24h }
 
