@@ -75,6 +75,10 @@ pub State is saved_state.Stored {
 pub fn State.commission(edit self, ship: Ship, start: Position, now: Moment) fails CannotRefit {
   claim if (old self).is_valid() { @is_valid() }
   claim if succeeds { @voyage().ship == ship }
+
+  // The ship is never left in a port that it can't sail from, where it could only decline.
+  claim if succeeds { ship.has_routes_from(@voyage().position.port) }
+
   claim if (old @saved_voyage) is none { @voyage().position == start and @voyage().slots == [] }
 
   // The plan is left alone, or else it's brought up to date with the old figures and kept whole.

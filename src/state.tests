@@ -81,6 +81,26 @@ test "an open bid stands in the way of new figures until it expires" {
   expect state.voyage().ship == slow and state.settle(:award, 2, day(2)) == :expired
 }
 
+test "a port can be taken off the chart unless the ship is there or the plan needs it" {
+  var state = commissioned()
+  _ = state.announce(costs, samples.cargo("ore", :ore, "B", "C", 10, 12), day(1))
+
+  // The ship is at A. If it wins the bid, it sets out on day 8, and is free at C on day 13.
+  (verdict, today, needed) = each(
+    (Verdict.reject, 1, "A"),
+    (Verdict.award, 7, "ABC"),
+    (Verdict.award, 8, "C"),
+    (Verdict.award, 20, "C"),
+  )
+  _ = state.settle(verdict, 1, day(1))
+
+  dropped: Name = each("A", "B", "C", "D")
+  start = Position { ..samples.start(), port: each("A", "B", "Nowhere") }
+  var is_taken_up = true
+  state.commission(samples.ship_without(dropped), start, day(today)) catch _ { is_taken_up = false }
+  expect is_taken_up == not needed.contains(dropped)
+}
+
 test "the store refuses a late award, and the loss of an award" {
   var open = commissioned()
   _ = open.announce(costs, samples.cargo("ore", :ore, "B", "C", 8, 9), day(1))
