@@ -56,13 +56,13 @@ A request is one line of words, of up to 1,024 bytes. A name has up to 64 letter
 ## The ship's file
 [ship.json](ship.json) is a sample, with rough distances in nautical miles. `cleaning_hours` is by the last cargo and then the next. A distance serves both ways unless both are listed. Leave out `last_cargo` if the holds are clean.
 
-`start` only counts the first time. The rest can be changed for a restart, but the server won't start with figures that could break a promise or an open bid.
+`start` only counts the first time. The rest can be changed for a restart, but the server won't start with figures that could break a promise or an open bid, or with no route from the port where the ship is next free.
 
 ## What's proved
 **The plan**
 - It always has room for every open bid, whatever mix of announcements, verdicts, new figures and passing time led to it, and it never holds a promise beside one of its alternatives.
 - The ship sets out on a promise when it's time to, and no sooner. It then has time to clean and sail, and starts loading within the cargo's dates and by its `loads_by`. Only a new bid or new figures can move that limit.
-- New figures keep every bid, in order and at its price, and don't change what the ship has already set out on.
+- New figures keep every bid, in order and at its price, and don't change what the ship has already set out on. They're only taken up if they list a route from the port where it's next free.
 
 **Each request**
 - A new cargo gets a bid if it's in time, its group isn't won, the plan isn't full and some place has room. The bid takes the cheapest such place, and costs the plan no other bid. Announcing a cargo that's in the plan again gets the same bid.

@@ -3,6 +3,7 @@
 // One ship's agent in a fleet's cargo auction. README.md describes the protocol and the ship's
 // file.
 import cli
+import error
 import json { Json }
 import net
 import settings
@@ -14,7 +15,7 @@ import server/rules
 import server/saved_state
 import ./pricing { Costs }
 import ./ship { Position, Ship }
-import ./state { database }
+import ./state { Stranded, database }
 import ./talk
 import ./voyage { CannotRefit }
 
@@ -43,19 +44,21 @@ fn main() {
 }
 
 fn commission(file: ShipFile) {
-  // The start is saved for good, so a misspelled port would leave the ship unable to bid.
-  if not file.ship.has_routes_from(file.start.port) {
-    fail config.exit_error(2, "the ship's start port has no routes in \"miles\"")
-  }
-
   database.change(
     rules.no_caller(),
     (state, tx) => state.commission(file.ship, file.start, tx.now),
-  ) catch CannotRefit(_) {
-    fail config.exit_error(
-      2,
-      "with the ship's new figures, a promise or an open bid might not be kept",
-    )
+  ) catch e {
+    fail match e {
+      CannotRefit(_) => config.exit_error(
+        2,
+        "with the ship's new figures, a promise or an open bid might not be kept",
+      )
+      Stranded(stranded) => config.exit_error(
+        2,
+        "the ship is next free at {stranded.port}, which has no routes in \"miles\"",
+      )
+      error.Error(failure) => failure
+    }
   }
 }
 

@@ -213,11 +213,12 @@ test "prices, outcomes and the count of bids outlast a restart with other costs"
 }
 
 test "the file's start only counts the first time" {
+  port = each("B", "Nowhere")
   with_server(() => {
     expect send("before", "PLAN") == empty_plan
 
     power_loss()
-    write_file("ship.json", ship_file().replace(`"port":"A"`, `"port":"B"`))
+    write_file("ship.json", ship_file().replace(`"port":"A"`, "\"port\":\"{port}\""))
     start([])
     expect send("after", "PLAN") == empty_plan
   })
@@ -239,11 +240,16 @@ test "new figures for the ship are taken up, unless they could break a bid" {
   })
 }
 
-test "a start port that has no routes is refused" {
+test "a start port that has no routes is refused, and isn't saved" {
   with_server(() => {
     write_file("typo.json", ship_file().replace(`"port":"A"`, `"port":"a"`))
     refused = run_command("--listen 127.0.0.1:8091 --ship typo.json --data other")
     expect refused.exit_code == 2 and refused.stderr.contains("has no routes")
+
+    // The second spelling would be ignored if the first had been saved.
+    write_file("typo.json", ship_file().replace(`"port":"A"`, `"port":"Aa"`))
+    again = run_command("--listen 127.0.0.1:8091 --ship typo.json --data other")
+    expect again.exit_code == 2 and again.stderr.contains("Aa")
   })
 }
 

@@ -45,8 +45,9 @@ pub data Carriage { in_port: Duration, sailing: Duration }
 
 pub fn Carriage.total(self) -> Duration { @in_port + @sailing }
 
+// A distance from a port to itself doesn't count.
 pub fn Ship.has_routes_from(self, port: Name) -> Bool {
-  @miles.any((from, routes) => routes.has(port) or (from == port and not routes.is_empty()))
+  @miles.any((from, routes) => routes.any((to, _) => (from == port) != (to == port)))
 }
 
 // Returns none if there's no route.

@@ -37,3 +37,11 @@ test "the ship can't take more than its capacity, or sail a route that isn't lis
   expect ship.carriage(Cargo { ..ore, to: "A" }) is none
   expect ship.approach("A", none, ore) is none
 }
+
+test "a port has routes if it's at either end of a distance to another port" {
+  var ship = samples.ship()
+  ship.miles["E"] = Map.of_pairs([("E", 1)])
+  ship.miles["F"] = Map()
+  expect ship.has_routes_from(each("A", "D"))
+  expect not ship.has_routes_from(each("E", "F", "G"))
+}

@@ -70,9 +70,12 @@ pub State is saved_state.Stored {
   }
 }
 
+pub data Stranded { port: Name }
+
 // Takes up the operator's file. `start` only counts the first time, since after that the plan says
 // where the ship is.
-pub fn State.commission(edit self, ship: Ship, start: Position, now: Moment) fails CannotRefit {
+pub fn State.commission(edit self, ship: Ship, start: Position, now: Moment)
+    fails CannotRefit | Stranded {
   claim if (old self).is_valid() { @is_valid() }
   claim if succeeds { @voyage().ship == ship }
 
@@ -98,6 +101,9 @@ pub fn State.commission(edit self, ship: Ship, start: Position, now: Moment) fai
     @advance(now)  // What the ship has already done, it did at its old speeds.
     @voyage().refit(ship)
   }
+
+  port = @voyage().position.port
+  if not ship.has_routes_from(port) { fail Stranded { port } }
 }
 
 fn State.voyage(self) -> edit Voyage {
