@@ -1,6 +1,6 @@
 #!/bin/bash
-# Runs the built server with little memory for its chart, and checks that every bid that it makes
-# can be awarded. The test runner sets PROGRAM and PORT.
+# Finds about the least memory that the built server accepts for a chart, and checks that every bid
+# that it then makes can be awarded. The test runner sets PROGRAM and PORT.
 set -e
 trap 'kill "$pid" 2> /dev/null || true' EXIT
 
@@ -8,9 +8,9 @@ token=0123456789abcdef0123456789abcdef
 
 die() { echo "$ports ports in $megabytes MB: $1"; tail -n 20 log; exit 1; }
 
-# Lists the distance between every two of $ports ports, whose names are $prefix and a number.
+# Lists $1 miles between every two of $ports ports, whose names are $prefix and a number.
 write_ship() {
-  awk -v ports="$ports" -v prefix="$prefix" 'BEGIN {
+  awk -v miles="$1" -v ports="$ports" -v prefix="$prefix" 'BEGIN {
     hours = "{\"grain\": 72, \"coal\": 24, \"ore\": 36}"
     print "{\"start\": {\"port\": \"" prefix "0\", \"free_at\": \"2020-01-01T00:00:00Z\"},"
     print "\"costs_per_day\": {\"waiting\": 1, \"cleaning\": 1, \"sailing_empty\": 1,"
@@ -21,7 +21,7 @@ write_ship() {
     printf "\"miles\": {"
     for (from = 1; from < ports; from++) {
       printf "%s\"%s%d\": {", (from > 1 ? "," : ""), prefix, from
-      for (to = 0; to < from; to++) printf "%s\"%s%d\": 900", (to > 0 ? "," : ""), prefix, to
+      for (to = 0; to < from; to++) printf "%s\"%s%d\": %d", (to > 0 ? "," : ""), prefix, to, miles
       print "}"
     }
     print "}}}"
@@ -64,31 +64,61 @@ connect() {
   expect_line "$connection" 'OK desk'
 }
 
-# Gets $1 bids, and then has that many callers award one each, all at once.
-bid_and_award() {
+# Gets the bids numbered $1 to $2.
+announce() {
   connect
-  for n in $(seq "$1"); do
+  for n in $(seq "$1" "$2"); do
     terms="coal 60000 ${prefix}1 ${prefix}2 2100-02-01 2200-01-01 2100-01-01T00:00:00Z"
     echo "ANNOUNCE c$n $terms" >&"$connection"
     expect_line "$connection" "BID $n *"
   done
   exec {connection}>&-
+}
 
-  for n in $(seq "$1"); do
+# Awards the bids numbered $1 to $2, all at once, each from a caller of its own.
+award_at_once() {
+  for n in $(seq "$1" "$2"); do
     connect
     callers[n]=$connection
   done
-  for n in $(seq "$1"); do echo "AWARD $n" >&"${callers[n]}"; done
-  for n in $(seq "$1"); do
+  for n in $(seq "$1" "$2"); do echo "AWARD $n" >&"${callers[n]}"; done
+  for n in $(seq "$1" "$2"); do
     connection=${callers[n]}
     expect_line "$connection" "OK $n awarded"
     exec {connection}>&-
   done
 }
 
-ports=300 prefix=Port_ megabytes=46
-write_ship
-if start_server; then
-  bid_and_award 1
+# The memory that the server asks for is meant for ten callers at a time (README.md).
+award() {
+  for first in $(seq "$1" 10 "$2"); do award_at_once "$first" $((first + 9)); done
+}
+
+# Tries a chart of $1 ports, whose names begin with $2, and a plan of $3 bids.
+try_chart() {
+  ports=$1 prefix=$2 megabytes=16
+  rm -rf data
+  write_ship 900
+  until start_server; do megabytes=$((megabytes * 11 / 10)); done
+
+  # README.md says how much is enough.
+  enough=$((32 + ports * (ports - 1) / 2 * 2500 / 1048576))
+  ((megabytes * 10 / 11 < enough)) || die "$enough MB should have been accepted"
+
+  announce 1 "$3"
+  award 1 $(($3 / 2))
+
+  # A restart with new figures holds both charts for a time.
   stop_server
-fi
+  write_ship 800
+  start_server || die "the limit was refused on a restart"
+  award $(($3 / 2 + 1)) "$3"
+  stop_server
+}
+
+long_name=$(printf 'P%.0s' $(seq 60))
+try_chart 6 Port_ 200
+try_chart 100 Port_ 200
+try_chart 150 "$long_name" 40
+try_chart 300 Port_ 40
+try_chart 600 Port_ 20
