@@ -9,6 +9,8 @@ One ship's agent in a fleet's cargo auction. A caller announces a cargo of grain
 
 TOKENS lists the callers, as `name:token` with commas between them. Make each token from 16 random bytes. The connection isn't encrypted, so keep it on a network that you trust. The plan is saved in `data`, or the folder given by `--data`.
 
+The server won't start with too little memory to take its awards. About 32 MB, and 2.5 KB for each distance in the ship's file, is enough for ten callers at a time. With a larger crowd and no more memory, some may get no reply and have to send again. The limit is STET_MEMORY, or else the container's or the machine's.
+
 Then, in another bash:
 
     exec 3<> /dev/tcp/127.0.0.1/7400
@@ -84,6 +86,6 @@ A request is one line of words, of up to 1,024 bytes. A name has up to 64 letter
 
 **Also checked as it runs:** a change isn't saved if it would award a cargo or a group twice, change or remove an award, award a bid that isn't open, or set the count of bids back. A saved plan isn't read unless it has room for its bids.
 
-**Only tested:** the ship's times, prices, the reason for a decline, and which of the ways to lose is reported for a bid that timed out or was withdrawn. Random auctions have to match a slow model on every bid, place, price, decline and outcome, and on the plan's reply, and the model tries every combination of open bids. Parsing, the wording of replies, the clock that PLAN uses, the time limits on a connection, callers who act at once, and keeping the plan through restarts, crashes and disk faults are tested too. With a full plan of 200 bids and 100 ports, the slowest announcement that we found takes about 0.1 s.
+**Only tested:** the ship's times, prices, the reason for a decline, and which of the ways to lose is reported for a bid that timed out or was withdrawn. Random auctions have to match a slow model on every bid, place, price, decline and outcome, and on the plan's reply, and the model tries every combination of open bids. Parsing, the wording of replies, the clock that PLAN uses, the time limits on a connection, callers who act at once, awards with the least memory that the server accepts, and keeping the plan through restarts, crashes and disk faults are tested too. With a full plan of 200 bids and 100 ports, the slowest announcement that we found takes about 0.1 s.
 
 **Neither proved nor tested:** that the store does take a verdict when memory is nearly full, and the `ERR busy` replies.

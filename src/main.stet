@@ -36,10 +36,26 @@ fn main() {
 
   // allow(mass-assignment): The file is the operator's, who is meant to set every field.
   file = settings.json_file<ShipFile>(options.ship.path())
+  check_memory(file.ship)
+
   data: Path = options.data?.path() else "data"
   with saved_state.Store = database.open_in(data, saved_state.Options {}) {
     commission(file)
     database.upkeep().run(() => serve(options.listen, tokens, file.costs_per_day))
+  }
+}
+
+// A verdict needs more memory than a bid does, so a server that's short could bid and then be
+// unable to take the award. Most of it is for the chart, which is part of the plan, so the store
+// copies it several times in each change. test/memory.sh tries these figures on the built program.
+fn check_memory(ship: Ship) {
+  chart_copies = 10
+  for_bids_and_callers = 16 << 20
+  if not config.has_memory_for_growth(chart_copies * ship.chart_bytes() + for_bids_and_callers) {
+    fail config.exit_error(
+      2,
+      "there's too little memory to be sure of taking an award: raise STET_MEMORY, or shorten \"miles\"",
+    )
   }
 }
 

@@ -50,6 +50,17 @@ pub fn Ship.has_routes_from(self, port: Name) -> Bool {
   @miles.any((from, routes) => routes.any((to, _) => (from == port) != (to == port)))
 }
 
+// About how much memory one copy of `miles` takes.
+pub fn Ship.chart_bytes(self) -> Int {
+  var total = 0
+  for from, routes in @miles {
+    total += from.size + 200
+    for to, _ in routes { total += to.size + 90 }
+  }
+
+  total
+}
+
 // Returns none if there's no route.
 pub fn Ship.approach(self, port: Name, last_cargo: Kind?, next: Cargo) -> Approach? {
   sailing = try @sailing_time(port, next.from, @empty_knots)
