@@ -1,4 +1,5 @@
 // These tests run the real main on a simulated network, disk and clock.
+import runtime
 import tasks
 import server/scenarios {
   checkpoint, set_disk_fault, run_command, close, write_bytes_until, move_clock, power_loss,
@@ -349,6 +350,19 @@ test "an award that can't be saved isn't confirmed, and can be sent again" {
 
     set_disk_fault(:ok)
     expect send("a", "AWARD 1").starts_with("OK 1 awarded\n")
+  })
+}
+
+test "when memory is nearly full, a verdict is taken and a new bid isn't made" {
+  (verdict, outcome) = each(("AWARD", "awarded"), ("REJECT", "rejected"), ("EXPIRE", "expired"))
+  with_server(() => {
+    expect send("a", announcement("x", "ore B C", 8, 9)).starts_with("BID 1 ")
+    runtime.simulate_memory_shortage(true)
+    expect send("a", announcement("y", "ore C B", 20, 21)) == "ERR down"
+    expect send("a", "{verdict} 1").starts_with("OK 1 {outcome}\n")
+
+    runtime.simulate_memory_shortage(false)
+    expect send("a", announcement("y", "ore C B", 20, 21)).starts_with("BID 2 ")
   })
 }
 
