@@ -60,6 +60,9 @@ fn respond(request: protocol.Request, costs: Costs) -> Text {
   // A verdict isn't turned away because memory or the disk is nearly full.
   claim before State.settle(_, _, _, _) { saved_state.Tx.allow_when_full called }
 
+  // No bid is made with the memory that the verdicts on earlier ones may need.
+  claim before State.announce(_, _, _, _) { config.has_memory_for_growth returned true }
+
   // The plan is told just what the caller said.
   claim before State.settle(_, said, about, _) { request == :settle(said, about) }
   claim before State.announce(_, _, announced, _) { request == :announce(announced) }
