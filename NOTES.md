@@ -29,5 +29,5 @@
 - Setting the clock back doesn't reopen a bid once a verdict or a new bid has saved its expiry. PLAN and a decline save nothing.
 - The plan holds 200 bids. Awards are remembered for good, and so are the 100,000 newest lost bids. An older one is `unknown`.
 - Loading dates have to end before the year 9900, and a cargo's two ports have to differ.
-- When the store's memory or disk is nearly full, verdicts may use its reserve, and new bids may not.
+- Once memory is 70% full, every ANNOUNCE gets `ERR down`, even a repeat. Verdicts go on until the store refuses them, at a little over 75%. On a full disk, a verdict asks for the store's reserve.
 - A connection is closed after an hour of silence, or a minute if it hasn't signed in.

@@ -70,7 +70,8 @@ A request is one line of words, of up to 1,024 bytes. A name has up to 64 letter
 - A new cargo gets a bid if it's in time, its group isn't won, the plan isn't full and some place has room. The bid takes the cheapest such place, and costs the plan no other bid. Announcing a cargo that's in the plan again gets the same bid.
 - An award for an open bid is accepted if it comes before the bid expires, and withdraws only that bid's alternatives. A rejection or an expiry in time takes the bid out of the plan.
 - A late award, a repeated one, a rejection or an expiry adds no award and removes none.
-- No request is carried out on a connection until its token has been accepted. The plan is given the cargo or the verdict that was parsed, and a verdict asks the store to take it even when room is short.
+- No request is carried out on a connection until its token has been accepted. The plan is given the cargo or the verdict that was parsed.
+- A verdict asks the store to take it even when room is short. An announcement only reaches the plan if memory has room to spare.
 
 **Every change to the saved data,** including any that's added later
 - Only an open bid is awarded, before it expires by the store's clock. An award is never changed or removed, and no cargo or group is awarded twice.
@@ -86,6 +87,6 @@ A request is one line of words, of up to 1,024 bytes. A name has up to 64 letter
 
 **Also checked as it runs:** a change isn't saved if it would award a cargo or a group twice, change or remove an award, award a bid that isn't open, or set the count of bids back. A saved plan isn't read unless it has room for its bids.
 
-**Only tested:** the ship's times, prices, the reason for a decline, and which of the ways to lose is reported for a bid that timed out or was withdrawn. Random auctions have to match a slow model on every bid, place, price, decline and outcome, and on the plan's reply, and the model tries every combination of open bids. Parsing, the wording of replies, the clock that PLAN uses, the time limits on a connection, callers who act at once, awards with the least memory that the server accepts, and keeping the plan through restarts, crashes and disk faults are tested too. With a full plan of 200 bids and 100 ports, the slowest announcement that we found takes about 0.1 s.
+**Only tested:** the ship's times, prices, the reason for a decline, and which of the ways to lose is reported for a bid that timed out or was withdrawn. Random auctions have to match a slow model on every bid, place, price, decline and outcome, and on the plan's reply, and the model tries every combination of open bids. Parsing, the wording of replies, the clock that PLAN uses, the time limits on a connection, callers who act at once, running out of memory, awards with the least memory that the server accepts, and keeping the plan through restarts, crashes and disk faults are tested too. With a full plan of 200 bids and 100 ports, the slowest announcement that we found takes about 0.1 s.
 
-**Neither proved nor tested:** that the store does take a verdict when memory is nearly full, and the `ERR busy` replies.
+**Neither proved nor tested:** that the store's reserve does take a verdict when the disk is full or memory is over 75% full, and the `ERR busy` replies.

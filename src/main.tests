@@ -353,15 +353,20 @@ test "an award that can't be saved isn't confirmed, and can be sent again" {
   })
 }
 
-test "when memory is nearly full, a verdict is taken and a new bid isn't made" {
+test "no bid is made while memory is too full to take its award" {
   (verdict, outcome) = each(("AWARD", "awarded"), ("REJECT", "rejected"), ("EXPIRE", "expired"))
   with_server(() => {
     expect send("a", announcement("x", "ore B C", 8, 9)).starts_with("BID 1 ")
+    before = send("a", "PLAN")
+
+    // This shortage is past the store's reserve, so no change at all can add a row.
     runtime.simulate_memory_shortage(true)
     expect send("a", announcement("y", "ore C B", 20, 21)) == "ERR down"
-    expect send("a", "{verdict} 1").starts_with("OK 1 {outcome}\n")
+    expect send("a", "{verdict} 1") == "ERR down"
+    expect send("a", "PLAN") == before
 
     runtime.simulate_memory_shortage(false)
+    expect send("a", "{verdict} 1").starts_with("OK 1 {outcome}\n")
     expect send("a", announcement("y", "ore C B", 20, 21)).starts_with("BID 2 ")
   })
 }

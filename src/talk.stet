@@ -70,6 +70,8 @@ fn respond(request: protocol.Request, costs: Costs) -> Text {
   match request {
     :plan => replies.plan(database.state().voyage_at(Clock.now()))
     :announce(cargo) => {
+      // The store only holds back a change that adds to a table, and an open bid isn't in one.
+      if not config.has_memory_for_growth() { fail error.new(507, "memory is nearly full") }
       bid = database.change(
         rules.no_caller(),
         (state, tx) => state.announce(costs, cargo, tx.now),
