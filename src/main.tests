@@ -50,6 +50,46 @@ fn announcement(id: Str, kind_and_ports: Str, first_day: Int, last_day: Int) -> 
 
 fn set_clock(to: Moment) { move_clock(to - Moment.from_ms(checkpoint().at)) }
 
+const sample_ship: [u8] = embed "../ship.json"
+
+test "the session in README.md, with the sample ship" {
+  settings = ["--listen", "127.0.0.1:8090", "--ship", "ship.json", "TOKENS=desk:{token}"]
+  scenarios.run(main, settings: settings, files: [("ship.json", sample_ship.utf8_lossy())], () => {
+    for (cargo, group, reply) in [
+      (
+        "soy grain 60000 Santos Qingdao 2035-04-20 2035-04-30",
+        "april",
+        "BID 1 cargo=soy price=2185500",
+      ),
+      (
+        "iron ore 70000 Tubarao Rotterdam 2035-04-15 2035-04-25",
+        "april",
+        "BID 2 cargo=iron price=1443334",
+      ),
+      (
+        "corn grain 60000 New_Orleans Rotterdam 2035-04-18 2035-04-28",
+        "",
+        "DECLINE cargo=corn reason=no_room",
+      ),
+      (
+        "coke coal 65000 Norfolk Tubarao 2035-03-10 2035-03-20",
+        "",
+        "BID 3 cargo=coke price=872125",
+      ),
+    ] {
+      expect send("a", "ANNOUNCE {cargo} 2035-02-20T12:00:00Z {group}") == reply
+    }
+
+    expect send("a", "AWARD 1") == """
+      OK 1 awarded
+      FREE port=Rotterdam holds=coal at=2035-03-01T00:00:00Z
+      OPEN 3 cargo=coke kind=coal from=Norfolk to=Tubarao price=872125 expires=2035-02-20T12:00:00Z loads_by=2035-03-12T02:00:00Z
+      PROMISED 1 cargo=soy kind=grain from=Santos to=Qingdao price=2185500 starts=2035-03-29T05:00:00Z loads=2035-04-20T00:00:00Z free=2035-06-03T16:00:00Z loads_by=2035-04-20T00:00:00Z
+      END
+      """
+  })
+}
+
 test "a bid is in the plan until it expires" {
   with_server(() => {
     expect send("a", announcement("x", "ore B C", 8, 9)) == "BID 1 cargo=x price=12115"
@@ -294,6 +334,18 @@ test "a line that isn't a command closes the connection, and the lines after it 
     expect reply.bytes() == "OK desk\nERR bad_arguments\nERR unknown_command\n"
     expect reply.is_closed()
     expect send("talker", "x".repeat(2_000)) == "ERR too_long"
+  })
+}
+
+test "a request that's cut off before its line ends isn't run" {
+  with_server(() => {
+    expect send("a", announcement("x", "ore B C", 8, 9)).starts_with("BID 1 ")
+
+    // This could be the start of AWARD 12.
+    expect write_bytes("b", "AUTH {token}\nAWARD 1", 1s).bytes() == "OK desk\n"
+    close("b")
+    wait(1s)
+    expect send("a", "PLAN").contains("OPEN 1 ")
   })
 }
 

@@ -1,6 +1,7 @@
 #!/bin/bash
 # Fills the built server's plan with the bids that are slowest to price, on a chart of 100 ports.
-# Then it kills the server, and checks that every bid can still be awarded.
+# Then it kills the server, and checks that every bid can still be awarded. Last, it fills the
+# listener with callers.
 # The test runner sets PROGRAM and PORT.
 set -e
 trap 'kill "$pid" 2> /dev/null || true' EXIT
@@ -68,6 +69,20 @@ for n in $(seq 200); do
   promises=$(sed '/^END$/q' <&3 | grep -c '^PROMISED')
   [ "$promises" = "$n" ] || { echo "$n awards left $promises promises"; exit 1; }
 done
+
+# With few files to spare, the listener fills up. It tells a newcomer so, and serves the others.
+kill -9 "$pid"
+wait "$pid" 2> /dev/null || true
+ulimit -n 128
+start_server
+for _ in $(seq 100); do
+  exec {caller}<> "/dev/tcp/127.0.0.1/$PORT"
+  echo "AUTH $token" >&"$caller"
+  read -r -t 30 reply <&"$caller" || reply='no reply'
+  [ "$reply" = 'OK desk' ] || break
+done
+[ "$reply" = 'ERR busy' ] || { echo "a full listener gave $reply"; exit 1; }
+expect_reply 'AWARD 1' 'OK 1 awarded'
 
 kill "$pid"
 wait "$pid" || { echo "the server didn't exit cleanly on SIGTERM"; exit 1; }
