@@ -80,13 +80,13 @@ A request is one line of words, of up to 1,024 bytes. A name has up to 64 letter
 - An open bid only leaves the plan with a record of how it ended. Once 100,000 lost bids are remembered, that's only tested.
 
 **Where the proofs stop**
-- They take the ship's sailing, cleaning and handling times as given, and the cost of each place too.
+- They take the ship's sailing, cleaning and handling times as given. So too the cost of each place, which ports have routes, and which cargoes are alternatives.
 - "Room" is by the agent's own check, which is more careful than it need be about alternatives (NOTES.md).
-- They're about requests that finish. They don't rule out a panic, which saves nothing and ends that connection.
+- They're about requests that finish. They don't rule out a panic, which saves nothing and ends that connection, or `ERR down` when memory or the disk is short.
 - They assume that the store works as its authors say. Those that relate the plan to the awards, the losses and the count of bids start from an empty store, and nothing checks that data from an earlier version agrees in that way.
 
 **Also checked as it runs:** a change isn't saved if it would award a cargo or a group twice, change or remove an award, award a bid that isn't open, or set the count of bids back. A saved plan isn't read unless it has room for its bids.
 
-**Only tested:** the ship's times, prices, the reason for a decline, and which of the ways to lose is reported for a bid that timed out or was withdrawn. Random auctions have to match a slow model on every bid, place, price, decline and outcome, and on the plan's reply, and the model tries every combination of open bids. Parsing, the wording of replies, the clock that PLAN uses, the limits on connections, callers who act at once, running out of memory, awards with the least memory that the server accepts, and keeping the plan through restarts, crashes and disk faults are tested too. With a full plan of 200 bids and 100 ports, the slowest announcement that we found takes about 0.1 s.
+**Only tested:** the ship's times, prices, the reason for a decline, and which of the ways to lose is reported for a bid that timed out or was withdrawn. Random auctions have to match a slow model on every bid, place, price, decline and outcome, and on the plan's reply, and the model checks each bid against every combination of open bids. Parsing, the wording of replies, the clock that PLAN uses, the limits on connections, callers who act at once, running out of memory, awards with the least memory that the server accepts, and keeping the plan through restarts, crashes and disk faults are tested too. With a full plan of 200 bids and 100 ports, the slowest announcement that we found takes about 0.1 s.
 
 **Neither proved nor tested:** that the store's reserve does take a verdict when the disk is full or memory is over 75% full, and the `ERR busy` reply to a public address that has tried too many tokens.
