@@ -40,7 +40,17 @@ pub fn are_alternatives(a: Cargo, b: Cargo) -> Bool { a.group is not none and a.
 pub type BidNumber = Int where it >= 1
 
 // A bid that's open, or that has been awarded and so is a promise. The price is in dollars.
-pub data Bid { number: BidNumber, cargo: Cargo, price: Int, is_promised: Bool = false }
+pub data Bid {
+  number: BidNumber,
+  cargo: Cargo,
+  price: Int,
+  is_promised: Bool = false,
+  // When the last report or release found that this promise could load, if that's after its dates.
+  late_loading: Moment? = none,
+}
+
+// Nothing but a report or a release may make it start loading after this.
+pub fn Bid.last_loading(self) -> Moment { @late_loading else @cargo.latest }
 
 pub spec fn Bid.is_open(self, now: Moment) -> Bool { not @is_promised and now < @cargo.expires }
 

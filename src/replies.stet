@@ -21,7 +21,7 @@ pub fn settled(verdict: Verdict, number: BidNumber, outcome: Outcome?) -> Text {
 pub fn plan(voyage: Voyage) -> Text {
   var lines = List<Text>()
   if voyage.under_way is some(passage) {
-    lines.push("UNDER_WAY {terms(passage.bid)} {times(passage)}")
+    lines.push("UNDER_WAY {terms(passage.bid)} {times(passage)}{missed(passage)}")
   }
 
   position = voyage.position
@@ -31,14 +31,14 @@ pub fn plan(voyage: Voyage) -> Text {
   passages = voyage.passages()
   var promises = 0
   for slot in voyage.slots {
-    line = if slot.bid.is_promised {
+    limit = "loads_by={stamp(slot.loads_by)}"
+    if slot.bid.is_promised {
+      passage = passages[promises]
+      lines.push("PROMISED {terms(slot.bid)} {times(passage)} {limit}{missed(passage)}")
       promises += 1
-      "PROMISED {terms(slot.bid)} {times(passages[promises - 1])}"
     } else {
-      "OPEN {terms(slot.bid)} expires={stamp(slot.bid.cargo.expires)}"
+      lines.push("OPEN {terms(slot.bid)} expires={stamp(slot.bid.cargo.expires)} {limit}")
     }
-
-    lines.push("{line} loads_by={stamp(slot.loads_by)}")
   }
 
   lines.push("END")
@@ -53,6 +53,10 @@ fn terms(made: Bid) -> Text {
 
 fn times(passage: Passage) -> Text {
   "starts={stamp(passage.starts_at)} loads={stamp(passage.loads_at)} free={stamp(passage.free_at)}"
+}
+
+fn missed(passage: Passage) -> Text {
+  if passage.is_late() { " missed={stamp(passage.bid.cargo.latest)}" } else { "" }
 }
 
 fn stamp(moment: Moment) -> Text { "{time.Timestamp.of(moment.round_down(1s))}" }

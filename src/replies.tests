@@ -1,9 +1,17 @@
-import ./samples
+import ./samples { day }
 import ./ship { Position }
 
 test "holds that have had no cargo are shown as clean" {
   voyage = Voyage(samples.ship(), Position { ..samples.start(), last_cargo: none })
   expect plan(voyage) == "FREE port=A holds=clean at=2100-01-01T00:00:00Z\nEND"
+}
+
+test "a cargo has only missed its dates if it loads after its own last loading time" {
+  bid = Bid { ..samples.promised(samples.cargo("x", :ore, "B", "C", 8, 9)), late_loading: day(12) }
+  passage = Passage { bid, starts_at: day(7), loads_at: day(9), free_at: day(15) }
+  expect missed(passage) == ""
+  expect missed(Passage { ..passage, loads_at: each(day(9) + 1ms, day(12)) })
+    == " missed=2100-01-09T00:00:00Z"
 }
 
 test settled {

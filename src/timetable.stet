@@ -15,6 +15,8 @@ pub fn Passage.end(self) -> Position {
   Position { port: @bid.cargo.to, last_cargo: @bid.cargo.kind, free_at: @free_at }
 }
 
+pub fn Passage.is_late(self) -> Bool { @loads_at > @bid.cargo.latest }
+
 // Returns none if the ship can't get to the cargo, or can't carry it. It may be late.
 pub fn passage(ship: Ship, from: Position, bid: Bid) -> Passage? {
   // A passage leaves time for all of its work.

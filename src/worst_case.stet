@@ -26,7 +26,7 @@ pub fn Slot.end(self) -> Position {
 }
 
 // Whichever cargo the ship last carried, it gets to each slot's cargo by that slot's times, and
-// those are within the cargo's dates.
+// those are within the cargo's dates, or no later than a late promise already is.
 pub spec fn is_safe(ship: Ship, position: Position, slots: [Slot]) -> Bool {
   every at in 0..slots.size { is_safe_at(ship, position, slots, at) }
 }
@@ -53,7 +53,7 @@ pub spec fn are_all_open(slots: [Slot], from: Int, to: Int) -> Bool {
 }
 
 pub spec fn keeps_dates(ship: Ship, slot: Slot) -> Bool {
-  slot.bid.cargo.earliest <= slot.loads_by <= slot.bid.cargo.latest
+  slot.bid.cargo.earliest <= slot.loads_by <= slot.bid.last_loading()
     and ship.carriage(slot.bid.cargo) is some(carriage)
     and slot.loads_by + carriage.total() <= slot.free_by
 }
@@ -113,7 +113,7 @@ pub fn fit(ship: Ship, position: Position, bids: [Bid]) -> List<Slot>? {
     }
 
     loads_by = try latest_loading(ship, position, slots, bid.cargo, decided_by)
-    if loads_by > bid.cargo.latest { return none }
+    if loads_by > bid.last_loading() { return none }
     free_by = loads_by + (try ship.carriage(bid.cargo)).total()
     slots.push(Slot { bid, decided_by, loads_by, free_by })
   }

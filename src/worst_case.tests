@@ -34,3 +34,12 @@ test "a cargo needs a route from every port that the ship may be in" {
   expect worst_loading([promised(to_c), open(from_d)]) == [day(2), day(6)]
   expect worst_loading([open(to_c), open(from_d)]) is none
 }
+
+test "a late promise has room at its late time, and nothing may make it later" {
+  late = Bid { ..promised(cargo("late", :grain, "B", "C", 1, 5)), late_loading: day(12) }
+  expect worst_loading([late]) == [day(12)]
+  expect worst_loading([Bid { ..late, late_loading: each(none, day(12) - 1ms) }]) is none
+
+  expect worst_loading([late, open(cargo("behind", :grain, "C", "D", 1, 99))]) == [day(12), day(15)]
+  expect worst_loading([open(cargo("ahead", :ore, "A", "B", 1, 99)), late]) is none
+}
