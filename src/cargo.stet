@@ -69,5 +69,16 @@ pub type Decline =
 // What the auction says about a bid.
 pub type Verdict = award | reject | expire
 
-// How a bid ended. It never changes after that. A bid is withdrawn when an alternative is awarded.
-pub type Outcome = awarded | rejected | expired | withdrawn
+// How a bid ended. That never changes, except that an award can be released. A bid is withdrawn
+// when an alternative is awarded, or when a report or a release leaves no room for it.
+pub type Outcome = awarded | rejected | expired | withdrawn | released
+
+// Why a release is refused. The caller is told the case's name.
+pub type Refusal =
+  | no_route  // A promise would be out of reach.
+  | started   // The ship has set out on the promise.
+  | open      // Here and below, the bid isn't a promise.
+  | rejected
+  | expired
+  | withdrawn
+  | unknown

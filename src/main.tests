@@ -223,6 +223,49 @@ test "when alternatives are awarded at once, only one is promised" {
   })
 }
 
+test "a released promise is a lost bid, and its cargo and group can be won again" {
+  with_server(() => {
+    request = "{announcement("x", "ore B C", 8, 9)} group"
+    expect send("a", request).starts_with("BID 1 ")
+    expect send("a", "AWARD 1").starts_with("OK 1 awarded\n")
+    for command in ["RELEASE", "RELEASE", "REJECT", "EXPIRE"] {
+      expect send("a", "{command} 1") == "OK 1 released\n{empty_plan}"
+    }
+
+    expect send("a", "AWARD 1") == "REFUSED 1 released\n{empty_plan}"
+    expect send("a", request) == "BID 2 cargo=x price=12115"
+    expect send("a", "AWARD 2").starts_with("OK 2 awarded\n")
+
+    plan = send("a", "PLAN")
+    power_loss()
+    start([])
+    expect send("b", "RELEASE 1") == "OK 1 released\n{plan}"
+  })
+}
+
+test "only a promise that the ship hasn't set out on is released, and a refusal saves nothing" {
+  (request, today, refusal) = each(
+    ("PLAN", 1, "1 open"),
+    ("PLAN", 2, "1 expired"),
+    ("PLAN", 30, "2 unknown"),
+    ("REJECT 1", 1, "1 rejected"),
+    ("AWARD 1", 6, "1 started"),
+    ("AWARD 1", 30, "1 started"),
+  )
+  with_server(() => {
+    expect send("a", announcement("x", "ore B C", 8, 9)).starts_with("BID 1 ")
+    _ = send("a", request)
+    before = send("a", "PLAN")
+
+    set_clock(day(today))
+    plan = send("a", "PLAN")
+    expect send("a", "RELEASE {refusal.cut(' ').0}") == "REFUSED {refusal}\n{plan}"
+
+    set_clock(day(0))
+    expect send("a", "PLAN") == before
+  })
+}
+
 test "PLAN and a decline save nothing, so a clock that was fast for them does no harm" {
   with_server(() => {
     expect send("a", announcement("x", "ore B C", 8, 9)).starts_with("BID 1 ")

@@ -2,7 +2,7 @@
 import time
 import ./cargo { BidNumber, Cargo, Kind, Name, Tonnes, Verdict, horizon }
 
-pub type Request = plan | announce(Cargo) | settle(Verdict, BidNumber)
+pub type Request = plan | announce(Cargo) | settle(Verdict, BidNumber) | release(BidNumber)
 
 // The caller is told "ERR" and the case's name.
 pub type BadRequest =
@@ -42,7 +42,9 @@ pub fn parse(line: [u8]) -> Request {
     ["AWARD", number] => :settle(:award, parse_number(number))
     ["REJECT", number] => :settle(:reject, parse_number(number))
     ["EXPIRE", number] => :settle(:expire, parse_number(number))
-    ["PLAN" | "ANNOUNCE" | "AWARD" | "REJECT" | "EXPIRE", ..] => fail BadRequest.bad_arguments
+    ["RELEASE", number] => :release(parse_number(number))
+    ["PLAN" | "ANNOUNCE" | "AWARD" | "REJECT" | "EXPIRE" | "RELEASE", ..] =>
+      fail BadRequest.bad_arguments
     else => fail BadRequest.unknown_command
   }
 }

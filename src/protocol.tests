@@ -41,3 +41,9 @@ test "no word in any place makes the parser panic" (place: u8, word: Text) {
   words[place % words.size] = word
   _ = parse(words.join(" ")) catch _ { return }
 }
+
+test "a release names one bid" {
+  expect parse("RELEASE 7") == :release(7)
+  expect parse(each("RELEASE", "RELEASE 7 8")) fails :bad_arguments
+  expect parse("RELEASE {each("0", "none")}") fails :bad_number
+}

@@ -17,6 +17,12 @@ pub fn settled(verdict: Verdict, number: BidNumber, outcome: Outcome?) -> Text {
   "{if agrees { "OK" } else { "REFUSED" }} {number} {ended.name}"
 }
 
+// The reply to a report or a release.
+pub fn revised(status: Str, withdrawn: [Bid], voyage: Voyage) -> Text {
+  losses = withdrawn.map(lost => "WITHDRAWN {lost.number} cargo={lost.cargo.id}\n")
+  "{status}\n{losses.join("")}{plan(voyage)}"
+}
+
 // The lines are in the order that the ship would do the work.
 pub fn plan(voyage: Voyage) -> Text {
   var lines = List<Text>()

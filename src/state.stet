@@ -3,7 +3,7 @@ part state_rules
 
 import server/saved_state
 import server/store
-import ./cargo { Bid, BidNumber, Cargo, Decline, Name, Outcome, Verdict, are_alternatives }
+import ./cargo { Bid, BidNumber, Cargo, Decline, Name, Outcome, Refusal, Verdict, are_alternatives }
 import ./pricing { Costs }
 import ./ship { Position, Ship }
 import ./voyage { CannotRefit, Voyage, holds }
@@ -43,12 +43,15 @@ pub const database = saved_state.Database<State>.new()
 pub State is saved_state.Stored {
   // This runs after every change, and nothing is saved if a rule is broken.
   fn rules(before: State, after: State, edit tx: saved_state.Tx) {
-    awards_are_fixed = after.awards.all_old_rows(before.awards, _ => false)
-    kept_awards = tx.keeps_rule("an award is never changed or removed", awards_are_fixed)
+    awards_are_fixed = after.awards.all_changes(before.awards, (number, was, award) => {
+      was is none or (award is none and after.losses.get(number) == :released)
+    })
+
+    kept_awards = tx.keeps_rule("an award stays as it is, unless it's released", awards_are_fixed)
     proved require kept_awards
 
-    were_open = after.awards.all_changes(before.awards, (number, _, _) => {
-      before.voyage().slots.any(slot => {
+    were_open = after.awards.all_changes(before.awards, (number, _, award) => {
+      award is none or before.voyage().slots.any(slot => {
         slot.bid.number == number and not slot.bid.is_promised and tx.now < slot.bid.cargo.expires
       })
     })
@@ -224,6 +227,27 @@ pub fn State.settle(edit self, verdict: Verdict, number: BidNumber, now: Moment)
   }
 
   @outcome(number)
+}
+
+// Hands a promise back to the fleet, and returns the open bids that are withdrawn as a result.
+pub fn State.release(edit self, number: BidNumber, now: Moment) -> List<Bid> fails Refusal {
+  @advance(now)
+  place = @voyage().find_promise(number) else {
+    fail match @outcome(number) {
+      some(:released) => return []
+      some(:awarded) => Refusal.started
+      some(:rejected) => Refusal.rejected
+      some(:expired) => Refusal.expired
+      some(:withdrawn) => Refusal.withdrawn
+      none => if @voyage().find_open(number) is none { Refusal.unknown } else { Refusal.open }
+    }
+  }
+
+  withdrawn = @voyage().release(place)
+  record_losses(edit @losses, withdrawn.map(bid => bid.number), :withdrawn)
+  @awards.remove(number)
+  record_loss(edit @losses, number, :released)  // This comes last, so that a full table keeps it.
+  withdrawn
 }
 
 fn State.outcome(self, number: BidNumber) -> Outcome? {

@@ -101,6 +101,58 @@ test "a port can be taken off the chart unless the ship is there or the plan nee
   expect is_taken_up == not needed.contains(dropped)
 }
 
+// The cargoes are announced and awarded in turn, on day 1.
+fn with_promises(cargoes: [Cargo]) -> State {
+  var state = commissioned()
+  for cargo in cargoes {
+    bid = state.announce(costs, cargo, day(1))
+    expect state.settle(:award, bid.number, day(1)) == :awarded
+  }
+
+  state
+}
+
+test "a release can make another promise late, and withdraw the bids behind that" {
+  ore = samples.cargo("ore", :ore, "A", "B", 3, 9)
+  var state = with_promises([ore, samples.cargo("grain", :grain, "B", "C", 1, 11)])
+  behind = state.announce(costs, samples.cargo("behind", :grain, "C", "D", 9, 14), day(1))
+
+  // Without the ore, the holds take ten days to clean for the grain.
+  expect state.release(1, day(1)) == [behind]
+  expect state.voyage().bids().map(bid => bid.late_loading) == [day(12)]
+  expect state.release(1, day(1)) == []
+  expect state.release(3, day(1)) fails :withdrawn
+  expect state.voyage_at(day(2)).under_way?.loads_at == day(12)
+}
+
+test "a promise isn't released if another could only be reached by way of it" {
+  to_c = samples.cargo("first", :coal, "B", "C", 5, 99)
+  var state = with_promises([to_c, samples.cargo("second", :coal, "D", "C", 5, 99)])
+  expect state.release(1, day(1)) fails :no_route
+  expect state.release(2, day(1)) == []
+  expect state.release(1, day(1)) == []
+}
+
+test "a release is recorded even when the table of losses is full" {
+  ore = samples.cargo("ore", :ore, "A", "B", 3, 9)
+  var state = with_promises([ore, samples.cargo("grain", :grain, "B", "C", 1, 11)])
+  for number in 3..max_losses + 3 { record_loss(edit state.losses, number, :rejected) }
+
+  state.next_bid = max_losses + 3
+  behind = state.announce(costs, samples.cargo("behind", :grain, "C", "D", 9, 14), day(1))
+  expect state.release(1, day(1)) == [behind]
+  expect state.outcome(1) == :released and state.outcome(behind.number) == :withdrawn
+}
+
+test "the store only lets an award go if it's recorded as released" {
+  awarded = with_promises([samples.cargo("ore", :ore, "B", "C", 8, 9)])
+  loss: Loss = each(:released, :rejected, :expired, :withdrawn)
+  var after = copy awarded
+  after.awards.remove(1)
+  record_loss(edit after.losses, 1, loss)
+  expect keeps_rules(awarded, after, day(1)) == (loss is :released)
+}
+
 test "the store refuses a late award, and the loss of an award" {
   var open = commissioned()
   _ = open.announce(costs, samples.cargo("ore", :ore, "B", "C", 8, 9), day(1))

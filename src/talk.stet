@@ -56,6 +56,9 @@ pub fn handle_connection(
   }
 }
 
+// A change fails with this so that it saves nothing, not even the time.
+data Refused { reply: Text }
+
 fn respond(request: protocol.Request, costs: Costs) -> Text {
   // A verdict isn't turned away because memory or the disk is nearly full.
   claim before State.settle(_, _, _, _) { saved_state.Tx.allow_when_full called }
@@ -86,7 +89,21 @@ fn respond(request: protocol.Request, costs: Costs) -> Text {
       outcome = state.settle(verdict, number, tx.now)
       "{replies.settled(verdict, number, outcome)}\n{replies.plan(state.voyage_at(tx.now))}"
     })
+    :release(number) => database.change(rules.no_caller(), (state, tx) => {
+      tx.allow_when_full()
+      withdrawn = state.release(number, tx.now) catch reason {
+        fail refused("{number} {reason.name}", state, tx.now)
+      }
+
+      replies.revised("OK {number} released", withdrawn, state.voyage_at(tx.now))
+    }) catch Refused(refusal) {
+      refusal.reply
+    }
   }
+}
+
+fn refused(words: Str, state: State, now: Moment) -> Refused {
+  Refused { reply: replies.revised("REFUSED {words}", [], state.voyage_at(now)) }
 }
 
 pub fn send_goodbye(socket: net.Conn, reason: listener.EndReason) {

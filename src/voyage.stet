@@ -2,8 +2,9 @@
 // can't write its fields.
 import bytes { Bytes }
 import json { Json }
-import ./cargo { Bid, BidNumber, Cargo, Decline, are_alternatives }
+import ./cargo { Bid, BidNumber, Cargo, Decline, Refusal, are_alternatives }
 import ./pricing { Costs }
+import ./replan
 import ./ship { Position, Ship }
 import ./timetable { Passage }
 import ./worst_case { Slot }
@@ -235,6 +236,24 @@ pub fn Voyage.drop_open(edit self, place: Size) -> BidNumber {
   claim @slots == (old @slots)[..place] + (old @slots)[place + 1..]
 
   @slots.remove(place).bid.number
+}
+
+// ## Corrections
+
+// Takes a promise out of the plan, and returns the open bids that are withdrawn as a result.
+pub fn Voyage.release(edit self, place: Size) -> List<Bid> fails Refusal {
+  proved require place < @slots.size and @slots[place].bid.is_promised
+
+  var bids = @bids()
+  _ = bids.remove(place)
+  revision = replan.revise(@ship, @position, bids) else fail Refusal.no_route
+  @slots = revision.slots
+  revision.withdrawn
+}
+
+// Returns the place of the promise with this number, unless the ship has set out on it.
+pub fn Voyage.find_promise(self, number: BidNumber) -> Size? {
+  @slots.find_where(slot => slot.bid.number == number and slot.bid.is_promised)
 }
 
 // ## Time
