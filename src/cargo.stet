@@ -73,11 +73,12 @@ pub type Verdict = award | reject | expire
 // when an alternative is awarded, or when a report or a release leaves no room for it.
 pub type Outcome = awarded | rejected | expired | withdrawn | released
 
-// Why a release is refused. The caller is told the case's name.
+// Why a report or a release is refused. The caller is told the case's name.
 pub type Refusal =
-  | no_route  // A promise would be out of reach.
-  | started   // The ship has set out on the promise.
-  | open      // Here and below, the bid isn't a promise.
+  | not_started  // The cargo that's reported as loaded isn't one that the ship has set out on.
+  | no_route     // A promise would be out of reach, or the reported port has no routes.
+  | started      // The ship has set out on the promise that was to be released.
+  | open         // Here and below, the bid isn't a promise.
   | rejected
   | expired
   | withdrawn

@@ -266,6 +266,22 @@ test "only a promise that the ship hasn't set out on is released, and a refusal 
   })
 }
 
+test "a report brings the ship back after a fast clock, and a refused one saves nothing" {
+  with_server(() => {
+    set_clock(day(300))
+    expect send("a", "AWARD 1").starts_with("REFUSED 1 unknown\n")
+    set_clock(day(0))
+    expect send("a", announcement("x", "ore B C", 8, 9)) == "DECLINE cargo=x reason=no_room"
+    expect send("a", "REPORT none A coal 2100-01-01T00:00:00Z") == "OK report\n{empty_plan}"
+
+    set_clock(day(30))
+    expect send("a", "REPORT none Nowhere coal 2100-01-01T00:00:00Z")
+      == "REFUSED report no_route\nFREE port=A holds=coal at=2100-01-30T00:00:00Z\nEND"
+    set_clock(day(0))
+    expect send("a", announcement("x", "ore B C", 8, 9)) == "BID 1 cargo=x price=12115"
+  })
+}
+
 test "PLAN and a decline save nothing, so a clock that was fast for them does no harm" {
   with_server(() => {
     expect send("a", announcement("x", "ore B C", 8, 9)).starts_with("BID 1 ")

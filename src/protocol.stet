@@ -1,8 +1,14 @@
 // Parses a line into a request. README.md lists the commands.
 import time
 import ./cargo { BidNumber, Cargo, Kind, Name, Tonnes, Verdict, horizon }
+import ./ship { Position }
 
-pub type Request = plan | announce(Cargo) | settle(Verdict, BidNumber) | release(BidNumber)
+pub type Request =
+  | plan
+  | announce(Cargo)
+  | settle(Verdict, BidNumber)
+  | report(BidNumber?, Position)  // the last cargo loaded, and where the ship is next free
+  | release(BidNumber)
 
 // The caller is told "ERR" and the case's name.
 pub type BadRequest =
@@ -29,7 +35,7 @@ pub fn parse(line: [u8]) -> Request {
       if from == to { fail BadRequest.same_port }
       :announce(Cargo {
         id: parse_name(id),
-        kind: Kind.from_name(kind) else fail BadRequest.bad_kind,
+        kind: parse_kind(kind),
         tonnes: parse_tonnes(tonnes) else fail BadRequest.bad_tonnes,
         from: parse_name(from),
         to: parse_name(to),
@@ -42,14 +48,24 @@ pub fn parse(line: [u8]) -> Request {
     ["AWARD", number] => :settle(:award, parse_number(number))
     ["REJECT", number] => :settle(:reject, parse_number(number))
     ["EXPIRE", number] => :settle(:expire, parse_number(number))
+    ["REPORT", loaded, port, holds, free_at] => :report(
+      if loaded == "none" { none } else { parse_number(loaded) },
+      Position {
+        port: parse_name(port),
+        last_cargo: if holds == "clean" { none } else { parse_kind(holds) },
+        free_at: parse_time(free_at),
+      },
+    )
     ["RELEASE", number] => :release(parse_number(number))
-    ["PLAN" | "ANNOUNCE" | "AWARD" | "REJECT" | "EXPIRE" | "RELEASE", ..] =>
+    ["PLAN" | "ANNOUNCE" | "AWARD" | "REJECT" | "EXPIRE" | "REPORT" | "RELEASE", ..] =>
       fail BadRequest.bad_arguments
     else => fail BadRequest.unknown_command
   }
 }
 
 fn parse_name(word: Str) -> Name { Name.of(word) else fail BadRequest.bad_name }
+
+fn parse_kind(word: Str) -> Kind { Kind.from_name(word) else fail BadRequest.bad_kind }
 
 fn parse_number(word: Str) -> BidNumber {
   number = word.to_int() else fail BadRequest.bad_number

@@ -47,3 +47,16 @@ test "a release names one bid" {
   expect parse(each("RELEASE", "RELEASE 7 8")) fails :bad_arguments
   expect parse("RELEASE {each("0", "none")}") fails :bad_number
 }
+
+test "a report has the last cargo loaded, a port, the holds and a time" {
+  expect parse("REPORT 7 A coal 2100-01-01T00:00:00Z") == :report(7, samples.start())
+  expect parse("REPORT none A clean 2100-01-01T02:00:00+02:00")
+    == :report(none, Position { ..samples.start(), last_cargo: none })
+
+  expect parse("REPORT none A coal") fails :bad_arguments
+  expect parse("REPORT none A coal 2100-01-01T00:00:00Z more") fails :bad_arguments
+  expect parse("REPORT {each("0", "clean")} A coal 2100-01-01T00:00:00Z") fails :bad_number
+  expect parse("REPORT none A=B coal 2100-01-01T00:00:00Z") fails :bad_name
+  expect parse("REPORT none A {each("sand", "none")} 2100-01-01T00:00:00Z") fails :bad_kind
+  expect parse("REPORT none A coal 2100-01-01") fails :bad_time
+}

@@ -229,6 +229,22 @@ pub fn State.settle(edit self, verdict: Verdict, number: BidNumber, now: Moment)
   @outcome(number)
 }
 
+// Takes the ship to be next free at `position`, with `loaded` as the last cargo that it loaded.
+// Returns the open bids that are withdrawn as a result.
+pub fn State.report(edit self, loaded: BidNumber?, position: Position, now: Moment) -> List<Bid>
+    fails Refusal {
+  @advance(now)
+  if loaded is some(number) and not @has_set_out_on(number) { fail Refusal.not_started }
+
+  withdrawn = @voyage().report(loaded, Position { ..position, free_at: max(position.free_at, now) })
+  record_losses(edit @losses, withdrawn.map(bid => bid.number), :withdrawn)
+  withdrawn
+}
+
+fn State.has_set_out_on(self, number: BidNumber) -> Bool {
+  @awards.has(number) and @voyage().find_promise(number) is none
+}
+
 // Hands a promise back to the fleet, and returns the open bids that are withdrawn as a result.
 pub fn State.release(edit self, number: BidNumber, now: Moment) -> List<Bid> fails Refusal {
   @advance(now)

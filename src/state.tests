@@ -144,6 +144,84 @@ test "a release is recorded even when the table of losses is full" {
   expect state.outcome(1) == :released and state.outcome(behind.number) == :withdrawn
 }
 
+fn in_port(port: Name, free_day: Int) -> Position {
+  Position { ..samples.start(), port, free_at: day(free_day) }
+}
+
+// The ship sets out on day 8, loads on day 10, and is free at C on day 13.
+fn with_ore() -> State {
+  with_promises([samples.cargo("ore", :ore, "B", "C", 10, 12)])
+}
+
+test "a reported time that has passed counts as now" {
+  var loaded = with_ore(), not_loaded = with_ore()
+  expect loaded.report(1, in_port("D", 1), day(11)) == []
+  expect loaded.voyage_at(day(11)).under_way is none
+  expect loaded.voyage().position == in_port("D", 11)
+
+  // The cargo goes back in the plan, and it's already time to set out on it.
+  expect not_loaded.report(none, in_port("A", 1), day(11)) == []
+  expect not_loaded.voyage_at(day(11)).under_way?.loads_at == day(13)
+  expect not_loaded.release(1, day(11)) fails :started
+}
+
+test "a cargo that the plan counts as discharged never returns" {
+  var state = with_ore()
+  now = each(day(13) - 1ms, day(13))
+  expect state.report(none, in_port("A", 20), now) == []
+  expect state.voyage().slots.is_empty() == (now == day(13))
+}
+
+test "only a promise that the ship has set out on can have been loaded" {
+  var state = with_ore()
+  for id in ["released", "open"] {
+    _ = state.announce(costs, samples.cargo(id, :ore, "C", "B", 30, 60), day(1))
+  }
+
+  expect state.settle(:award, 2, day(1)) == :awarded
+  expect state.release(2, day(1)) == []
+  expect state.report(each(1, 2, 3, 4), in_port(each("A", "Nowhere"), 5), day(1)) fails :not_started
+}
+
+test "a report is refused if the cargo that would return is out of reach" {
+  var state = with_ore()
+  expect state.report(none, in_port("D", 9), day(9)) fails :no_route
+
+  state.commission(Ship { ..samples.ship(), capacity_tonnes: 1 }, samples.start(), day(9))
+  expect state.report(none, in_port("A", 9), day(9)) fails :no_route
+  expect state.report(1, in_port("D", 14), day(9)) == []
+}
+
+test "new figures are taken up unless they make a late promise later" {
+  var state = with_ore()
+  expect state.report(none, in_port("A", 20), day(1)) == []
+  expect state.commission(
+    Ship { ..samples.ship(), empty_knots: 9 },
+    samples.start(),
+    day(1),
+  ) fails CannotRefit {}
+
+  state.commission(Ship { ..samples.ship(), empty_knots: 20 }, samples.start(), day(1))
+  expect state.voyage().slots[0].loads_by == day(21) + 12h
+  state.commission(samples.ship(), samples.start(), day(1))
+  expect state.voyage().slots[0].loads_by == day(22)
+}
+
+test "a cargo returns to a full plan, and costs it no bid" {
+  set_time_limit(120s)
+  var state = with_ore()
+  for index in 0..voyage.max_bids {
+    cargo = samples.cargo("c{index}", :ore, "C", "B", 20 + 5 * index, 20 + 5 * index)
+    bid = state.announce(costs, Cargo { ..cargo, expires: day(10) }, day(9))
+    expect state.settle(:award, bid.number, day(9)) == :awarded
+  }
+
+  expect state.report(none, in_port("A", 10), day(9)) == []
+  expect state.voyage().slots.size == 201 and state.voyage().slots[0].bid.number == 1
+  extra = Cargo { ..samples.cargo("extra", :ore, "C", "B", 5_000, 5_000), expires: day(10) }
+  expect state.announce(costs, extra, day(9)) fails :plan_full
+}
+
 test "the store only lets an award go if it's recorded as released" {
   awarded = with_promises([samples.cargo("ore", :ore, "B", "C", 8, 9)])
   loss: Loss = each(:released, :rejected, :expired, :withdrawn)

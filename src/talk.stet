@@ -45,6 +45,7 @@ pub fn handle_connection(
         // The client may be speaking another protocol, so its later lines mustn't run as commands.
         BadRequest(:unknown_command) => return connection.send("ERR unknown_command\n")
         BadRequest(reason) => "ERR {reason.name}"
+        Refused(refusal) => refusal.reply
         error.Error(failure) => {
           Log.line("can't save a change: {failure}")
           return connection.send("ERR down\n")
@@ -89,6 +90,14 @@ fn respond(request: protocol.Request, costs: Costs) -> Text {
       outcome = state.settle(verdict, number, tx.now)
       "{replies.settled(verdict, number, outcome)}\n{replies.plan(state.voyage_at(tx.now))}"
     })
+    :report(loaded, position) => database.change(rules.no_caller(), (state, tx) => {
+      tx.allow_when_full()
+      withdrawn = state.report(loaded, position, tx.now) catch reason {
+        fail refused("report {reason.name}", state, tx.now)
+      }
+
+      replies.revised("OK report", withdrawn, state.voyage_at(tx.now))
+    })
     :release(number) => database.change(rules.no_caller(), (state, tx) => {
       tx.allow_when_full()
       withdrawn = state.release(number, tx.now) catch reason {
@@ -96,9 +105,7 @@ fn respond(request: protocol.Request, costs: Costs) -> Text {
       }
 
       replies.revised("OK {number} released", withdrawn, state.voyage_at(tx.now))
-    }) catch Refused(refusal) {
-      refusal.reply
-    }
+    })
   }
 }
 

@@ -9,7 +9,8 @@ import ./ship { Position, Ship }
 import ./timetable { Passage }
 import ./worst_case { Slot }
 
-// Far more than a ship can use. Pricing takes time in proportion to the cube of this.
+// Far more than a ship can use. Pricing takes time in proportion to the cube of this. A report can
+// return one more to a full plan.
 pub const max_bids = 200
 
 pub type Voyage {
@@ -239,6 +240,27 @@ pub fn Voyage.drop_open(edit self, place: Size) -> BidNumber {
 }
 
 // ## Corrections
+
+// Replaces the ship's position, and returns the open bids that are withdrawn as a result. A cargo
+// that's under way goes back to the head of the plan, unless it's the one that was `loaded`.
+pub fn Voyage.report(edit self, loaded: BidNumber?, position: Position) -> List<Bid> fails Refusal {
+  if not @ship.has_routes_from(position.port) { fail Refusal.no_route }
+
+  var bids = @bids(), aboard: Passage? = none
+  if @under_way is some(passage) {
+    if loaded == passage.bid.number {
+      aboard = Passage { ..passage, free_at: position.free_at }
+    } else {
+      bids.insert(0, passage.bid)
+    }
+  }
+
+  revision = replan.revise(@ship, position, bids) else fail Refusal.no_route
+  @under_way = aboard
+  @position = position
+  @slots = revision.slots
+  revision.withdrawn
+}
 
 // Takes a promise out of the plan, and returns the open bids that are withdrawn as a result.
 pub fn Voyage.release(edit self, place: Size) -> List<Bid> fails Refusal {
