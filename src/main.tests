@@ -1,6 +1,7 @@
 // These tests run the real main on a simulated network, disk and clock.
 import runtime
 import tasks
+import time
 import server/scenarios {
   checkpoint, set_disk_fault, run_command, close, write_bytes_until, move_clock, power_loss,
   send_sigterm, start, wait, write_bytes, write_file,
@@ -52,9 +53,18 @@ fn set_clock(to: Moment) { move_clock(to - Moment.from_ms(checkpoint().at)) }
 
 const sample_ship: [u8] = embed "../ship.json"
 
-test "the session in README.md, with the sample ship" {
+fn with_sample_ship(scenario: fn()) {
   settings = ["--listen", "127.0.0.1:8090", "--ship", "ship.json", "TOKENS=desk:{token}"]
-  scenarios.run(main, settings: settings, files: [("ship.json", sample_ship.utf8_lossy())], () => {
+  scenarios.run(
+    main,
+    settings: settings,
+    files: [("ship.json", sample_ship.utf8_lossy())],
+    scenario,
+  )
+}
+
+test "the session in README.md, with the sample ship" {
+  with_sample_ship(() => {
     for (cargo, group, reply) in [
       (
         "soy grain 60000 Santos Qingdao 2035-04-20 2035-04-30",
@@ -513,5 +523,170 @@ test "whatever fails, an award happens whole or not at all, and a confirmed one 
     power_loss()
     start([])
     expect send("b", "AWARD 1").starts_with("REFUSED 1 withdrawn\n")
+  })
+}
+
+// ## Reports and releases, with the sample ship
+
+// Coke (1) and soy (2) are promised, and steam (3) and corn (4) are open behind them.
+fn with_four_bids(scenario: fn()) {
+  with_sample_ship(() => {
+    for cargo in [
+      "coke coal 65000 Norfolk Tubarao 2035-03-10 2035-03-20 {expiry} march",
+      "soy grain 60000 Santos Rotterdam 2035-04-05 2035-04-25 {expiry}",
+      "steam coal 60000 Rotterdam Norfolk 2035-05-01 2035-05-12 {expiry}",
+      "corn grain 60000 New_Orleans Rotterdam 2035-05-25 2035-06-05 {expiry}",
+    ] {
+      expect send("a", "ANNOUNCE {cargo}").starts_with("BID ")
+    }
+
+    expect status_of("AWARD 1") == "OK 1 awarded"
+    expect status_of("AWARD 2") == "OK 2 awarded"
+    expect plan_line("PROMISED 1").contains(" loads=2035-03-12T02:00:00Z ")
+    expect plan_line("PROMISED 2").contains(" loads=2035-04-08T22:00:00Z ")
+    scenario()
+  })
+}
+
+const expiry = "2035-02-20T12:00:00Z"
+const on_time = "REPORT none Rotterdam coal 2035-03-01T00:00:00Z"
+const long_delay = "REPORT none Rotterdam coal 2035-03-12T00:00:00Z"
+
+// Checks that the reply ends with the plan, and returns what comes before that.
+fn status_of(request: Str) -> Text {
+  reply = send("a", request)
+  plan = "\n{send("a", "PLAN")}"
+  expect reply.ends_with(plan)
+  reply.trim_suffix(plan)
+}
+
+fn plan_line(first_words: Str) -> Text {
+  plan = send("a", "PLAN")
+  plan.lines().first_where(line => line.starts_with("{first_words} ")) else panic("no such line")
+}
+
+fn set_date(month: Int, day_of_month: Int) {
+  set_clock(time.Date { year: 2035, month, day: day_of_month }.start_of_day())
+}
+
+test "a small delay withdraws nothing, and outlasts a crash" {
+  with_four_bids(() => {
+    report = "REPORT none Rotterdam coal 2035-03-03T00:00:00Z"
+    expect status_of(report) == "OK report"
+    plan = send("a", "PLAN")
+    expect plan.starts_with("FREE port=Rotterdam holds=coal at=2035-03-03T00:00:00Z\n")
+    expect plan_line("PROMISED 1").contains(" loads=2035-03-14T02:00:00Z ")
+    expect plan_line("PROMISED 2").contains(" loads=2035-04-10T22:00:00Z ")
+    expect send("a", report) == "OK report\n{plan}"
+
+    power_loss()
+    start([])
+    expect send("b", "PLAN") == plan
+  })
+}
+
+test "with room for one of two open bids, the higher number is withdrawn for good" {
+  with_four_bids(() => {
+    expect status_of("REPORT none Rotterdam coal 2035-03-08T00:00:00Z")
+      == "OK report\nWITHDRAWN 4 cargo=corn"
+    expect status_of(on_time) == "OK report"
+    expect status_of("AWARD 4") == "REFUSED 4 withdrawn"
+    expect status_of("AWARD 3") == "OK 3 awarded"
+  })
+}
+
+test "a late promise is shown and kept from being later, and the ship goes on bidding" {
+  with_four_bids(() => {
+    expect status_of(long_delay) == "OK report\nWITHDRAWN 3 cargo=steam"
+    expect send("a", "PLAN").contains("\nOPEN 4 ")
+    soy = plan_line("PROMISED 2")
+    expect soy.contains(" loads=2035-04-19T22:00:00Z ") and not soy.contains("missed")
+    expect plan_line("PROMISED 1")
+      == "PROMISED 1 cargo=coke kind=coal from=Norfolk to=Tubarao price=872125"
+        + " starts=2035-03-12T00:00:00Z loads=2035-03-23T02:00:00Z free=2035-04-13T10:00:00Z"
+        + " loads_by=2035-03-23T02:00:00Z missed=2035-03-20T23:59:59Z"
+
+    power_loss()
+    start([])
+    expect send("a", "ANNOUNCE early coal 1000 Rotterdam Norfolk 2035-03-01 2035-03-13 {expiry}")
+      == "DECLINE cargo=early reason=no_room"
+    expect send("a", "ANNOUNCE iron ore 70000 Tubarao Qingdao 2035-07-01 2035-07-31 {expiry}")
+      == "BID 5 cargo=iron price=2115125"
+
+    expect status_of(on_time) == "OK report"
+    coke = plan_line("PROMISED 1")
+    expect coke.contains(" loads=2035-03-12T02:00:00Z ") and not coke.contains("missed")
+  })
+}
+
+test "a late promise can be released, and won again on new dates" {
+  with_four_bids(() => {
+    expect status_of(long_delay) == "OK report\nWITHDRAWN 3 cargo=steam"
+    expect status_of("RELEASE 1") == "OK 1 released"
+    expect plan_line("PROMISED 2")
+      .contains(" starts=2035-03-14T05:00:00Z loads=2035-04-05T00:00:00Z ")
+    expect send("a", "PLAN").contains("\nOPEN 4 ")
+
+    expect status_of("RELEASE 1") == "OK 1 released"
+    expect status_of("REJECT 1") == "OK 1 released"
+    expect status_of("AWARD 1") == "REFUSED 1 released"
+    coke = "coke coal 65000 Norfolk Tubarao 2035-03-10 2035-03-25 {expiry} march"
+    expect send("a", "ANNOUNCE {coke}") == "BID 5 cargo=coke price=430542"
+    expect status_of("AWARD 5") == "OK 5 awarded"
+  })
+}
+
+test "a refused report or release leaves the plan as it was" {
+  with_four_bids(() => {
+    before = send("a", "PLAN")
+    expect status_of("REPORT none Atlantis coal 2035-03-03T00:00:00Z") == "REFUSED report no_route"
+    expect status_of("REPORT 1 Tubarao coal 2035-04-09T00:00:00Z") == "REFUSED report not_started"
+    expect send("a", "REPORT none Rotterdam sand 2035-03-03T00:00:00Z") == "ERR bad_kind"
+    expect status_of("RELEASE 3") == "REFUSED 3 open"
+    expect status_of("RELEASE 9") == "REFUSED 9 unknown"
+    expect send("a", "PLAN") == before
+  })
+}
+
+test "a cargo that's aboard stays under way until the reported time" {
+  with_four_bids(() => {
+    set_date(3, 25)
+    before = plan_line("UNDER_WAY 1")
+    expect status_of("REPORT 1 Tubarao coal 2035-04-22T00:00:00Z") == "OK report"
+    expect plan_line("UNDER_WAY 1") == "{before.cut_text(" free=").0} free=2035-04-22T00:00:00Z"
+
+    for (date, words) in [(21, "PROMISED 2"), (22, "UNDER_WAY 2")] {
+      set_date(4, date)
+      soy = plan_line(words)
+      expect soy.contains(" loads=2035-04-28T12:00:00Z ")
+      expect soy.ends_with(" missed=2035-04-25T23:59:59Z")
+    }
+  })
+}
+
+test "a report brings back a plan that has run ahead of the ship" {
+  with_four_bids(() => {
+    set_date(4, 5)
+    expect send("a", "PLAN").starts_with("UNDER_WAY 2 ")
+    expect status_of("REPORT 1 Tubarao coal 2035-04-08T00:00:00Z") == "OK report"
+    expect send("a", "PLAN").starts_with("FREE port=Tubarao holds=coal at=2035-04-08T00:00:00Z\n")
+    expect plan_line("PROMISED 2")
+      .contains(" starts=2035-04-08T00:00:00Z loads=2035-04-14T12:00:00Z ")
+  })
+}
+
+test "a cargo that hasn't been loaded is a promise again, and can then be released" {
+  with_four_bids(() => {
+    set_date(3, 5)
+    expect status_of("RELEASE 1") == "REFUSED 1 started"
+    expect status_of("REPORT none Norfolk clean 2035-03-22T00:00:00Z") == "OK report"
+    expect send("a", "PLAN").starts_with("FREE port=Norfolk holds=clean at=2035-03-22T00:00:00Z\n")
+    coke = plan_line("PROMISED 1")
+    expect coke.contains(" loads=2035-03-22T00:00:00Z ")
+    expect coke.ends_with(" missed=2035-03-20T23:59:59Z")
+    expect plan_line("PROMISED 2").contains(" loads=2035-04-18T20:00:00Z ")
+
+    expect status_of("RELEASE 1") == "OK 1 released"
+    expect plan_line("PROMISED 2").contains(" loads=2035-04-06T03:00:00Z ")
   })
 }
