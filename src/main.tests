@@ -526,6 +526,30 @@ test "whatever fails, an award happens whole or not at all, and a confirmed one 
   })
 }
 
+test "whatever fails, a report or a release is saved whole or not at all, and kept if confirmed" {
+  (request, award, refusal) = each(
+    ("REPORT none A coal 2100-01-25T00:00:00Z", "AWARD 2", "REFUSED 2 withdrawn"),
+    ("RELEASE 1", "AWARD 1", "REFUSED 1 released"),
+  )
+  with_server(() => {
+    expect send("a", announcement("x", "ore B C", 8, 9)).starts_with("BID 1 ")
+    expect send("a", "AWARD 1").starts_with("OK 1 awarded\n")
+    expect send("a", announcement("y", "ore C B", 20, 21)).starts_with("BID 2 ")
+
+    before = send("a", "PLAN")
+    reply = simulate(() => send("a", request))
+
+    after = send("b", "PLAN")
+    expect send("b", request).starts_with("OK ")
+    whole = send("b", "PLAN")
+    expect whole != before and (after == whole or (after == before and not reply.starts_with("OK")))
+
+    power_loss()
+    start([])
+    expect send("b", award) == "{refusal}\n{whole}"
+  })
+}
+
 // ## Reports and releases, with the sample ship
 
 // Coke (1) and soy (2) are promised, and steam (3) and corn (4) are open behind them.
@@ -688,5 +712,27 @@ test "a cargo that hasn't been loaded is a promise again, and can then be releas
 
     expect status_of("RELEASE 1") == "OK 1 released"
     expect plan_line("PROMISED 2").contains(" loads=2035-04-06T03:00:00Z ")
+  })
+}
+
+test "when an award and a report come at once, the bid is either a late promise or withdrawn" {
+  with_four_bids(() => {
+    requests = ["AWARD 3", long_delay]
+    replies = simulate(only: [], () => tasks.map_index(2, i => send("caller-{i}", requests[i])))
+    if replies[0].starts_with("OK 3 awarded\n") {
+      expect replies[1].starts_with("OK report\nWITHDRAWN 4 cargo=corn\nFREE ")
+      expect plan_line("PROMISED 3").ends_with(" missed=2035-05-12T23:59:59Z")
+    } else {
+      expect replies[1].starts_with("OK report\nWITHDRAWN 3 cargo=steam\nFREE ")
+      expect replies[0] == "REFUSED 3 withdrawn\n{send("a", "PLAN")}"
+    }
+  })
+}
+
+test "when a release and its repeat come at once, both callers hear the same" {
+  with_four_bids(() => {
+    replies = simulate(only: [], () => tasks.map(["b", "c"], caller => send(caller, "RELEASE 1")))
+    plan = send("a", "PLAN")
+    expect replies.all(reply => reply == "OK 1 released\n{plan}") and plan.count("PROMISED") == 1
   })
 }
