@@ -1,11 +1,11 @@
 // Runs random auctions through the real agent and the model side by side.
 import random
 import time
-import ./cargo { Bid, Cargo, Decline, Kind, Name, Verdict }
-import ./model { Job, Model, Trip }
+import ./cargo { Bid, BidNumber, Cargo, Decline, Kind, Name, Refusal, Verdict }
+import ./model { Answer, Job, Model, Spot, Trip }
 import ./replies
 import ./samples
-import ./ship { Ship }
+import ./ship { Position, Ship }
 import ./state { State }
 
 fn at(hour: Int) -> Moment { samples.day(1) + hour * 1h }
@@ -26,6 +26,7 @@ data Auction {
   bids: Int = 0,
   crowded_bids: Int = 0,  // those made beside an alternative, in a plan of more than three
   declines: Int = 0,
+  answers: List<Answer> = [],  // to reports and releases
 }
 
 // Times are multiples of 12 hours, as the ship's are, so there are many ties.
@@ -81,6 +82,60 @@ fn Auction.settle(edit self, verdict: Verdict, number: Int) {
   expect outcome.map(ended => Text(ended.name)) == @model.outcomes.get(number)
 }
 
+// Most reports name one of the last two cargoes that the ship set out on.
+fn Auction.draw_loaded(self, edit rng: random.Rng) -> Int? {
+  match rng.below(8) {
+    0 => 1 + rng.below(@bids + 1)
+    1 => none
+    else => @model.carried.get(@model.carried.size - 1 - rng.below(2)).map(done => done.0.number)
+  }
+}
+
+fn Auction.draw_spot(self, edit rng: random.Rng) -> Spot {
+  Spot {
+    port: ["A", "B", "B", "C", "C", "D", "E"][rng.below(7)],
+    kind: ["grain", "coal", "ore", "clean"][rng.below(4)],
+    free: @model.now + 12 * (rng.below(30) - 4),
+  }
+}
+
+fn Auction.report(edit self, loaded: Int?, spot: Spot) {
+  position = Position {
+    port: spot.port,
+    last_cargo: Kind.from_name(spot.kind),
+    free_at: at(spot.free),
+  }
+
+  answer = answer_of(() => {
+    @real.report(loaded.map(number => BidNumber(number)), position, at(@model.now))
+  })
+
+  expect answer == @model.report(loaded, spot)
+  @answers.push(answer)
+}
+
+fn Auction.release(edit self, number: Int) {
+  answer = answer_of(() => @real.release(number, at(@model.now)))
+  expect answer == @model.release(number)
+  @answers.push(answer)
+}
+
+fn answer_of(request: fn() -> List<Bid> fails Refusal) -> Answer {
+  withdrawn = request() catch reason { return Answer { word: reason.name } }
+  Answer { word: "OK", withdrawn: withdrawn.map(bid => Int(bid.number)) }
+}
+
+fn Auction.correct(edit self, edit rng: random.Rng) {
+  match rng.below(4) {
+    0 => @release(1 + rng.below(@bids + 1))
+    1 => @release(rng.choice(@model.awarded.last_items(3))?.number else 1)
+    else => @report(@draw_loaded(edit rng), @draw_spot(edit rng))
+  }
+
+  @model.wait(0)
+  @compare_plan_reply()
+}
+
 // The new figures only differ in a capacity that no job needs, so they have to be taken up.
 fn Auction.refit(edit self, spare_tonnes: Int) {
   ship = Ship { ..samples.ship(), capacity_tonnes: 50_000 + spare_tonnes }
@@ -102,17 +157,16 @@ fn Auction.compare_plan_reply(self) {
   later.wait_until_done()
 
   if @model.carried.last() is some((job, trip)) and @model.now < trip.end.free {
-    lines.push("UNDER_WAY {terms(job)} {times(trip)}")
+    lines.push("UNDER_WAY {terms(job)} {times(trip)}{missed(job, trip)}")
   }
 
   lines.push("FREE port={@model.spot.port} holds={@model.spot.kind} at={stamp(@model.spot.free)}")
   for job in @model.jobs {
-    line = match later.carried.first_where(done => done.0.number == job.number) {
-      some((_, trip)) => "PROMISED {terms(job)} {times(trip)}"
-      none => "OPEN {terms(job)} expires={stamp(job.expires)}"
-    }
-
-    lines.push("{line} loads_by={stamp(job.loads_by)}")
+    limit = "loads_by={stamp(job.loads_by)}"
+    lines.push(match later.carried.first_where(done => done.0.number == job.number) {
+      some((_, trip)) => "PROMISED {terms(job)} {times(trip)} {limit}{missed(job, trip)}"
+      none => "OPEN {terms(job)} expires={stamp(job.expires)} {limit}"
+    })
   }
 
   lines.push("END")
@@ -127,9 +181,13 @@ fn times(trip: Trip) -> Text {
   "starts={stamp(trip.starts)} loads={stamp(trip.loads)} free={stamp(trip.end.free)}"
 }
 
+fn missed(job: Job, trip: Trip) -> Text {
+  if trip.loads > job.latest { " missed={stamp(job.latest)}" } else { "" }
+}
+
 fn stamp(hour: Int) -> Text { "{time.Timestamp.of(at(hour))}" }
 
-fn run_auction(seed: Int, has_groups: Bool) -> Auction {
+fn run_auction(seed: Int, has_groups: Bool, has_corrections: Bool = false) -> Auction {
   var rng = random.new(u64(seed)), auction = Auction { real: State() }
   auction.real.commission(samples.ship(), samples.start(), samples.day(1))
   for step in 1..=80 {
@@ -142,6 +200,7 @@ fn run_auction(seed: Int, has_groups: Bool) -> Auction {
     }
 
     auction.model.wait(0)
+    if has_corrections and rng.below(6) == 0 { auction.correct(edit rng) }
     if step % 25 == 0 { auction.refit(step) }
     auction.compare_plans()
     if step % 16 == 0 { auction.compare_plan_reply() }
@@ -170,4 +229,24 @@ test "the agent agrees with the model" {
 
 test "the agent agrees with the model on other seeds" (seed: u32, has_groups: Bool) {
   _ = run_auction(seed, has_groups)
+}
+
+test "the agent agrees with the model when there are reports and releases" {
+  set_time_limit(120s)
+  has_groups = each(false, true)
+  auctions = List.filled_by(400, seed => run_auction(seed, has_groups, has_corrections: true))
+
+  // Each answer has to come up, and so do late cargoes and several withdrawals at once.
+  answers = auctions.flat_map(auction => auction.answers)
+  for reason in Refusal.all {
+    expect answers.count(answer => answer.word == reason.name) > 10
+  }
+
+  expect answers.count(answer => answer.withdrawn.size > 1) > 20
+  expect auctions.sum(auction => auction.model.carried.count(done => done.0.late is not none)) > 100
+  expect auctions.sum(auction => auction.model.outcomes.count((_, how) => how == "released")) > 100
+}
+
+test "the agent agrees with the model on other reports and releases" (seed: u32, has_groups: Bool) {
+  _ = run_auction(seed, has_groups, has_corrections: true)
 }

@@ -13,7 +13,8 @@ pub data Job {
   group: Text?,
   is_won: Bool = false,
   price: Int = 0,
-  loads_by: Int = 0,  // the latest that it might load, as of the last bid or refit
+  loads_by: Int = 0,  // the latest that it might load, as of the last bid, refit or correction
+  late: Int? = none,  // This stands in for `latest`.
 }
 
 pub data Spot { port: Text, kind: Text, free: Int }
@@ -40,7 +41,7 @@ fn cleaning(last: Str, next: Str) -> Int {
   match "{last} {next}" {
     "coal grain" => 240
     "ore grain" => 48
-    else => if last == next { 0 } else { 24 }
+    else => if last == next or last == "clean" { 0 } else { 24 }
   }
 }
 
@@ -55,7 +56,7 @@ fn trip(spot: Spot, job: Job) -> Trip? {
   laden = try sailing(job.from, job.to)
   idle = max(job.earliest - (spot.free + clean + empty), 0)
   loads = spot.free + idle + clean + empty
-  if loads > job.latest { return none }
+  if loads > (job.late else job.latest) { return none }
   Trip {
     starts: spot.free + idle,
     loads,
@@ -86,6 +87,16 @@ fn careful_loadings(spot: Spot, jobs: [Job], last: Job?) -> List<(Int, Int)>? {
   found + [(job.number, made.loads)] + try careful_loadings(made.end, jobs[1..], job)
 }
 
+fn has_room(spot: Spot, jobs: [Job]) -> Bool {
+  is_possible = can_honor(spot, jobs, [])
+  is_allowed = careful_loadings(spot, jobs, none) is not none
+
+  // Being careful never lets in a bid that can't be honored, and only matters with alternatives.
+  has_alternatives = jobs.any(a => jobs.any(b => conflict(a, b)))
+  expect is_allowed == is_possible or (is_possible and has_alternatives and jobs.size >= 3)
+  is_allowed
+}
+
 fn cost_in_24ths(spot: Spot, jobs: [Job]) -> Int {
   job = jobs.first() else return 0
   if not job.is_won { return cost_in_24ths(spot, jobs[1..]) }
@@ -105,13 +116,7 @@ pub fn Model.bid(edit self, job: Job) -> Int? {
   for place in reverse 0..=@jobs.size {
     var jobs = copy @jobs
     jobs.insert(place, job)
-    is_possible = can_honor(@spot, jobs, [])
-    is_allowed = careful_loadings(@spot, jobs, none) is not none
-
-    // Being careful never lets in a bid that can't be honored, and only matters with alternatives.
-    has_alternatives = jobs.any(a => jobs.any(b => conflict(a, b)))
-    expect is_allowed == is_possible or (is_possible and has_alternatives and jobs.size >= 3)
-    if not is_allowed { continue }
+    if not has_room(@spot, jobs) { continue }
 
     var won = copy jobs
     won[place].is_won = true
@@ -143,6 +148,65 @@ pub fn Model.settle(edit self, number: Int, outcome: Str) {
   } else {
     _ = @jobs.remove(place)
   }
+}
+
+// What a report or a release comes to: "OK" or why it's refused, and the bids that it withdrew.
+pub data Answer { word: Text, withdrawn: List<Int> = [] }
+
+fn Model.has_started(self, number: Int) -> Bool { @carried.any(done => done.0.number == number) }
+
+pub fn Model.report(edit self, loaded: Int?, spot: Spot) -> Answer {
+  if loaded is some(number) and not @has_started(number) { return Answer { word: "not_started" } }
+  if not "ABCD".contains(spot.port) { return Answer { word: "no_route" } }
+
+  var next = Model { ..self, spot: Spot { ..spot, free: max(spot.free, @now) } }
+  if @carried.last() is some((job, made)) and @now < made.end.free {
+    _ = next.carried.pop()
+    if loaded == job.number {
+      next.carried.push((job, Trip { ..made, end: next.spot }))
+    } else {
+      next.jobs.insert(0, job)
+    }
+  }
+
+  @work_out(next)
+}
+
+pub fn Model.release(edit self, number: Int) -> Answer {
+  if @has_started(number) { return Answer { word: "started" } }
+  if @jobs.any(job => job.number == number and not job.is_won) { return Answer { word: "open" } }
+  outcome = @outcomes.get(number) else return Answer { word: "unknown" }
+  if outcome == "released" { return Answer { word: "OK" } }
+  if outcome != "awarded" { return Answer { word: outcome } }
+
+  var next = copy self
+  next.jobs.retain(job => job.number != number)
+  next.awarded.retain(job => job.number != number)
+  next.outcomes[number] = "released"
+  @work_out(next)
+}
+
+// Becomes `next`, with its plan worked out again, unless a promise is out of reach there.
+fn Model.work_out(edit self, take next: Model) -> Answer {
+  var spot = copy next.spot
+  for edit job in next.jobs {
+    if not job.is_won { continue }
+    made = trip(spot, Job { ..job, late: Int.max_value() }) else return Answer { word: "no_route" }
+    job.late = if made.loads > job.latest { made.loads } else { none }
+    spot = made.end
+  }
+
+  var kept = List<Int>(), withdrawn = List<Int>()
+  for number in next.jobs.filter(job => not job.is_won).map(job => job.number).sorted() {
+    jobs = next.jobs.filter(job => job.is_won or job.number == number or kept.has(job.number))
+    if has_room(next.spot, jobs) { kept.push(number) } else { withdrawn.push(number) }
+  }
+
+  for number in withdrawn { next.settle(number, "withdrawn") }
+
+  next.set_limits()
+  self = next
+  Answer { word: "OK", withdrawn }
 }
 
 pub fn Model.wait(edit self, hours: Int) {
