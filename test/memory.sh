@@ -1,6 +1,7 @@
 #!/bin/bash
 # Finds about the least memory that the built server accepts for a chart, and checks that every bid
-# that it then makes can be awarded. The test runner sets PROGRAM and PORT.
+# that it then makes can be awarded, and that it takes reports and releases.
+# The test runner sets PROGRAM and PORT.
 set -e
 trap 'kill "$pid" 2> /dev/null || true' EXIT
 
@@ -75,23 +76,26 @@ announce() {
   exec {connection}>&-
 }
 
-# Awards the bids numbered $1 to $2, all at once, each from a caller of its own.
-award_at_once() {
+# Sends the request $3 for each number from $1 to $2, all at once, each from a caller of its own.
+# It expects the reply $4. In both, @ stands for the number.
+send_at_once() {
   for n in $(seq "$1" "$2"); do
     connect
     callers[n]=$connection
   done
-  for n in $(seq "$1" "$2"); do echo "AWARD $n" >&"${callers[n]}"; done
+  for n in $(seq "$1" "$2"); do echo "${3/@/$n}" >&"${callers[n]}"; done
   for n in $(seq "$1" "$2"); do
     connection=${callers[n]}
-    expect_line "$connection" "OK $n awarded"
+    expect_line "$connection" "${4/@/$n}"
     exec {connection}>&-
   done
 }
 
 # The memory that the server asks for is meant for ten callers at a time (README.md).
 award() {
-  for first in $(seq "$1" 10 "$2"); do award_at_once "$first" $((first + 9)); done
+  for first in $(seq "$1" 10 "$2"); do
+    send_at_once "$first" $((first + 9)) 'AWARD @' 'OK @ awarded'
+  done
 }
 
 # Tries a chart of $1 ports, whose names begin with $2, and a plan of $3 bids.
@@ -106,7 +110,9 @@ try_chart() {
   ((megabytes * 10 / 11 < enough)) || die "$enough MB should have been accepted"
 
   announce 1 "$3"
+  send_at_once 1 10 "REPORT none ${prefix}3 ore 2100-02-01T00:00:00.@Z" 'OK report'
   award 1 $(($3 / 2))
+  send_at_once 1 10 'RELEASE @' 'OK @ released'
 
   # A restart with new figures holds both charts for a time.
   stop_server

@@ -1,7 +1,7 @@
 #!/bin/bash
 # Fills the built server's plan with the bids that are slowest to price, on a chart of 100 ports.
-# Then it kills the server, and checks that every bid can still be awarded. Last, it fills the
-# listener with callers.
+# Then it kills the server, and checks that every bid outlasts a report, and can still be awarded,
+# made late and released. It also fills the listener with callers.
 # The test runner sets PROGRAM and PORT.
 set -e
 trap 'kill "$pid" 2> /dev/null || true' EXIT
@@ -30,6 +30,12 @@ expect_reply() {
   printf '%s\n' "$1" >&3
   read -r -t 30 reply <&3 || reply='no reply'
   [[ $reply == $2 ]] || { echo "$1 gave $reply"; exit 1; }
+}
+
+# Reads the rest of a reply, and exits with an error unless $1 of its lines match the pattern $2.
+expect_lines() {
+  found=$(sed '/^END$/q' <&3 | grep -c "$2" || true)
+  [ "$found" = "$1" ] || { echo "expected $1 lines with $2, and got $found"; exit 1; }
 }
 
 start_server() {
@@ -63,12 +69,17 @@ announce 201 '2100-01-01 9000-01-01' 'DECLINE cargo=c201 reason=plan_full'
 kill -9 "$pid"
 wait "$pid" 2> /dev/null || true
 start_server
+expect_reply 'REPORT none P5 ore 2100-01-03T00:00:00Z' 'OK report'
+expect_lines 200 '^OPEN'
 for n in $(seq 200); do
   number=$((n * 77 % 200 + 1))
   expect_reply "AWARD $number" "OK $number awarded"
-  promises=$(sed '/^END$/q' <&3 | grep -c '^PROMISED')
-  [ "$promises" = "$n" ] || { echo "$n awards left $promises promises"; exit 1; }
+  expect_lines "$n" '^PROMISED'
 done
+
+# This is the last second that a report can name.
+expect_reply 'REPORT none P5 ore 9999-12-31T23:59:59Z' 'OK report'
+expect_lines 200 '^PROMISED.* missed='
 
 # With few files to spare, the listener fills up. It tells a newcomer so, and serves the others.
 kill -9 "$pid"
@@ -83,6 +94,12 @@ for _ in $(seq 100); do
 done
 [ "$reply" = 'ERR busy' ] || { echo "a full listener gave $reply"; exit 1; }
 expect_reply 'AWARD 1' 'OK 1 awarded'
+expect_lines 200 '^PROMISED.* missed='
+
+for n in $(seq 200); do
+  expect_reply "RELEASE $n" "OK $n released"
+  expect_lines $((200 - n)) '^PROMISED'
+done
 
 kill "$pid"
 wait "$pid" || { echo "the server didn't exit cleanly on SIGTERM"; exit 1; }
