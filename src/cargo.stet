@@ -47,6 +47,14 @@ pub data Bid {
   is_promised: Bool = false,
   // When the last report or release found that this promise could load, if that's after its dates.
   late_loading: Moment? = none,
+} where is_promised or late_loading is none
+
+// They differ at most in how late they are.
+pub spec fn Bid.has_terms_of(self, other: Bid) -> Bool {
+  @number == other.number
+    and @cargo == other.cargo
+    and @price == other.price
+    and @is_promised == other.is_promised
 }
 
 // Nothing but a report or a release may make it start loading after this.

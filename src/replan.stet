@@ -8,8 +8,30 @@ import ./worst_case { Slot }
 // `withdrawn` has the open bids that there's no room for, lowest number first.
 pub data Revision { slots: List<Slot>, withdrawn: List<Bid> }
 
+// Each bid is either kept on the same terms or withdrawn, and only an open one is withdrawn.
+pub spec fn accounts_for(bids: [Bid], slots: [Slot], withdrawn: [Bid]) -> Bool {
+  (every bid in bids {
+    withdrawn.has(bid) or any slot in slots { slot.bid.has_terms_of(bid) }
+  })
+    and (every lost in withdrawn { not lost.is_promised and bids.has(lost) })
+    and every slot in slots {
+      not withdrawn.has(slot.bid) and any bid in bids { slot.bid.has_terms_of(bid) }
+    }
+}
+
+pub spec fn are_distinct(bids: [Bid]) -> Bool {
+  every a in 0..bids.size {
+    every b in 0..bids.size { a == b or bids[a].number != bids[b].number }
+  }
+}
+
 // Returns none if a promise is out of reach.
 pub fn revise(ship: Ship, position: Position, bids: [Bid]) -> Revision? {
+  proved require are_distinct(bids)
+  claim if result is some(made) { worst_case.is_safe(ship, position, made.slots) }
+  claim if result is some(made) { accounts_for(bids, made.slots, made.withdrawn) }
+  claim if result is some(made) { are_distinct(made.slots.map(slot => slot.bid)) }
+
   passages = try timetable.passages(ship, position, promises(bids))
   make_room(ship, position, bids.map(bid => retimed(bid, passages)))
 }
@@ -22,20 +44,65 @@ fn retimed(bid: Bid, passages: [Passage]) -> Bid {
 }
 
 fn make_room(ship: Ship, position: Position, bids: [Bid]) -> Revision {
+  proved require are_distinct(bids)
+  claim worst_case.is_safe(ship, position, result.slots)
+  claim every lost in result.withdrawn { not lost.is_promised and bids.has(lost) }
+
+  // The other bids keep their order.
+  claim result.slots.map(slot => slot.bid) == bids.filter(bid => not result.withdrawn.has(bid))
+
   var slots = worst_case.fit(ship, position, promises(bids))
     else panic("the promises have room at their own times")
   var withdrawn = List<Bid>()
-  for bid in bids.filter(open => not open.is_promised).sorted_by(open => open.number) {
-    match worst_case.fit(ship, position, kept_up_to(bids, bid.number, withdrawn)) {
-      some(fitted) => slots = fitted
-      none => withdrawn.push(bid)
-    }
+  open_bids = bids.filter(bid => not bid.is_promised).sorted_by(bid => bid.number)
+  prove every b in 0..open_bids.size {
+    every a in 0..b { open_bids[a].number < open_bids[b].number }
   }
 
+  spec var last = 0
+  proof filter_same(bids, bid => bid.is_promised, bid => is_kept(bid, 0, []))
+  for at, bid in open_bids {
+    invariant worst_case.is_safe(ship, position, slots)
+    invariant last == if at == 0 { 0 } else { open_bids[at - 1].number }
+    invariant every lost in withdrawn {
+      not lost.is_promised and bids.has(lost) and lost.number <= last
+    }
+
+    invariant slots.map(slot => slot.bid) == bids.filter(other => is_kept(other, last, withdrawn))
+
+    spec before = withdrawn
+    prove last < bid.number and not bid.is_promised and bids.has(bid)
+    prove every other in bids { other.is_promised or open_bids.has(other) }
+    prove every other in bids {
+      other.is_promised or other == bid or other.number <= last or other.number > bid.number
+    }
+
+    match worst_case.fit(
+      ship,
+      position,
+      bids.filter(other => is_kept(other, bid.number, withdrawn)),
+    ) {
+      some(fitted) => slots = fitted
+      none => {
+        withdrawn.push(bid)
+        proof filter_same(
+          bids,
+          other => is_kept(other, last, before),
+          other => is_kept(other, bid.number, withdrawn),
+        )
+      }
+    }
+
+    spec last = bid.number
+  }
+
+  prove every bid in bids { bid.is_promised or open_bids.has(bid) }
+  prove every bid in bids { bid.is_promised or bid.number <= last }
+  proof filter_same(bids, bid => is_kept(bid, last, withdrawn), bid => not withdrawn.has(bid))
   Revision { slots, withdrawn }
 }
 
-// The promises, and the open bids up to this number that haven't been withdrawn.
-fn kept_up_to(bids: [Bid], number: BidNumber, withdrawn: [Bid]) -> List<Bid> {
-  bids.filter(bid => bid.is_promised or (bid.number <= number and not withdrawn.has(bid)))
+// It's a promise, or an open bid up to the number `last` that hasn't been withdrawn.
+fn is_kept(bid: Bid, last: Int, withdrawn: [Bid]) -> Bool {
+  bid.is_promised or (bid.number <= last and not withdrawn.has(bid))
 }

@@ -6,7 +6,8 @@ import server/store
 import ./cargo { Bid, BidNumber, Cargo, Decline, Name, Outcome, Refusal, Verdict, are_alternatives }
 import ./pricing { Costs }
 import ./ship { Position, Ship }
-import ./voyage { CannotRefit, Voyage, holds }
+import ./timetable { Passage }
+import ./voyage { CannotRefit, Voyage, holds, holds_terms }
 import ./worst_case { Slot }
 
 // An award for a lost bid that's older than these is still refused, but without the reason.
@@ -65,7 +66,7 @@ pub State is saved_state.Stored {
     // These are proved for every change that the server makes, and never run (state_rules.stet).
     if not tx.skips_proof {
       proved require keeps_terms(before, after)
-      proved require follows_the_plan(before, after, tx.now)
+      proved require keeps_promises(before, after, tx.now)
       proved require promises_each_award(before, after)
       proved require accounts_for_open_bids(before, after)
       proved require if before.is_valid() { after.is_valid() }
@@ -121,6 +122,9 @@ pub fn State.voyage_at(self, now: Moment) -> Voyage { @voyage().as_of(now) }
 pub fn State.announce(edit self, costs: Costs, cargo: Cargo, now: Moment) -> Bid fails Decline {
   claim if (old self).is_valid() { @is_valid() }
 
+  // It doesn't move the ship, or make a promise late.
+  claim @voyage().continues((old self).voyage_at(now))
+
   // It never awards a bid, or costs the plan one.
   claim identical(@awards, old @awards)
   claim every slot in (old self).voyage_at(now).slots { holds(@slots(), slot.bid) }
@@ -133,7 +137,9 @@ pub fn State.announce(edit self, costs: Costs, cargo: Cargo, now: Moment) -> Bid
 
   // Announcing it again gets the same bid.
   claim every slot in (old self).voyage_at(now).slots {
-    if slot.bid.cargo == cargo and (old self).is_valid() { succeeds and result == slot.bid }
+    if slot.bid.cargo == cargo and (old self).is_valid() {
+      succeeds and result.has_terms_of(slot.bid)
+    }
   }
 
   // A new cargo gets a bid if it's in time and the plan can take it.
@@ -191,6 +197,10 @@ pub fn State.settle(edit self, verdict: Verdict, number: BidNumber, now: Moment)
   }
 
   claim if (old self).is_valid() { @is_valid() }
+  claim keeps_terms(old self, self)
+
+  // It doesn't move the ship, or cancel a promise or make it late.
+  claim @voyage().continues((old self).voyage_at(now))
 
   // An award in time is always accepted.
   claim if verdict is :award and is_open { result == :awarded and @awards.has(number) }
@@ -233,12 +243,15 @@ pub fn State.settle(edit self, verdict: Verdict, number: BidNumber, now: Moment)
 // Returns the open bids that are withdrawn as a result.
 pub fn State.report(edit self, loaded: BidNumber?, position: Position, now: Moment) -> List<Bid>
     fails Refusal {
+  claim if (old self).is_valid() { @is_valid() }
+  claim keeps_terms(old self, self)
+  claim keeps_promises(old self, self, now)
+  claim accounts_for_open_bids(old self, self)
+
   @advance(now)
   if loaded is some(number) and not @has_set_out_on(number) { fail Refusal.not_started }
 
-  withdrawn = @voyage().report(loaded, Position { ..position, free_at: max(position.free_at, now) })
-  record_losses(edit @losses, withdrawn.map(bid => bid.number), :withdrawn)
-  withdrawn
+  @relocate(loaded, Position { ..position, free_at: max(position.free_at, now) })
 }
 
 fn State.has_set_out_on(self, number: BidNumber) -> Bool {
@@ -247,6 +260,11 @@ fn State.has_set_out_on(self, number: BidNumber) -> Bool {
 
 // Hands a promise back to the fleet, and returns the open bids that are withdrawn as a result.
 pub fn State.release(edit self, number: BidNumber, now: Moment) -> List<Bid> fails Refusal {
+  claim if (old self).is_valid() { @is_valid() }
+  claim keeps_terms(old self, self)
+  claim keeps_promises(old self, self, now)
+  claim accounts_for_open_bids(old self, self)
+
   @advance(now)
   place = @voyage().find_promise(number) else {
     fail match @outcome(number) {
@@ -259,11 +277,7 @@ pub fn State.release(edit self, number: BidNumber, now: Moment) -> List<Bid> fai
     }
   }
 
-  withdrawn = @voyage().release(place)
-  record_losses(edit @losses, withdrawn.map(bid => bid.number), :withdrawn)
-  @awards.remove(number)
-  record_loss(edit @losses, number, :released)  // This comes last, so that a full table keeps it.
-  withdrawn
+  @hand_back(place)
 }
 
 fn State.outcome(self, number: BidNumber) -> Outcome? {
@@ -273,6 +287,9 @@ fn State.outcome(self, number: BidNumber) -> Outcome? {
 fn State.award(edit self, place: Size) {
   proved require place < @voyage().slots.size and not @voyage().slots[place].bid.is_promised
   claim if (old self).is_valid() { @is_valid() }
+  claim every slot in @slots() {
+    any was in (old self).slots() { comes_from(slot.bid, was.bid) }
+  }
 
   bid = @voyage().slots[place].bid
   @awards.insert(bid.number, Award { cargo: bid.cargo, price: bid.price })
@@ -286,6 +303,74 @@ fn State.lose(edit self, place: Size, loss: Loss) {
 
   number = @voyage().drop_open(place)
   record_loss(edit @losses, number, loss)
+}
+
+fn State.relocate(edit self, loaded: BidNumber?, position: Position) -> List<Bid> fails Refusal {
+  claim if (old self).is_valid() { @is_valid() }
+  claim keeps_terms(old self, self)
+  claim accounts_for_open_bids(old self, self)
+  claim has_promises_of(self, (old self).voyage())
+
+  withdrawn = @voyage().report(loaded, position)
+  record_losses(edit @losses, numbers_of(withdrawn), :withdrawn)
+  prove every lost in withdrawn { not lost.is_promised and holds((old self).slots(), lost) }
+  prove every slot in @slots() {
+    holds_terms((old self).slots(), slot.bid)
+      or ((old self).under_way() is some(passage) and slot.bid.has_terms_of(passage.bid))
+  }
+
+  prove every slot in @slots() {
+    every lost in withdrawn { lost.number != slot.bid.number }
+  }
+
+  prove if (old self).is_valid() {
+    every slot in @slots() { @agrees_with(slot.bid) }
+  }
+
+  prove if (old self).is_valid() { @agrees_with_under_way() }
+  prove if (old self).is_valid() { @has_one_bid_for_each_cargo() }
+  prove if (old self).is_valid() { @awards_never_clash() }
+  withdrawn
+}
+
+fn State.hand_back(edit self, place: Size) -> List<Bid> fails Refusal {
+  proved require place < @voyage().slots.size and @voyage().slots[place].bid.is_promised
+  claim if (old self).is_valid() { @is_valid() }
+  claim keeps_terms(old self, self)
+  claim accounts_for_open_bids(old self, self)
+  claim has_promises_of(self, (old self).voyage())
+
+  number = @voyage().slots[place].bid.number
+  withdrawn = @voyage().release(place)
+  record_losses(edit @losses, numbers_of(withdrawn), :withdrawn)
+  @awards.remove(number)
+  record_loss(edit @losses, number, :released)  // This comes last, so that a full table keeps it.
+  prove every lost in withdrawn { not lost.is_promised and holds((old self).slots(), lost) }
+  prove every slot in @slots() {
+    slot.bid.number != number and holds_terms((old self).slots(), slot.bid)
+  }
+
+  prove every slot in @slots() {
+    every lost in withdrawn { lost.number != slot.bid.number }
+  }
+
+  prove if (old self).is_valid() {
+    every slot in @slots() { @agrees_with(slot.bid) }
+  }
+
+  prove if (old self).is_valid() { @agrees_with_under_way() }
+  prove if (old self).is_valid() { @has_one_bid_for_each_cargo() }
+  prove if (old self).is_valid() { @awards_never_clash() }
+  withdrawn
+}
+
+fn numbers_of(bids: [Bid]) -> List<BidNumber> {
+  claim every bid in bids { result.has(bid.number) }
+  claim every number in result {
+    any bid in bids { bid.number == number }
+  }
+
+  bids.map(bid => bid.number)
 }
 
 fn State.advance(edit self, now: Moment) {

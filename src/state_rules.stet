@@ -5,23 +5,46 @@ spec fn State.slots(self) -> [Slot] {
   if @saved_voyage is some(voyage) { voyage.slots } else { [] }
 }
 
+spec fn State.under_way(self) -> Passage? { @saved_voyage?.under_way }
+
 // ## Changes
 
-// Each bid in the plan was there before with the same cargo and price, or has an unused number.
+// Each bid in the plan has an unused number, or else has the cargo and price that it had in the
+// plan or under way.
 spec fn keeps_terms(before: State, after: State) -> Bool {
   every slot in after.slots() {
     slot.bid.number >= before.next_bid
-      or holds(before.slots(), slot.bid)
-      or holds(before.slots(), Bid { ..slot.bid, is_promised: false })
+      or (any was in before.slots() { comes_from(slot.bid, was.bid) })
+      or (before.under_way() is some(passage) and comes_from(slot.bid, passage.bid))
   }
 }
 
-// A change leaves the voyage alone, or else takes it as time has left it. So only the passing of
-// time moves the ship or takes a promise out of the plan, and `Voyage.advance` says when it does.
-spec fn follows_the_plan(before: State, after: State, now: Moment) -> Bool {
+spec fn comes_from(bid: Bid, was: Bid) -> Bool {
+  bid.number == was.number
+    and bid.cargo == was.cargo
+    and bid.price == was.price
+    and (bid.is_promised or not was.is_promised)
+}
+
+// A change leaves the voyage alone, or else takes it as time has left it. So only a release or the
+// passing of time takes a promise out of the plan, and `Voyage.advance` says when time does. A
+// cargo that's under way stays so, or goes back in the plan.
+spec fn keeps_promises(before: State, after: State, now: Moment) -> Bool {
   was = before.saved_voyage else return true
   voyage = after.saved_voyage else return false
-  identical(voyage, was) or voyage.continues(was.as_of(now))
+  identical(voyage, was) or has_promises_of(after, was.as_of(now))
+}
+
+spec fn has_promises_of(state: State, earlier: Voyage) -> Bool {
+  (every slot in earlier.slots {
+    not slot.bid.is_promised
+      or holds_terms(state.slots(), slot.bid)
+      or state.losses.row(slot.bid.number) == :released
+  })
+    and (state.under_way()?.bid == earlier.under_way?.bid
+      or (state.under_way() is none
+        and earlier.under_way is some(passage)
+        and holds_terms(state.slots(), passage.bid)))
 }
 
 // A new award is a promise in the plan, with the same cargo and price.
@@ -55,6 +78,7 @@ spec fn State.is_valid(self) -> Bool {
   })
     and (every number: BidNumber { @awards.row(number) is none or @losses.row(number) is none })
     and (every slot in @slots() { @agrees_with(slot.bid) })
+    and @agrees_with_under_way()
     and @has_one_bid_for_each_cargo()
     and @awards_never_clash()
 }
@@ -101,4 +125,11 @@ spec fn State.agrees_with(self, bid: Bid) -> Bool {
     } else {
       not @has_ended(bid.number)
     }
+}
+
+spec fn State.agrees_with_under_way(self) -> Bool {
+  passage = @under_way() else return true
+  passage.bid.is_promised
+    and @agrees_with(passage.bid)
+    and every slot in @slots() { slot.bid.number != passage.bid.number }
 }

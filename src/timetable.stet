@@ -27,18 +27,19 @@ pub fn passage(ship: Ship, from: Position, bid: Bid) -> Passage? {
       and made.loads_at + after_loading.total() == made.free_at
   }
 
-  // If it's in time, it loads as soon as the ship and the cargo are both ready, and starts just
-  // early enough for that.
-  claim if result is some(made) and made.loads_at <= bid.cargo.latest {
+  // It loads as soon as the ship and the cargo are both ready, and starts just early enough for
+  // that.
+  claim if result is some(made) {
     ship.approach(from.port, from.last_cargo, bid.cargo) is some(before_loading)
       and made.starts_at + before_loading.total() == made.loads_at
       and (made.starts_at == from.free_at or made.loads_at == bid.cargo.earliest)
   }
 
   approach = (try ship.approach(from.port, from.last_cargo, bid.cargo)).total()
-  loads_at = max(from.free_at + approach, bid.cargo.earliest)
+  starts_at = max(from.free_at, bid.cargo.earliest - approach)
+  loads_at = starts_at + approach
   free_at = loads_at + (try ship.carriage(bid.cargo)).total()
-  Passage { bid, starts_at: loads_at - approach, loads_at, free_at }
+  Passage { bid, starts_at, loads_at, free_at }
 }
 
 pub spec fn none_promised(bids: [Bid], from: Int, to: Int) -> Bool {

@@ -27,14 +27,15 @@ pub type Voyage {
   claim promises_have_no_alternatives(@slots)
   // allow(slow-guard): as above
   claim numbers_differ(@slots)
-  // A promise only leaves the plan when the ship sets out on it.
-  claim every method except [advance, set_out] {
+  // A promise only leaves the plan when the ship sets out on it, or it's released. The methods
+  // that are left out here each have a claim of their own about that.
+  claim every method except [advance, set_out, report, release] {
     every slot in old @slots {
       if slot.bid.is_promised { holds(@slots, slot.bid) }
     }
   }
   // Verdicts and passing time don't move a limit that the plan has shown.
-  claim every method except [offer, refit] { keeps_limits(old @slots, @slots) }
+  claim every method except [offer, refit, report, release] { keeps_limits(old @slots, @slots) }
 
 spec fn promises_have_no_alternatives(slots: [Slot]) -> Bool {
   every a in 0..slots.size {
@@ -64,6 +65,11 @@ spec fn count_promises(slots: [Slot]) -> Int { slots.count(slot => slot.bid.is_p
 
 pub spec fn holds(slots: [Slot], bid: Bid) -> Bool {
   any slot in slots { slot.bid == bid }
+}
+
+// The bid is in the plan, though it may be more or less late.
+pub spec fn holds_terms(slots: [Slot], bid: Bid) -> Bool {
+  any slot in slots { slot.bid.has_terms_of(bid) }
 }
 
 // The ship is where `earlier` has it, and still has all of its promises.
@@ -244,6 +250,12 @@ pub fn Voyage.drop_open(edit self, place: Size) -> BidNumber {
 // Replaces the ship's position, and returns the open bids that are withdrawn as a result. A cargo
 // that's under way goes back to the head of the plan, unless it's the one that was `loaded`.
 pub fn Voyage.report(edit self, loaded: BidNumber?, position: Position) -> List<Bid> fails Refusal {
+  require @can_take_back()
+  claim if fails { identical(self, old self) }
+  claim if succeeds {
+    replan.accounts_for((old self).bids_to_load(loaded), @slots, result)
+  }
+
   if not @ship.has_routes_from(position.port) { fail Refusal.no_route }
 
   var bids = @bids(), aboard: Passage? = none
@@ -262,9 +274,29 @@ pub fn Voyage.report(edit self, loaded: BidNumber?, position: Position) -> List<
   revision.withdrawn
 }
 
+// The cargo under way is a promise that clashes with nothing in the plan.
+pub fn Voyage.can_take_back(self) -> Bool {
+  bid = @under_way?.bid else return true
+  bid.is_promised and @slots.all(slot => {
+    slot.bid.number != bid.number and not are_alternatives(bid.cargo, slot.bid.cargo)
+  })
+}
+
+pub spec fn Voyage.bids_to_load(self, loaded: BidNumber?) -> [Bid] {
+  if @under_way is some(passage) and loaded != passage.bid.number {
+    [passage.bid] + @bids()
+  } else {
+    @bids()
+  }
+}
+
 // Takes a promise out of the plan, and returns the open bids that are withdrawn as a result.
 pub fn Voyage.release(edit self, place: Size) -> List<Bid> fails Refusal {
   proved require place < @slots.size and @slots[place].bid.is_promised
+  claim if fails { identical(self, old self) }
+  claim if succeeds {
+    replan.accounts_for((old self).bids().without(place), @slots, result)
+  }
 
   var bids = @bids()
   _ = bids.remove(place)
@@ -305,6 +337,13 @@ pub fn Voyage.advance(edit self, now: Moment) -> List<BidNumber> {
 
   claim every number in result { was_open(old @slots, number) }
   claim every slot in @slots { not result.has(slot.bid.number) }
+
+  // A cargo that's newly under way was a promise, and has left the plan.
+  claim if @under_way is some(passage) and @under_way != old @under_way {
+    passage.bid.is_promised
+      and holds(old @slots, passage.bid)
+      and every slot in @slots { slot.bid.number != passage.bid.number }
+  }
 
   // A promise only leaves by `set_out`.
   claim count_promises(@slots) + Voyage.set_out.calls.size == count_promises(old @slots)
@@ -355,13 +394,13 @@ fn Voyage.set_out(edit self) {
   claim @slots == (old @slots)[1..]
   claim @under_way == timetable.passage(@ship, old @position, (old @slots)[0].bid)
 
-  // The ship never starts before it's free, and it always loads within the cargo's dates and by
-  // the limit that the plan showed.
+  // The ship never starts before it's free, and it always loads by the limit that the plan
+  // showed. That's within the cargo's dates, unless a report or a release has made it late.
   claim @under_way is some(passage)
     and passage.bid == (old @slots)[0].bid
     and @position == passage.end()
     and passage.starts_at >= (old @position).free_at
-    and passage.bid.cargo.earliest <= passage.loads_at <= passage.bid.cargo.latest
+    and passage.bid.cargo.earliest <= passage.loads_at <= passage.bid.last_loading()
     and passage.loads_at <= (old @slots)[0].loads_by
 
   next = @next_passage()
