@@ -19,6 +19,24 @@ pub spec fn accounts_for(bids: [Bid], slots: [Slot], withdrawn: [Bid]) -> Bool {
     }
 }
 
+// A bid has to load within its dates, unless the promises alone would have it load after them. Then
+// it has to load by that time.
+pub spec fn is_only_as_late_as_needed(
+  ship: Ship,
+  position: Position,
+  bids: [Bid],
+  slots: [Slot],
+) -> Bool {
+  alone = timetable.passages(ship, position, promises(bids)) else return false
+  every slot in slots {
+    slot.bid.last_loading() == slot.bid.cargo.latest or any passage in alone {
+      passage.bid.has_terms_of(slot.bid)
+        and passage.loads_at > slot.bid.cargo.latest
+        and passage.loads_at == slot.bid.last_loading()
+    }
+  }
+}
+
 pub spec fn are_distinct(bids: [Bid]) -> Bool {
   every a in 0..bids.size {
     every b in 0..bids.size { a == b or bids[a].number != bids[b].number }
@@ -31,6 +49,10 @@ pub fn revise(ship: Ship, position: Position, bids: [Bid]) -> Revision? {
   claim if result is some(made) { worst_case.is_safe(ship, position, made.slots) }
   claim if result is some(made) { accounts_for(bids, made.slots, made.withdrawn) }
   claim if result is some(made) { are_distinct(made.slots.map(slot => slot.bid)) }
+  claim if result is some(made) { is_only_as_late_as_needed(ship, position, bids, made.slots) }
+
+  // However late the promises are, it only gives up for want of a route.
+  claim if timetable.has_routes(ship, position, promises(bids)) { result is not none }
 
   passages = try timetable.passages(ship, position, promises(bids))
   make_room(ship, position, bids.map(bid => retimed(bid, passages)))
@@ -51,6 +73,11 @@ fn make_room(ship: Ship, position: Position, bids: [Bid]) -> Revision {
   // The other bids keep their order.
   claim result.slots.map(slot => slot.bid) == bids.filter(bid => not result.withdrawn.has(bid))
 
+  // A bid is only withdrawn if it has no room beside the promises and the lower numbers that stay.
+  claim every lost in result.withdrawn {
+    not worst_case.has_room(ship, position, beside_lower(bids, lost, result.withdrawn))
+  }
+
   var slots = worst_case.fit(ship, position, promises(bids))
     else panic("the promises have room at their own times")
   var withdrawn = List<Bid>()
@@ -69,6 +96,9 @@ fn make_room(ship: Ship, position: Position, bids: [Bid]) -> Revision {
     }
 
     invariant slots.map(slot => slot.bid) == bids.filter(other => is_kept(other, last, withdrawn))
+    invariant every lost in withdrawn {
+      not worst_case.has_room(ship, position, beside_lower(bids, lost, withdrawn))
+    }
 
     spec before = withdrawn
     prove last < bid.number and not bid.is_promised and bids.has(bid)
@@ -77,11 +107,8 @@ fn make_room(ship: Ship, position: Position, bids: [Bid]) -> Revision {
       other.is_promised or other == bid or other.number <= last or other.number > bid.number
     }
 
-    match worst_case.fit(
-      ship,
-      position,
-      bids.filter(other => is_kept(other, bid.number, withdrawn)),
-    ) {
+    trial = bids.filter(other => is_kept(other, bid.number, withdrawn))
+    match worst_case.fit(ship, position, trial) {
       some(fitted) => slots = fitted
       none => {
         withdrawn.push(bid)
@@ -90,6 +117,7 @@ fn make_room(ship: Ship, position: Position, bids: [Bid]) -> Revision {
           other => is_kept(other, last, before),
           other => is_kept(other, bid.number, withdrawn),
         )
+        proof withdrawal_changes_no_trial(bids, before, bid, withdrawn)
       }
     }
 
@@ -105,4 +133,35 @@ fn make_room(ship: Ship, position: Position, bids: [Bid]) -> Revision {
 // It's a promise, or an open bid up to the number `last` that hasn't been withdrawn.
 fn is_kept(bid: Bid, last: Int, withdrawn: [Bid]) -> Bool {
   bid.is_promised or (bid.number <= last and not withdrawn.has(bid))
+}
+
+spec fn beside_lower(bids: [Bid], bid: Bid, withdrawn: [Bid]) -> [Bid] {
+  bids.filter(other => other == bid or is_kept(other, bid.number, withdrawn))
+}
+
+proof fn withdrawal_changes_no_trial(bids: [Bid], withdrawn: [Bid], bid: Bid, longer: [Bid]) {
+  require every lost in withdrawn { lost.number < bid.number }
+  require longer == withdrawn + [bid]
+  claim identical(
+    beside_lower(bids, bid, longer),
+    bids.filter(other => is_kept(other, bid.number, withdrawn)),
+  )
+  claim every lost in withdrawn {
+    identical(beside_lower(bids, lost, longer), beside_lower(bids, lost, withdrawn))
+  }
+
+  filter_same(
+    bids,
+    other => other == bid or is_kept(other, bid.number, longer),
+    other => is_kept(other, bid.number, withdrawn),
+  )
+  prove every lost in withdrawn {
+    identical(beside_lower(bids, lost, longer), beside_lower(bids, lost, withdrawn))
+  } by {
+    filter_same(
+      bids,
+      other => other == lost or is_kept(other, lost.number, longer),
+      other => other == lost or is_kept(other, lost.number, withdrawn),
+    )
+  }
 }

@@ -248,6 +248,22 @@ pub fn State.report(edit self, loaded: BidNumber?, position: Position, now: Mome
   claim keeps_promises(old self, self, now)
   claim accounts_for_open_bids(old self, self)
 
+  // It cancels no promise, and leaves the ship where it was told.
+  claim identical(@awards, old @awards)
+  claim if succeeds {
+    @voyage().position
+      == if position.free_at < now { Position { ..position, free_at: now } } else { position }
+  }
+
+  claim if loaded is some(number) and succeeds {
+    @awards.has(number) and (old self).voyage_at(now).find_promise(number) is none
+  }
+
+  // The plan is told which cargo was loaded, and can always take back another.
+  claim before Voyage.report(voyage, told, _) {
+    told == loaded and (voyage.can_take_back() or not (old self).is_valid())
+  }
+
   @advance(now)
   if loaded is some(number) and not @has_set_out_on(number) { fail Refusal.not_started }
 
@@ -264,6 +280,21 @@ pub fn State.release(edit self, number: BidNumber, now: Moment) -> List<Bid> fai
   claim keeps_terms(old self, self)
   claim keeps_promises(old self, self, now)
   claim accounts_for_open_bids(old self, self)
+
+  // It cancels this promise and no other, and never one that the ship has set out on.
+  claim @awards.differs_only_at(old @awards, number)
+  claim if fails or (old self).voyage_at(now).find_promise(number) is none {
+    identical(@awards, old @awards)
+  }
+
+  claim if succeeds and (old self).is_valid() {
+    @outcome(number) == :released and every slot in @slots() { slot.bid.number != number }
+  }
+
+  // A promise is only refused for want of a route.
+  claim if (old self).voyage_at(now).find_promise(number) is not none {
+    succeeds or fails :no_route
+  }
 
   @advance(now)
   place = @voyage().find_promise(number) else {

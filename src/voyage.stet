@@ -34,6 +34,14 @@ pub type Voyage {
       if slot.bid.is_promised { holds(@slots, slot.bid) }
     }
   }
+  // Only a report or a release makes a promise late, or a late one later.
+  claim every method except [report, release] {
+    every slot in @slots { slot.bid.late_loading is none or holds(old @slots, slot.bid) }
+  }
+  // Only a report or passing time moves the ship.
+  claim every method except [advance, set_out, wait_until, report] {
+    @position == old @position and @under_way == old @under_way
+  }
   // Verdicts and passing time don't move a limit that the plan has shown.
   claim every method except [offer, refit, report, release] { keeps_limits(old @slots, @slots) }
 
@@ -247,6 +255,13 @@ pub fn Voyage.drop_open(edit self, place: Size) -> BidNumber {
 
 // ## Corrections
 
+// The plan is just what `replan.revise` makes of these bids, so its claims apply.
+pub spec fn Voyage.is_revision_of(self, bids: [Bid], withdrawn: [Bid]) -> Bool {
+  replan.revise(@ship, @position, bids) is some(made)
+    and made.slots == @slots
+    and made.withdrawn == withdrawn
+}
+
 // Replaces the ship's position, and returns the open bids that are withdrawn as a result. A cargo
 // that's under way goes back to the head of the plan, unless it's the one that was `loaded`.
 pub fn Voyage.report(edit self, loaded: BidNumber?, position: Position) -> List<Bid> fails Refusal {
@@ -254,6 +269,21 @@ pub fn Voyage.report(edit self, loaded: BidNumber?, position: Position) -> List<
   claim if fails { identical(self, old self) }
   claim if succeeds {
     replan.accounts_for((old self).bids_to_load(loaded), @slots, result)
+  }
+
+  claim if succeeds {
+    @position == position and @ship.has_routes_from(position.port)
+  }
+
+  claim if succeeds { @is_revision_of((old self).bids_to_load(loaded), result) }
+
+  // A cargo stays under way just if it's the one that was loaded, and only its end changes.
+  claim if succeeds {
+    if (old @under_way) is some(passage) and loaded == passage.bid.number {
+      @under_way == Passage { ..passage, free_at: position.free_at }
+    } else {
+      @under_way is none
+    }
   }
 
   if not @ship.has_routes_from(position.port) { fail Refusal.no_route }
@@ -297,6 +327,8 @@ pub fn Voyage.release(edit self, place: Size) -> List<Bid> fails Refusal {
   claim if succeeds {
     replan.accounts_for((old self).bids().without(place), @slots, result)
   }
+
+  claim if succeeds { @is_revision_of((old self).bids().without(place), result) }
 
   var bids = @bids()
   _ = bids.remove(place)
