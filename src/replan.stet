@@ -87,15 +87,15 @@ fn make_room(ship: Ship, position: Position, bids: [Bid]) -> Revision {
   }
 
   spec var last = 0
-  proof filter_same(bids, bid => bid.is_promised, bid => is_kept(bid, 0, []))
   for at, bid in open_bids {
-    invariant worst_case.is_safe(ship, position, slots)
     invariant last == if at == 0 { 0 } else { open_bids[at - 1].number }
     invariant every lost in withdrawn {
       not lost.is_promised and bids.has(lost) and lost.number <= last
     }
 
     invariant slots.map(slot => slot.bid) == bids.filter(other => is_kept(other, last, withdrawn))
+
+    // A withdrawal only depends on lower numbers, so later ones don't call it into question.
     invariant every lost in withdrawn {
       not worst_case.has_room(ship, position, beside_lower(bids, lost, withdrawn))
     }

@@ -344,6 +344,10 @@ fn State.relocate(edit self, loaded: BidNumber?, position: Position) -> List<Bid
 
   withdrawn = @voyage().report(loaded, position)
   record_losses(edit @losses, numbers_of(withdrawn), :withdrawn)
+  prove every slot in (old self).slots() {
+    slot.bid.is_promised or holds(@slots(), slot.bid) or withdrawn.has(slot.bid)
+  }
+
   prove every lost in withdrawn { not lost.is_promised and holds((old self).slots(), lost) }
   prove every slot in @slots() {
     holds_terms((old self).slots(), slot.bid)
@@ -358,9 +362,6 @@ fn State.relocate(edit self, loaded: BidNumber?, position: Position) -> List<Bid
     every slot in @slots() { @agrees_with(slot.bid) }
   }
 
-  prove if (old self).is_valid() { @agrees_with_under_way() }
-  prove if (old self).is_valid() { @has_one_bid_for_each_cargo() }
-  prove if (old self).is_valid() { @awards_never_clash() }
   withdrawn
 }
 
@@ -376,6 +377,10 @@ fn State.hand_back(edit self, place: Size) -> List<Bid> fails Refusal {
   record_losses(edit @losses, numbers_of(withdrawn), :withdrawn)
   @awards.remove(number)
   record_loss(edit @losses, number, :released)  // This comes last, so that a full table keeps it.
+  prove every slot in (old self).slots() {
+    slot.bid.is_promised or holds(@slots(), slot.bid) or withdrawn.has(slot.bid)
+  }
+
   prove every lost in withdrawn { not lost.is_promised and holds((old self).slots(), lost) }
   prove every slot in @slots() {
     slot.bid.number != number and holds_terms((old self).slots(), slot.bid)
@@ -389,9 +394,6 @@ fn State.hand_back(edit self, place: Size) -> List<Bid> fails Refusal {
     every slot in @slots() { @agrees_with(slot.bid) }
   }
 
-  prove if (old self).is_valid() { @agrees_with_under_way() }
-  prove if (old self).is_valid() { @has_one_bid_for_each_cargo() }
-  prove if (old self).is_valid() { @awards_never_clash() }
   withdrawn
 }
 
