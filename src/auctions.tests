@@ -211,7 +211,10 @@ fn run_auction(seed: Int, has_groups: Bool, has_corrections: Bool = false) -> Au
   auction.model.wait_until_done()
   auction.compare_plans()
   expect auction.model.carried.size == auction.model.awarded.size
-  if last is some(passage) { expect passage.free_at == at(auction.model.spot.free) }
+  if last is some(passage) {
+    expect auction.model.carried.last() is some((_, trip)) and passage.free_at == at(trip.end.free)
+  }
+
   auction
 }
 
@@ -229,6 +232,10 @@ test "the agent agrees with the model" {
 
 test "the agent agrees with the model on other seeds" (seed: u32, has_groups: Bool) {
   _ = run_auction(seed, has_groups)
+}
+
+test "the agent agrees with the model when an open bid outlasts the last promise" {
+  _ = run_auction(41_642_245, false)
 }
 
 test "the agent agrees with the model when there are reports and releases" {
