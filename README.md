@@ -90,7 +90,7 @@ A request is one line of words, of up to 1,024 bytes. A name has up to 64 letter
 
 **Every change to the saved data,** including any that's added later
 - Only an open bid is awarded, before it expires by the store's clock. An award is never changed, and is only removed if it's recorded as released. No cargo or group has two awards at once.
-- An award puts a promise in the plan, with the same cargo and price, and every promise has its award. A promise only leaves when the ship sets out on it, or it's released. A cargo under way stays so until its `free` time, or returns to the plan.
+- An award puts a promise in the plan, with the same cargo and price, and every promise has its award. A promise only leaves when the ship sets out on it, or it's released. A cargo that time has left under way stays so, or returns to the plan.
 - A bid's number is never used again, and its cargo and price never change.
 - An open bid only leaves the plan with a record of how it ended. Once 100,000 lost bids are remembered, that's only tested.
 

@@ -51,6 +51,12 @@ pub fn revise(ship: Ship, position: Position, bids: [Bid]) -> Revision? {
   claim if result is some(made) { are_distinct(made.slots.map(slot => slot.bid)) }
   claim if result is some(made) { is_only_as_late_as_needed(ship, position, bids, made.slots) }
 
+  // Apart from their lateness, `make_room` gets the bids as they came, so its claims apply.
+  claim if result is some(made) {
+    timetable.passages(ship, position, promises(bids)) is some(alone)
+      and made == make_room(ship, position, bids.map(bid => retimed(bid, alone)))
+  }
+
   // However late the promises are, it only gives up for want of a route.
   claim if timetable.has_routes(ship, position, promises(bids)) { result is not none }
 
