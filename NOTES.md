@@ -1,41 +1,45 @@
 # Notes
 
 ## Open questions
-- **Should a late promise keep time that it wins back?** Its late loading time stands until the next report or release, as the ticket asked. If an award or faster figures bring it forward, even to within its dates, a new bid or slower figures may put it back to that time. A fresh report keeps the gain.
-- **Should a report's time have a limit?** The ticket gives none. A mistyped year withdraws the open bids for good, though another report mends the promises. A time past the year 9999 is shown as the end of that year.
+- **What should an extension get if there's no room for it?** The ticket names no such refusal. But the ship waits for an open bid, so a later expiry can make that cargo, or one behind it, miss its dates. Rule 1 forbids that, and rule 9 forbids withdrawing or moving a bid to make room. So it gets `REFUSED number no_room`, and the bid keeps its expiry.
 - **Who says that bids are alternatives?** The spec doesn't say. Here the caller does, by announcing cargoes with the same group name. The agent never makes two bids alternatives by itself. It declines the second.
 - **May a bid be negative?** A cargo can save the ship money, as when it spares a long cleaning. The bid is the true added cost even then, since the auction is within one fleet. If bids are ever shown to outsiders, they need a floor.
 - **Is it worth bidding more closely around alternatives?** The agent errs on the safe side (see Other rules), so the order of announcements can cost it a cargo. Say that one of two alternatives expires in May and the other in March. If the May one comes first, the March one is reckoned as starting in May, and a June cargo that could follow either may be declined. In the other order it gets a bid. Closing that gap means a new definition of room, and new proofs.
 - **How large will the chart be?** It's saved again with every bid and verdict. With every distance listed, that takes 3 ms at 100 ports, 0.1 s at 600 and 1 s at 2,000. Past about 400 ports it's also larger than the 1.3 MB that the store keeps for a full disk, so a verdict may then fail until space is freed. For such charts it should be saved apart from the plan, which would change the saved data.
 
 ## Rules that must always hold
-1. Whichever open bids I award, in any order and at any time before they expire, the ship can carry them all, unless they're alternatives. That holds after any report or release too, and makes no promise late, or a late one later.
+1. Whichever open bids I award, in any order and at any time before they expire, the ship can carry them all, unless they're alternatives. That holds after any report, release or extension too, and makes no promise late, or a late one later.
 2. Only my release cancels a promise. It starts loading within its dates unless a report or a release makes it late, and the plan then says so.
 3. An award for a bid that has expired is refused.
 4. Repeating an award adds nothing, and no cargo is promised again unless it was released.
 5. Of a group of alternatives, at most one is promised, not counting those that were released.
 6. A bid is what the cargo adds to the ship's costs, at the cheapest place that keeps these rules.
-7. A bid, an award, a report or a release that I was told of survives a crash.
+7. A bid, an award, a report, a release or an extension that I was told of survives a crash.
 8. A bid's number is never given to another bid.
+9. An extension changes no bid's number, price or place, and costs me no other bid. Sending it again changes nothing.
 
 ## Other rules
 - The ship carries one cargo at a time. It waits where it last discharged, and then cleans its holds and sails empty, just in time to load. Each of those, and each of loading, laden sailing and discharge, is rounded up to an hour.
 - Once the ship has begun cleaning or sailing for a cargo, nothing can go ahead of that one, unless a report returns it to the plan.
 - Between reports, the ship is taken to follow the plan as the clock runs. There's no margin for weather, other than what the operator puts in the speeds.
-- The ship doesn't set out for a cargo while its bid, or one ahead of it, is open. So a late expiry can get a cargo declined, and an expiry after its last loading date always does.
+- The ship doesn't set out for a cargo while its bid, or one ahead of it, is open. So a late expiry can get a cargo declined or an extension refused, and an expiry after its last loading date always does.
 - A price compares the promised cargoes with and without the new one, as if it were awarded at once. Other open bids don't affect it, except by ruling out places. It counts waiting in whole seconds up to the last cargo's loading, is rounded up to a dollar, and never changes afterward.
 - Bids keep their order. Of equally cheap places, a new one takes the last.
-- The agent knows that a cargo never comes straight after its alternative, but it leaves room for both if a third cargo could come between them. It also allows for a wait until an alternative ahead of it expires, though an award would withdraw that one at once. So with alternatives in the plan, it may decline a cargo, or pass over a place, that trying every combination would allow. It never errs the other way.
+- The agent knows that a cargo never comes straight after its alternative, but it leaves room for both if a third cargo could come between them. It also allows for a wait until an alternative ahead of it expires, though an award would withdraw that one at once. So with alternatives in the plan, it may decline a cargo, refuse an extension or pass over a place that trying every combination would allow. It never errs the other way.
 - A group that has been won stays won, so its name can't be used again unless that promise is released.
 - A cargo whose bid was lost can be announced again, and gets a new number. A decline isn't remembered.
 - A verdict on a number that hasn't been given out is refused as `unknown`, and isn't remembered.
-- Any caller with a token can see the plan, settle any bid, report and release.
+- Any caller with a token can see the plan, settle or extend any bid, report and release.
 - A report or a release applies to the plan as the clock has left it. A bid that has expired by then is `expired`, and isn't withdrawn.
 - If it's already time to set out on a cargo that a report returns to the plan, it's under way again at once. To release it, first report a time that's still to come.
 - A returning cargo is out of reach if new figures have left it too heavy, or with no route between its ports.
 - A repeated release doesn't work the plan out again.
-- Setting the clock back doesn't reopen a bid once a verdict, a report, a release or a new bid has saved its expiry, and doesn't bring the ship back. A repeated announcement, or a restart with new figures, saves the time too. PLAN, a decline, and a refused report or release save nothing.
+- A report's time has no limit, since a ship may be laid up for long. A time past the year 9999 is shown as the end of that year.
+- A late time stands until the next report or release. So if an award or faster figures bring a promise forward, even to within its dates, a new bid, an extension or slower figures may put it back to that time. The owner wants it to stay within its dates, and has left that for a later ticket.
+- An extension works out every `loads_by` afresh, as a new bid does. It can put off the promises behind the bid, up to their last loading times. A repeat leaves them alone.
+- An extension is judged by the bid's state first. So once the bid has ended, even a repeat is refused with the outcome.
+- Setting the clock back doesn't reopen a bid once a verdict, a report, a release, an extension or a new bid has saved its expiry, and doesn't bring the ship back. A repeated announcement, or a restart with new figures, saves the time too. PLAN, a decline, a repeated extension, and a refused report, release or extension save nothing.
 - The plan holds 200 bids, and one more if a report returns a cargo to it. An award is remembered for good, unless it's released. Of the lost bids, the 100,000 with the highest numbers are remembered. An older one is `unknown`, even to a repeated release.
 - Loading dates have to end before the year 9900, and a cargo's two ports have to differ.
-- Once memory is 70% full, every ANNOUNCE gets `ERR down`, even a repeat. Verdicts, reports and releases go on until the store refuses them, at a little over 75%. On a full disk, they ask for the store's reserve.
+- Once memory is 70% full, every ANNOUNCE gets `ERR down`, even a repeat. Verdicts, reports, releases and extensions go on until the store refuses them, at a little over 75%. On a full disk, they ask for the store's reserve.
 - A connection is closed after an hour of silence, or a minute if it hasn't signed in.
