@@ -91,3 +91,10 @@ pub type Refusal =
   | expired
   | withdrawn
   | unknown
+
+// Why an extension is refused.
+pub type CannotExtend =
+  | ended(Outcome)  // The bid is no longer open.
+  | unknown
+  | earlier  // The time is before the bid's present expiry.
+  | no_room  // If the ship waited that long, this cargo or another could be late.

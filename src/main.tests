@@ -736,3 +736,123 @@ test "when a release and its repeat come at once, both callers hear the same" {
     expect replies.all(reply => reply == "OK 1 released\n{plan}") and plan.count("PROMISED") == 1
   })
 }
+
+// ## Extensions, with the sample ship
+
+const two_more_days = "EXTEND 3 2035-02-22T12:00:00Z"
+
+fn set_time(text: Str) { set_clock(time.parse(text) else panic("that's a time")) }
+
+test "an extension changes just that bid's expiry, can be sent again, and outlasts a crash" {
+  with_four_bids(() => {
+    steam = "OPEN 3 cargo=steam kind=coal from=Rotterdam to=Norfolk price=1261917"
+      + " expires=2035-02-22T12:00:00Z loads_by=2035-05-03T17:00:00Z"
+    plan = send("a", "PLAN").replace(plan_line("OPEN 3"), steam)
+    for _ in 0..2 { expect send("a", two_more_days) == "OK 3 extended\n{plan}" }
+
+    power_loss()
+    start([])
+    expect send("b", "PLAN") == plan
+  })
+}
+
+test "an extended bid can be awarded in the extra time, and no other can" {
+  with_four_bids(() => {
+    expect status_of(two_more_days) == "OK 3 extended"
+    set_time("2035-02-21T12:00:00Z")
+    expect send("a", "AWARD 3").starts_with("OK 3 awarded\n")
+    expect send("a", "AWARD 4").starts_with("REFUSED 4 expired\n")
+  })
+}
+
+test "the extra time runs out" {
+  with_four_bids(() => {
+    expect status_of(two_more_days) == "OK 3 extended"
+    set_time("2035-02-22T12:00:00Z")
+    expect status_of(two_more_days) == "REFUSED 3 expired"
+    expect status_of("AWARD 3") == "REFUSED 3 expired"
+  })
+}
+
+test "a bid can be extended twice, and the first extension then can't undo the second" {
+  with_four_bids(() => {
+    expect status_of(two_more_days) == "OK 3 extended"
+    expect status_of("EXTEND 3 2035-02-25T09:00:00-03:00") == "OK 3 extended"
+    expect plan_line("OPEN 3").contains(" expires=2035-02-25T12:00:00Z ")
+
+    plan = send("a", "PLAN")
+    expect send("a", two_more_days) == "REFUSED 3 earlier\n{plan}"
+    expect send("a", "PLAN") == plan
+  })
+}
+
+test "the new expiry is one of the cargo's terms, before and after its award" {
+  with_four_bids(() => {
+    steam = "ANNOUNCE steam coal 60000 Rotterdam Norfolk 2035-05-01 2035-05-12"
+    for (request, status) in [(two_more_days, "OK 3 extended"), ("AWARD 3", "OK 3 awarded")] {
+      expect status_of(request) == status
+      expect send("a", "{steam} 2035-02-22T12:00:00Z") == "BID 3 cargo=steam price=1261917"
+      expect send("a", "{steam} {expiry}") == "DECLINE cargo=steam reason=different_terms"
+    }
+  })
+}
+
+test "a bid that isn't open isn't extended" {
+  (request, number, word) = each(
+    ("PLAN", 1, "awarded"),
+    ("PLAN", 9, "unknown"),
+    ("REJECT 4", 4, "rejected"),
+    ("EXPIRE 4", 4, "expired"),
+    ("RELEASE 1", 1, "released"),
+    (long_delay, 3, "withdrawn"),
+  )
+  with_four_bids(() => {
+    _ = send("a", request)
+    before = send("a", "PLAN")
+    expect status_of("EXTEND {number} 2035-02-22T12:00:00Z") == "REFUSED {number} {word}"
+    expect send("a", "PLAN") == before
+  })
+}
+
+test "a malformed extension gets an error" {
+  with_four_bids(() => {
+    expect send("a", "EXTEND 3") == "ERR bad_arguments"
+    expect send("a", "EXTEND 0 2035-02-22T12:00:00Z") == "ERR bad_number"
+    expect send("a", "EXTEND 3 2035-02-22") == "ERR bad_time"
+  })
+}
+
+test "an extension is refused if waiting that long could make any cargo late" {
+  with_four_bids(() => {
+    // Steam could still load if it were awarded on May 10, but corn couldn't follow it.
+    before = send("a", "PLAN")
+    for expires in ["2035-05-10T00:00:00Z", "9999-12-31T23:59:59Z"] {
+      expect status_of("EXTEND 3 {expires}") == "REFUSED 3 no_room"
+      expect send("a", "PLAN") == before
+    }
+
+    // It takes half a day to clean the holds for steam, whose last day is May 12.
+    expect status_of("REJECT 4") == "OK 4 rejected"
+    expect status_of("EXTEND 3 2035-05-12T12:00:00Z") == "REFUSED 3 no_room"
+    expect status_of("EXTEND 3 2035-05-12T11:59:59Z") == "OK 3 extended"
+    expect plan_line("OPEN 3").ends_with(" loads_by=2035-05-12T23:59:59Z")
+  })
+}
+
+test "a refused or repeated extension doesn't save the time" {
+  (request, status) = each(
+    (two_more_days, "OK 3 extended"),
+    ("EXTEND 3 {expiry}", "REFUSED 3 earlier"),
+    ("EXTEND 3 2036-01-01T00:00:00Z", "REFUSED 3 no_room"),
+    ("EXTEND 4 2035-02-22T12:00:00Z", "REFUSED 4 expired"),
+  )
+  with_four_bids(() => {
+    expect status_of(two_more_days) == "OK 3 extended"
+    before = send("a", "PLAN")
+
+    set_date(2, 21)
+    expect status_of(request) == status
+    set_date(1, 1)
+    expect send("a", "PLAN") == before
+  })
+}

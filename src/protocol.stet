@@ -9,6 +9,7 @@ pub type Request =
   | settle(Verdict, BidNumber)
   | report(BidNumber?, Position)  // the last cargo loaded, and where the ship is next free
   | release(BidNumber)
+  | extend(BidNumber, Moment)
 
 // The caller is told "ERR" and the case's name.
 pub type BadRequest =
@@ -57,7 +58,8 @@ pub fn parse(line: [u8]) -> Request {
       },
     )
     ["RELEASE", number] => :release(parse_number(number))
-    ["PLAN" | "ANNOUNCE" | "AWARD" | "REJECT" | "EXPIRE" | "REPORT" | "RELEASE", ..] =>
+    ["EXTEND", number, expires] => :extend(parse_number(number), parse_time(expires))
+    ["PLAN" | "ANNOUNCE" | "AWARD" | "REJECT" | "EXPIRE" | "REPORT" | "RELEASE" | "EXTEND", ..] =>
       fail BadRequest.bad_arguments
     else => fail BadRequest.unknown_command
   }

@@ -60,3 +60,12 @@ test "a report has the last cargo loaded, a port, the holds and a time" {
   expect parse("REPORT none A {each("sand", "none")} 2100-01-01T00:00:00Z") fails :bad_kind
   expect parse("REPORT none A coal 2100-01-01") fails :bad_time
 }
+
+test "an extension has a bid's number and a time" {
+  expect parse("EXTEND 7 2100-01-03T02:00:00+02:00") == :extend(7, day(3))
+  expect parse(
+    each("EXTEND", "EXTEND 7", "EXTEND 7 2100-01-03T00:00:00Z more")
+  ) fails :bad_arguments
+  expect parse("EXTEND {each("0", "none")} 2100-01-03T00:00:00Z") fails :bad_number
+  expect parse("EXTEND 7 {each("2100-01-03", "9999-12-31T23:59:59-23:59")}") fails :bad_time
+}

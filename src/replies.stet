@@ -1,6 +1,6 @@
 // Words the replies. None of them ends with a line break.
 import time
-import ./cargo { Bid, BidNumber, Cargo, Decline, Outcome, Verdict }
+import ./cargo { Bid, BidNumber, CannotExtend, Cargo, Decline, Outcome, Verdict }
 import ./timetable { Passage }
 import ./voyage { Voyage }
 
@@ -15,6 +15,15 @@ pub fn settled(verdict: Verdict, number: BidNumber, outcome: Outcome?) -> Text {
   ended = outcome else return "REFUSED {number} unknown"
   agrees = (verdict is :award) == (ended is :awarded)
   "{if agrees { "OK" } else { "REFUSED" }} {number} {ended.name}"
+}
+
+pub fn why_not_extended(reason: CannotExtend) -> Str {
+  match reason {
+    :ended(outcome) => outcome.name
+    :unknown => "unknown"
+    :earlier => "earlier"
+    :no_room => "no_room"
+  }
 }
 
 // The reply to a report or a release.

@@ -3,7 +3,9 @@ part state_rules
 
 import server/saved_state
 import server/store
-import ./cargo { Bid, BidNumber, Cargo, Decline, Name, Outcome, Refusal, Verdict, are_alternatives }
+import ./cargo {
+  Bid, BidNumber, CannotExtend, Cargo, Decline, Name, Outcome, Refusal, Verdict, are_alternatives,
+}
 import ./pricing { Costs }
 import ./ship { Position, Ship }
 import ./timetable { Passage }
@@ -237,6 +239,27 @@ pub fn State.settle(edit self, verdict: Verdict, number: BidNumber, now: Moment)
   }
 
   @outcome(number)
+}
+
+// Puts off an open bid's expiry. A repeat changes nothing, not even the time.
+pub fn State.extend(edit self, number: BidNumber, expires: Moment, now: Moment) fails CannotExtend {
+  if now < expires and @open_until(number) == expires { return }
+
+  @advance(now)
+  place = @voyage().find_open(number) else {
+    fail if @outcome(number) is some(outcome) {
+      CannotExtend.ended(outcome)
+    } else {
+      CannotExtend.unknown
+    }
+  }
+
+  if expires < @voyage().slots[place].bid.cargo.expires { fail CannotExtend.earlier }
+  @voyage().extend(place, expires)
+}
+
+fn State.open_until(self, number: BidNumber) -> Moment? {
+  @voyage().slots[try @voyage().find_open(number)].bid.cargo.expires
 }
 
 // Takes the ship to be next free at `position`, with `loaded` as the last cargo that it loaded.

@@ -110,6 +110,14 @@ fn respond(request: protocol.Request, costs: Costs) -> Text {
 
       replies.revised("OK {number} released", withdrawn, state.voyage_at(tx.now))
     })
+    :extend(number, expires) => database.change(rules.no_caller(), (state, tx) => {
+      tx.allow_when_full()
+      state.extend(number, expires, tx.now) catch reason {
+        fail refused("{number} {replies.why_not_extended(reason)}", state, tx.now)
+      }
+
+      "OK {number} extended\n{replies.plan(state.voyage_at(tx.now))}"
+    })
   }
 }
 

@@ -2,7 +2,7 @@
 // can't write its fields.
 import bytes { Bytes }
 import json { Json }
-import ./cargo { Bid, BidNumber, Cargo, Decline, Refusal, are_alternatives }
+import ./cargo { Bid, BidNumber, CannotExtend, Cargo, Decline, Refusal, are_alternatives }
 import ./pricing { Costs }
 import ./replan
 import ./ship { Position, Ship }
@@ -176,6 +176,15 @@ pub fn Voyage.offer(edit self, costs: Costs, number: BidNumber, cargo: Cargo) ->
 // Returns the place of the open bid with this number.
 pub fn Voyage.find_open(self, number: BidNumber) -> Size? {
   @slots.find_where(slot => slot.bid.number == number and not slot.bid.is_promised)
+}
+
+// Changes an open bid's expiry, if the ship can wait that long and still stand behind every bid.
+pub fn Voyage.extend(edit self, place: Size, expires: Moment) fails CannotExtend {
+  proved require place < @slots.size and not @slots[place].bid.is_promised
+
+  var bids = @bids()
+  bids[place].cargo.expires = expires
+  @slots = worst_case.fit(@ship, @position, bids) else fail CannotExtend.no_room
 }
 
 // Turns an open bid into a promise, and returns its alternatives, which are withdrawn. There's
