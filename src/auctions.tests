@@ -1,7 +1,7 @@
 // Runs random auctions through the real agent and the model side by side.
 import random
 import time
-import ./cargo { Bid, BidNumber, Cargo, Decline, Kind, Name, Refusal, Verdict }
+import ./cargo { Bid, BidNumber, Cargo, Decline, Kind, Name, Outcome, Refusal, Verdict }
 import ./model { Answer, Job, Model, Spot, Trip }
 import ./replies
 import ./samples
@@ -26,7 +26,8 @@ data Auction {
   bids: Int = 0,
   crowded_bids: Int = 0,  // those made beside an alternative, in a plan of more than three
   declines: Int = 0,
-  answers: List<Answer> = [],  // to reports and releases
+  answers: List<Answer> = [],   // to reports and releases
+  extensions: List<Text> = [],  // the word that each one got
 }
 
 // Times are multiples of 12 hours, as the ship's are, so there are many ties.
@@ -136,6 +137,28 @@ fn Auction.correct(edit self, edit rng: random.Rng) {
   @compare_plan_reply()
 }
 
+// Most extensions are for an open bid, and name a time near its expiry.
+fn Auction.extend(edit self, edit rng: random.Rng) {
+  open = if rng.below(4) == 0 {
+    none
+  } else {
+    rng.choice(@model.jobs.filter(job => not job.is_won))
+  }
+
+  number = open?.number else (1 + rng.below(@bids + 1))
+  reach = if rng.below(2) == 0 { 5 } else { 40 }
+  expires = (open?.expires else @model.now) + 12 * (rng.below(reach) - 1)
+
+  var word = "extended"
+  @real.extend(number, at(expires), at(@model.now)) catch reason {
+    word = replies.why_not_extended(reason)
+  }
+
+  expect word == @model.extend(number, expires)
+  @extensions.push(word)
+  @compare_plan_reply()
+}
+
 // The new figures only differ in a capacity that no job needs, so they have to be taken up.
 fn Auction.refit(edit self, spare_tonnes: Int) {
   ship = Ship { ..samples.ship(), capacity_tonnes: 50_000 + spare_tonnes }
@@ -187,7 +210,12 @@ fn missed(job: Job, trip: Trip) -> Text {
 
 fn stamp(hour: Int) -> Text { "{time.Timestamp.of(at(hour))}" }
 
-fn run_auction(seed: Int, has_groups: Bool, has_corrections: Bool = false) -> Auction {
+fn run_auction(
+  seed: Int,
+  has_groups: Bool,
+  has_corrections: Bool = false,
+  has_extensions: Bool = false,
+) -> Auction {
   var rng = random.new(u64(seed)), auction = Auction { real: State() }
   auction.real.commission(samples.ship(), samples.start(), samples.day(1))
   for step in 1..=80 {
@@ -201,6 +229,7 @@ fn run_auction(seed: Int, has_groups: Bool, has_corrections: Bool = false) -> Au
 
     auction.model.wait(0)
     if has_corrections and rng.below(6) == 0 { auction.correct(edit rng) }
+    if has_extensions and rng.below(4) == 0 { auction.extend(edit rng) }
     if step % 25 == 0 { auction.refit(step) }
     auction.compare_plans()
     if step % 16 == 0 { auction.compare_plan_reply() }
@@ -256,4 +285,24 @@ test "the agent agrees with the model when there are reports and releases" {
 
 test "the agent agrees with the model on other reports and releases" (seed: u32, has_groups: Bool) {
   _ = run_auction(seed, has_groups, has_corrections: true)
+}
+
+test "the agent agrees with the model when there are extensions" {
+  set_time_limit(120s)
+  has_groups = each(false, true)
+  auctions = List.filled_by(200, seed => {
+    run_auction(seed, has_groups, has_corrections: seed % 2 == 0, has_extensions: true)
+  })
+
+  // Each answer has to come up.
+  words = auctions.flat_map(auction => auction.extensions)
+  for word in ["extended", "earlier", "no_room", "unknown"] {
+    expect words.count(given => given == word) > 50
+  }
+
+  for outcome in Outcome.all { expect words.count(given => given == outcome.name) > 5 }
+}
+
+test "the agent agrees with the model on other extensions" (seed: u32, has_groups: Bool) {
+  _ = run_auction(seed, has_groups, has_corrections: true, has_extensions: true)
 }

@@ -13,7 +13,8 @@ pub data Job {
   group: Text?,
   is_won: Bool = false,
   price: Int = 0,
-  loads_by: Int = 0,  // the latest that it might load, as of the last bid, refit or correction
+  // the latest that it might load, as of the last bid, extension, refit or correction
+  loads_by: Int = 0,
   late: Int? = none,  // This stands in for `latest`.
 }
 
@@ -148,6 +149,21 @@ pub fn Model.settle(edit self, number: Int, outcome: Str) {
   } else {
     _ = @jobs.remove(place)
   }
+}
+
+// Returns "extended", or why it's refused.
+pub fn Model.extend(edit self, number: Int, expires: Int) -> Text {
+  place = @jobs.find_where(job => job.number == number and not job.is_won)
+    else return @outcomes.get(number) else "unknown"
+  if expires < @jobs[place].expires { return "earlier" }
+  if expires == @jobs[place].expires { return "extended" }
+
+  var jobs = copy @jobs
+  jobs[place].expires = expires
+  if not has_room(@spot, jobs) { return "no_room" }
+  @jobs = jobs
+  @set_limits()
+  "extended"
 }
 
 // What a report or a release comes to: "OK" or why it's refused, and the bids that it withdrew.
