@@ -492,6 +492,19 @@ test "no bid is made while memory is too full to take its award" {
   })
 }
 
+test "an extension is taken while memory is too full for a bid" {
+  with_server(() => {
+    expect send("a", announcement("x", "ore B C", 8, 9)).starts_with("BID 1 ")
+    runtime.simulate_memory_shortage(true)
+    expect send("a", announcement("y", "ore C B", 20, 21)) == "ERR down"
+    expect send("a", "EXTEND 1 2100-01-04T00:00:00Z").starts_with("OK 1 extended\n")
+
+    runtime.simulate_memory_shortage(false)
+    set_clock(day(3))
+    expect send("a", "AWARD 1").starts_with("OK 1 awarded\n")
+  })
+}
+
 // These run many times, each with a different fault inside `simulate`: a crash, a power loss, a
 // full disk or a failed sync, at each write and sync in turn.
 test "whatever fails, a bid that was sent can be awarded" {
@@ -547,6 +560,28 @@ test "whatever fails, a report or a release is saved whole or not at all, and ke
     power_loss()
     start([])
     expect send("b", award) == "{refusal}\n{whole}"
+  })
+}
+
+test "whatever fails, an extension is kept once it's confirmed, even if only a repeat is" {
+  with_server(() => {
+    expect send("a", announcement("x", "ore B C", 8, 9)).starts_with("BID 1 ")
+    before = send("a", "PLAN")
+    extended = before.replace("expires=2100-01-02", "expires=2100-01-04")
+    request = "EXTEND 1 2100-01-04T00:00:00Z"
+    confirmed = "OK 1 extended\n{extended}"
+
+    // A repeat writes nothing, so it mustn't be confirmed before the first try is on disk.
+    replies = simulate(() => tasks.map(["b", "c"], caller => send(caller, request)))
+    if not replies.has(confirmed) {
+      after = send("d", "PLAN")
+      expect after == before or after == extended
+      expect send("d", request) == confirmed
+    }
+
+    power_loss()
+    start([])
+    expect send("d", "PLAN") == extended
   })
 }
 
@@ -854,5 +889,29 @@ test "a refused or repeated extension doesn't save the time" {
     expect status_of(request) == status
     set_date(1, 1)
     expect send("a", "PLAN") == before
+  })
+}
+
+test "when two extensions come at once, the later time stands" {
+  with_four_bids(() => {
+    requests = [two_more_days, "EXTEND 3 2035-02-25T12:00:00Z"]
+    replies = simulate(only: [], () => tasks.map_index(2, i => send("caller-{i}", requests[i])))
+    plan = send("a", "PLAN")
+    expect replies[1] == "OK 3 extended\n{plan}" and plan.contains(" expires=2035-02-25T12:00:00Z ")
+    expect replies[0] == "REFUSED 3 earlier\n{plan}"
+      or replies[0] == replies[1].replace("2035-02-25", "2035-02-22")
+  })
+}
+
+test "when an extension and a new cargo want the same days at once, only one gets them" {
+  with_server(() => {
+    expect send("a", announcement("x", "ore B C", 8, 20)).starts_with("BID 1 ")
+    requests = ["EXTEND 1 2100-01-15T00:00:00Z", announcement("y", "ore C B", 11, 12)]
+    replies = simulate(only: [], () => tasks.map_index(2, i => send("caller-{i}", requests[i])))
+    if replies[0].starts_with("OK 1 extended\n") {
+      expect replies[1] == "DECLINE cargo=y reason=no_room"
+    } else {
+      expect replies[0].starts_with("REFUSED 1 no_room\n") and replies[1].starts_with("BID 2 ")
+    }
   })
 }

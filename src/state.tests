@@ -253,3 +253,22 @@ fn keeps_rules(before: State, after: State, now: Moment) -> Bool {
   run_rules(before, after, edit tx)
   tx.broken_rule is none
 }
+
+test "an extension can hold up a promise behind it, but not past its dates" {
+  var state = with_promises([samples.cargo("won", :coal, "B", "C", 5, 9)])
+  ahead = state.announce(costs, samples.cargo("ahead", :coal, "A", "B", 1, 99), day(1))
+  expect state.voyage().bids().map(bid => bid.number) == [ahead.number, 1]
+
+  expect state.extend(ahead.number, day(7) + 1ms, day(1)) fails :no_room
+  state.extend(ahead.number, day(7), day(1))
+  expect state.voyage_at(day(7) - 1ms).under_way is none
+  expect state.settle(:award, ahead.number, day(7) - 1ms) == :awarded
+  expect state.voyage().passages().last()?.loads_at == day(9) - 1ms
+}
+
+test "a bid can be extended until the moment that it expires" {
+  var state = commissioned()
+  _ = state.announce(costs, samples.cargo("ore", :ore, "B", "C", 8, 9), day(1))
+  state.extend(1, day(3), day(2) - 1ms)
+  expect state.extend(1, each(day(3), day(4)), day(3)) fails :ended(:expired)
+}
