@@ -1,6 +1,6 @@
 #!/bin/bash
 # Finds about the least memory that the built server accepts for a chart, and checks that every bid
-# that it then makes can be awarded, and that it takes reports and releases.
+# that it then makes can be awarded, and that it takes extensions, reports and releases.
 # The test runner sets PROGRAM and PORT.
 set -e
 trap 'kill "$pid" 2> /dev/null || true' EXIT
@@ -110,6 +110,7 @@ try_chart() {
   ((megabytes * 10 / 11 < enough)) || die "$enough MB should have been accepted"
 
   announce 1 "$3"
+  send_at_once 1 10 'EXTEND @ 2100-01-15T00:00:00Z' 'OK @ extended'
   send_at_once 1 10 "REPORT none ${prefix}3 ore 2100-02-01T00:00:00.@Z" 'OK report'
   award 1 $(($3 / 2))
   send_at_once 1 10 'RELEASE @' 'OK @ released'

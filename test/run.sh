@@ -1,7 +1,7 @@
 #!/bin/bash
 # Fills the built server's plan with the bids that are slowest to price, on a chart of 100 ports.
-# Then it kills the server, and checks that every bid outlasts a report, and can still be awarded,
-# made late and released. It also fills the listener with callers.
+# It extends them, kills the server, and checks that every bid outlasts a report, and can still be
+# awarded, made late and released. It also fills the listener with callers.
 # The test runner sets PROGRAM and PORT.
 set -e
 trap 'kill "$pid" 2> /dev/null || true' EXIT
@@ -66,11 +66,18 @@ announce 200 '9899-12-31 9899-12-31' 'DECLINE cargo=c200 reason=no_room'
 announce 200 '2100-01-01 9000-01-01' 'BID 200 *'
 announce 201 '2100-01-01 9000-01-01' 'DECLINE cargo=c201 reason=plan_full'
 
+for n in $(seq 200); do
+  expect_reply "EXTEND $n 2100-01-04T00:00:00Z" "OK $n extended"
+  expect_lines "$n" '^OPEN.* expires=2100-01-04T'
+done
+expect_reply 'EXTEND 1 9999-12-31T23:59:59Z' 'REFUSED 1 no_room'
+expect_lines 200 '^OPEN'
+
 kill -9 "$pid"
 wait "$pid" 2> /dev/null || true
 start_server
 expect_reply 'REPORT none P5 ore 2100-01-03T00:00:00Z' 'OK report'
-expect_lines 200 '^OPEN'
+expect_lines 200 '^OPEN.* expires=2100-01-04T'
 for n in $(seq 200); do
   number=$((n * 77 % 200 + 1))
   expect_reply "AWARD $number" "OK $number awarded"
