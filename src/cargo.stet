@@ -57,6 +57,10 @@ pub spec fn Bid.has_terms_of(self, other: Bid) -> Bool {
     and @is_promised == other.is_promised
 }
 
+pub spec fn Bid.with_expiry(self, expires: Moment) -> Bid {
+  Bid { ..self, cargo: Cargo { ..@cargo, expires } }
+}
+
 // Nothing but a report or a release may make it start loading after this.
 pub fn Bid.last_loading(self) -> Moment { @late_loading else @cargo.latest }
 

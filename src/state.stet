@@ -67,10 +67,10 @@ pub State is saved_state.Stored {
 
     // These are proved for every change that the server makes, and never run (state_rules.stet).
     if not tx.skips_proof {
-      proved require keeps_terms(before, after)
+      proved require keeps_terms(before, after) or only_extends(before, after, tx.now)
       proved require keeps_promises(before, after, tx.now)
       proved require promises_each_award(before, after)
-      proved require accounts_for_open_bids(before, after)
+      proved require accounts_for_open_bids(before, after) or only_extends(before, after, tx.now)
       proved require if before.is_valid() { after.is_valid() }
     }
   }
@@ -83,6 +83,7 @@ pub data Stranded { port: Name }
 pub fn State.commission(edit self, ship: Ship, start: Position, now: Moment)
     fails CannotRefit | Stranded {
   claim if (old self).is_valid() { @is_valid() }
+  claim keeps_terms(old self, self) and accounts_for_open_bids(old self, self)
   claim if succeeds { @voyage().ship == ship }
 
   // The ship is never left in a port that it can't sail from, where it could only decline.
@@ -123,6 +124,7 @@ pub fn State.voyage_at(self, now: Moment) -> Voyage { @voyage().as_of(now) }
 // a new number, so that a late message about the old bid can't be taken for the new one.
 pub fn State.announce(edit self, costs: Costs, cargo: Cargo, now: Moment) -> Bid fails Decline {
   claim if (old self).is_valid() { @is_valid() }
+  claim keeps_terms(old self, self) and accounts_for_open_bids(old self, self)
 
   // It doesn't move the ship, or make a promise late.
   claim @voyage().continues((old self).voyage_at(now))
@@ -200,6 +202,7 @@ pub fn State.settle(edit self, verdict: Verdict, number: BidNumber, now: Moment)
 
   claim if (old self).is_valid() { @is_valid() }
   claim keeps_terms(old self, self)
+  claim accounts_for_open_bids(old self, self)
 
   // It doesn't move the ship, or cancel a promise or make it late.
   claim @voyage().continues((old self).voyage_at(now))
@@ -243,6 +246,43 @@ pub fn State.settle(edit self, verdict: Verdict, number: BidNumber, now: Moment)
 
 // Puts off an open bid's expiry. A repeat changes nothing, not even the time.
 pub fn State.extend(edit self, number: BidNumber, expires: Moment, now: Moment) fails CannotExtend {
+  spec current = (old self).voyage_at(now)
+  spec is_repeat = any slot in (old self).slots() {
+    slot.bid.number == number and slot.bid.is_open(now) and slot.bid.cargo.expires == expires
+  }
+
+  claim if (old self).is_valid() { @is_valid() }
+  claim only_extends(old self, self, now)
+  claim keeps_promises(old self, self, now)
+  claim identical(@awards, old @awards) and @next_bid == old @next_bid
+
+  // The bid was open, and is now open until the new time.
+  claim if succeeds {
+    any slot in (old self).slots() {
+      slot.bid.number == number
+        and slot.bid.is_open(now)
+        and slot.bid.cargo.expires <= expires
+        and holds(@slots(), slot.bid.with_expiry(expires))
+    }
+  }
+
+  // It costs the plan no other bid, and sending it again changes nothing.
+  claim every slot in (old self).slots() {
+    if slot.bid.is_open(now) and slot.bid.number != number { holds(@slots(), slot.bid) }
+  }
+
+  claim if is_repeat { succeeds and identical(self, old self) }
+
+  // A later time is accepted just if there's room for it. The ship then stays where it is, and
+  // every bid keeps its number, price and place.
+  claim every place, slot in current.slots {
+    if slot.bid.number == number and not slot.bid.is_promised and slot.bid.cargo.expires < expires {
+      succeeds == current.can_extend(place, expires)
+        and @voyage().continues(current)
+        and (fails :no_room or @voyage().bids() == current.bids_with_expiry(place, expires))
+    }
+  }
+
   if now < expires and @open_until(number) == expires { return }
 
   @advance(now)

@@ -26,6 +26,26 @@ spec fn comes_from(bid: Bid, was: Bid) -> Bool {
     and (bid.is_promised or not was.is_promised)
 }
 
+// An extension can't meet `keeps_terms` or `accounts_for_open_bids`, so it meets this instead. It
+// differs from them in letting a bid that's still open get a later expiry.
+spec fn only_extends(before: State, after: State, now: Moment) -> Bool {
+  (every slot in after.slots() {
+    any was in before.slots() { is_same_or_extended(slot.bid, was.bid, now) }
+  })
+    and (after.losses.size() >= max_losses or every was in before.slots() {
+      was.bid.is_promised
+        or after.has_ended(was.bid.number)
+        or any slot in after.slots() { is_same_or_extended(slot.bid, was.bid, now) }
+    })
+}
+
+spec fn is_same_or_extended(bid: Bid, was: Bid, now: Moment) -> Bool {
+  bid == was
+    or (was.is_open(now)
+      and was.cargo.expires < bid.cargo.expires
+      and bid == was.with_expiry(bid.cargo.expires))
+}
+
 // A change leaves the voyage alone, or else takes it as time has left it. So only a release or the
 // passing of time takes a promise out of the plan, and `Voyage.advance` says when time does. A
 // cargo that's under way stays so, or goes back in the plan.

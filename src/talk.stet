@@ -61,10 +61,11 @@ pub fn handle_connection(
 data Refused { reply: Text }
 
 fn respond(request: protocol.Request, costs: Costs) -> Text {
-  // A verdict, a report or a release isn't turned away because memory or the disk is nearly full.
+  // Only an announcement is turned away because memory or the disk is nearly full.
   claim before State.settle(_, _, _, _) { saved_state.Tx.allow_when_full called }
   claim before State.report(_, _, _, _) { saved_state.Tx.allow_when_full called }
   claim before State.release(_, _, _) { saved_state.Tx.allow_when_full called }
+  claim before State.extend(_, _, _, _) { saved_state.Tx.allow_when_full called }
 
   // No bid is made with the memory that the verdicts on earlier ones may need.
   claim before State.announce(_, _, _, _) { config.has_memory_for_growth returned true }
@@ -74,6 +75,7 @@ fn respond(request: protocol.Request, costs: Costs) -> Text {
   claim before State.announce(_, _, announced, _) { request == :announce(announced) }
   claim before State.report(_, aboard, reported, _) { request == :report(aboard, reported) }
   claim before State.release(_, about, _) { request == :release(about) }
+  claim before State.extend(_, about, until, _) { request == :extend(about, until) }
 
   match request {
     :plan => replies.plan(database.state().voyage_at(Clock.now()))

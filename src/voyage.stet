@@ -43,7 +43,9 @@ pub type Voyage {
     @position == old @position and @under_way == old @under_way
   }
   // Verdicts and passing time don't move a limit that the plan has shown.
-  claim every method except [offer, refit, report, release] { keeps_limits(old @slots, @slots) }
+  claim every method except [offer, extend, refit, report, release] {
+    keeps_limits(old @slots, @slots)
+  }
 
 spec fn promises_have_no_alternatives(slots: [Slot]) -> Bool {
   every a in 0..slots.size {
@@ -178,9 +180,27 @@ pub fn Voyage.find_open(self, number: BidNumber) -> Size? {
   @slots.find_where(slot => slot.bid.number == number and not slot.bid.is_promised)
 }
 
+// The same bids in the same order, with another expiry for the one at `place`.
+pub spec fn Voyage.bids_with_expiry(self, place: Int, expires: Moment) -> [Bid] {
+  bids = @bids()
+  bid = bids.get(place) else return bids
+  bids[..place] + [bid.with_expiry(expires)] + bids[place + 1..]
+}
+
+pub spec fn Voyage.can_extend(self, place: Int, expires: Moment) -> Bool {
+  worst_case.has_room(@ship, @position, @bids_with_expiry(place, expires))
+}
+
 // Changes an open bid's expiry, if the ship can wait that long and still stand behind every bid.
 pub fn Voyage.extend(edit self, place: Size, expires: Moment) fails CannotExtend {
   proved require place < @slots.size and not @slots[place].bid.is_promised
+  claim succeeds == (old self).can_extend(place, expires)
+  claim if fails { identical(self, old self) }
+  claim if succeeds { @bids() == (old self).bids_with_expiry(place, expires) }
+
+  // No other bid is lost or changed.
+  claim every at, slot in old @slots { at == place or holds(@slots, slot.bid) }
+  claim if succeeds { holds(@slots, (old @slots)[place].bid.with_expiry(expires)) }
 
   var bids = @bids()
   bids[place].cargo.expires = expires
