@@ -45,6 +45,7 @@ A request is one line of words, of up to 1,024 bytes. A name has up to 64 letter
 | `AUTH token`, as the first line | `OK name` |
 | `ANNOUNCE id kind tonnes from to first last expires [group]` | `BID number cargo=… price=…` or `DECLINE cargo=… reason=…` |
 | `AWARD number`, `REJECT number`, `EXPIRE number` | `OK number outcome` or `REFUSED number outcome`, and then the plan |
+| `EXTEND number expires` | `OK number extended` or `REFUSED number reason`, and then the plan |
 | `REPORT loaded port holds time` | `OK report` or `REFUSED report reason`, any `WITHDRAWN` lines, and then the plan |
 | `RELEASE number` | `OK number released` or `REFUSED number reason`, any `WITHDRAWN` lines, and then the plan |
 | `PLAN` | The plan |
@@ -53,16 +54,18 @@ A request is one line of words, of up to 1,024 bytes. A name has up to 64 letter
 
 **Settling.** The first verdict decides a bid, and it expires by itself if none comes. The outcome is `awarded`, `rejected`, `expired`, `withdrawn`, `released` or `unknown`. An AWARD is OK if the bid is awarded, and a REJECT or an EXPIRE is OK if it's lost.
 
-**Reporting.** The ship will next be empty in `port` at `time`, which counts as now if it has passed. `holds` is `grain`, `coal`, `ore` or `clean`, and `loaded` is the bid number of the last cargo loaded, or `none`. If that's the cargo under way, it stays so until `time`. Otherwise a cargo under way returns to the head of the plan as a promise, even if the plan is full. **A cargo that the plan counts as discharged never returns,** so report a delay before that cargo's `free` time. A report is refused as `not_started` if `loaded` isn't a promise that the ship has set out on, or else as `no_route` if the port has no routes or a promise would be out of reach.
+**Extending** puts off an open bid's expiry to the time `expires`. That's then one of the cargo's terms, so announcing it with the old expiry gets `different_terms`. No bid changes its number, price or place, and none is withdrawn. A repeat is OK, and changes nothing. Nor does a refusal, whose reason is the outcome of a bid that isn't open, `earlier` for a time before the present expiry, or `no_room`. The ship waits for an open bid, so an extension can hold up the cargoes behind it, and `no_room` means that one of those, or the bid's own, could then load too late. A shorter extension may still fit.
+
+**Reporting.** The ship will next be empty in `port` at `time`, which counts as now if it has passed. `holds` is `grain`, `coal`, `ore` or `clean`, and `loaded` is the bid number of the last cargo loaded, or `none`. If that's the cargo under way, it stays so until `time`. Otherwise a cargo under way returns to the head of the plan as a promise, even if the plan is full. **A cargo that the plan counts as discharged never returns,** so report a delay before that cargo's `free` time. A report is refused as `not_started` if `loaded` isn't a promise that the ship has set out on, or else as `no_route` if the port has no routes or a promise would be out of reach. **Check the time before you send it, since it has no limit.** A mistyped time withdraws the open bids that it leaves no room for. Another report mends the promises, but those bids' cargoes must be announced again.
 
 **Releasing** hands a promise back to the fleet. It's then a lost bid, and its id and group can be won again under a new number. A repeat is OK. The reasons to refuse are `open`, `started` (the ship has set out on it), `no_route` (another promise would be out of reach), `unknown`, `rejected`, `expired` and `withdrawn`.
 
 **After a report or a release,** the plan is worked out again, and no bid changes its order or its price. A refusal changes nothing.
 1. The promises are timed alone. One that would start loading after its dates is late, and is carried as soon as the ship can.
-2. Until the next report or release, that late time stands in for its last loading time, so no bid and no new figures can make it later still.
+2. Until the next report or release, that late time stands in for its last loading time, so no bid, extension or new figures can make it later still. If an award or faster figures bring the promise forward, even to within its dates, a new bid, an extension or slower figures may put it back to its late time. **A fresh report keeps the gain.**
 3. Lowest number first, each open bid stays if it has room beside the promises and the bids kept so far. Each of the rest is lost for good, and gets a line `WITHDRAWN number cargo=id`.
 
-**The plan** has a line for the cargo that's `UNDER_WAY` if there is one, a line for where the ship is `FREE` after that, a line for each `PROMISED` or `OPEN` bid in order, and `END`. `starts`, `loads` and `free` say what happens if no more messages come. `loads_by` is a limit that holds whatever becomes of the open bids. A new bid can move it, up to the cargo's last loading time or the late one that stands in for that. A `PROMISED` or `UNDER_WAY` line whose `loads` is after the cargo's own last loading time ends with `missed=` and that time.
+**The plan** has a line for the cargo that's `UNDER_WAY` if there is one, a line for where the ship is `FREE` after that, a line for each `PROMISED` or `OPEN` bid in order, and `END`. `starts`, `loads` and `free` say what happens if no more messages come. `loads_by` is a limit that holds whichever open bids are won or lost. A new bid or an extension can move it, up to the cargo's last loading time or the late one that stands in for that. A `PROMISED` or `UNDER_WAY` line whose `loads` is after the cargo's own last loading time ends with `missed=` and that time.
 
 **Errors.** A malformed request gets `ERR` and a word such as `bad_time`. The server closes the connection after `ERR unauthorized`, `unknown_command`, `too_long`, `busy` and `down`. After `ERR down` or no reply, the request may or may not have been saved, so send it again, which is safe. A repeat doesn't list the bids that the first try withdrew, but its plan shows which are left.
 
@@ -73,25 +76,26 @@ A request is one line of words, of up to 1,024 bytes. A name has up to 64 letter
 
 ## What's proved
 **The plan**
-- It always has room for every open bid, whatever mix of announcements, verdicts, reports, releases, new figures and passing time led to it, and it never holds a promise beside one of its alternatives.
+- It always has room for every open bid, whatever mix of announcements, verdicts, extensions, reports, releases, new figures and passing time led to it, and it never holds a promise beside one of its alternatives.
 - Only a report or a release gives a promise a late time or changes it, and only to when it would load if there were no open bids. No mix of awards takes a promise past its late time, or past its dates if it has none.
-- The ship sets out on a promise when it's time to, and no sooner. It then has time to clean and sail, and starts loading by its `loads_by`, and within its dates or by its late time. Only a new bid, new figures, a report or a release can move that limit. Only a report or passing time moves the ship.
+- The ship sets out on a promise when it's time to, and no sooner. It then has time to clean and sail, and starts loading by its `loads_by`, and within its dates or by its late time. Only a new bid, an extension, new figures, a report or a release can move that limit. Only a report or passing time moves the ship.
 - New figures keep every bid, in order and at its price, and don't change what the ship has already set out on. They're only taken up if they list a route from the port where it's next free.
 
 **Each request**
 - A new cargo gets a bid if it's in time, its group isn't won, the plan isn't full and some place has room. The bid takes the cheapest such place, and costs the plan no other bid. Announcing a cargo that's in the plan again gets the same bid.
 - An award for an open bid is accepted if it comes before the bid expires, and withdraws only that bid's alternatives. A rejection or an expiry in time takes the bid out of the plan.
 - A late award, a repeated one, a rejection or an expiry adds no award and removes none.
+- An extension is only accepted for a bid that's still open, and never brings its expiry forward. A later time is accepted just if the plan has room for it. That expiry is then the only change to any bid, and all keep their order. It costs the plan no other bid, and a repeat changes nothing.
 - A report that's accepted puts the ship where it says, and cancels no promise. The cargo under way stays so if it was loaded, and otherwise returns to the plan.
 - A release cancels no promise but the one that it names, and never one that the ship has set out on.
 - A report or a release only withdraws a bid that has no room beside the promises and the lower numbers that stay. The rest keep their order.
-- No request is carried out on a connection until its token has been accepted. The plan is given the cargo, verdict, report or release that was parsed.
-- A verdict, a report or a release asks the store to take it even when room is short. An announcement only reaches the plan if memory has room to spare.
+- No request is carried out on a connection until its token has been accepted. The plan is given the cargo, verdict, extension, report or release that was parsed.
+- A verdict, an extension, a report or a release asks the store to take it even when room is short. An announcement only reaches the plan if memory has room to spare.
 
 **Every change to the saved data,** including any that's added later
 - Only an open bid is awarded, before it expires by the store's clock. An award is never changed, and is only removed if it's recorded as released. No cargo or group has two awards at once.
 - An award puts a promise in the plan, with the same cargo and price, and every promise has its award. A promise only leaves when the ship sets out on it, or it's released. A cargo that time has left under way stays so, or returns to the plan.
-- A bid's number is never used again, and its cargo and price never change.
+- A bid's number is never used again, and its cargo and price never change, except that its expiry can be put off while it's open.
 - An open bid only leaves the plan with a record of how it ended. Once 100,000 lost bids are remembered, that's only tested.
 
 **Where the proofs stop**
@@ -102,6 +106,6 @@ A request is one line of words, of up to 1,024 bytes. A name has up to 64 letter
 
 **Also checked as it runs:** a change isn't saved if it would give a cargo or a group two awards, change an award, remove one that isn't released, award a bid that isn't open, or set the count of bids back. A saved plan isn't read unless it has room for its bids.
 
-**Only tested:** the ship's times, prices, the reason for a decline, when and why a report or a release is refused and that it then saves nothing, the order of `WITHDRAWN` lines, that a late promise is shown as `missed`, and which of the ways to lose is reported for a bid that timed out or was withdrawn. Random auctions have to match a slow model on every bid, place, price, decline, outcome, report and release, and on the plan's reply, and the model checks each bid against every combination of open bids. Parsing, the wording of replies, the clock that PLAN uses, the limits on connections, callers who act at once, running out of memory, awards, reports and releases with the least memory that the server accepts, and keeping the plan through restarts, crashes and disk faults are tested too. With a full plan of 200 bids and 100 ports, the slowest announcement, report or release that we found takes about 0.1 s.
+**Only tested:** the ship's times, prices, the reason for a decline, when and why a report or a release is refused and that it then saves nothing, the reason for refusing an extension and that this saves nothing, the order of `WITHDRAWN` lines, that a late promise is shown as `missed`, and which of the ways to lose is reported for a bid that timed out or was withdrawn. Random auctions have to match a slow model on every bid, place, price, decline, outcome, extension, report and release, and on the plan's reply, and the model checks each bid against every combination of open bids. Parsing, the wording of replies, the clock that PLAN uses, the limits on connections, callers who act at once, running out of memory, awards, extensions, reports and releases with the least memory that the server accepts, and keeping the plan through restarts, crashes and disk faults are tested too. With a full plan of 200 bids and 100 ports, the slowest announcement, report or release that we found takes about 0.1 s.
 
-**Neither proved nor tested:** that the store's reserve does take a verdict, a report or a release when the disk is full or memory is over 75% full, and the `ERR busy` reply to a public address that has tried too many tokens.
+**Neither proved nor tested:** that the store's reserve does take a verdict, an extension, a report or a release when the disk is full or memory is over 75% full, and the `ERR busy` reply to a public address that has tried too many tokens.
