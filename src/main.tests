@@ -892,10 +892,19 @@ test "a refused or repeated extension doesn't save the time" {
   })
 }
 
+// Sends two requests at once, starting with the one at `first`. The replies are in their order.
+fn race(requests: [Text], first: Size) -> List<Text> {
+  replies = simulate(only: [], () => {
+    tasks.map([first, 1 - first], i => send("caller-{i}", requests[i]))
+  })
+
+  if first == 0 { replies } else { replies.reversed() }
+}
+
 test "when two extensions come at once, the later time stands" {
+  first = each(0, 1)
   with_four_bids(() => {
-    requests = [two_more_days, "EXTEND 3 2035-02-25T12:00:00Z"]
-    replies = simulate(only: [], () => tasks.map_index(2, i => send("caller-{i}", requests[i])))
+    replies = race([two_more_days, "EXTEND 3 2035-02-25T12:00:00Z"], first)
     plan = send("a", "PLAN")
     expect replies[1] == "OK 3 extended\n{plan}" and plan.contains(" expires=2035-02-25T12:00:00Z ")
     expect replies[0] == "REFUSED 3 earlier\n{plan}"
@@ -904,10 +913,10 @@ test "when two extensions come at once, the later time stands" {
 }
 
 test "when an extension and a new cargo want the same days at once, only one gets them" {
+  first = each(0, 1)
   with_server(() => {
-    expect send("a", announcement("x", "ore B C", 8, 20)).starts_with("BID 1 ")
-    requests = ["EXTEND 1 2100-01-15T00:00:00Z", announcement("y", "ore C B", 11, 12)]
-    replies = simulate(only: [], () => tasks.map_index(2, i => send("caller-{i}", requests[i])))
+    expect send("a", announcement("x", "ore B C", 8, 15)).starts_with("BID 1 ")
+    replies = race(["EXTEND 1 2100-01-13T00:00:00Z", announcement("y", "ore C B", 13, 14)], first)
     if replies[0].starts_with("OK 1 extended\n") {
       expect replies[1] == "DECLINE cargo=y reason=no_room"
     } else {
