@@ -924,3 +924,51 @@ test "when an extension and a new cargo want the same days at once, only one get
     }
   })
 }
+
+// ## Fractions of a second, with the sample ship
+
+const announce_coke = "ANNOUNCE coke coal 65000 Norfolk Tubarao 2035-03-10 2035-03-20 {expiry}"
+const announce_soy = "ANNOUNCE soy grain 60000 Santos Rotterdam 2035-04-05 2035-04-25 {expiry}"
+const announce_steam = "ANNOUNCE steam coal 60000 Rotterdam Norfolk 2035-05-01 2035-05-12 {expiry}"
+
+// Coke (1) and soy (2) are promised, and steam (3) is open behind them.
+fn with_sample_plan(scenario: fn()) {
+  with_sample_ship(() => {
+    set_date(1, 1)
+    for request in [announce_coke, announce_soy, announce_steam] {
+      expect send("a", request).starts_with("BID ")
+    }
+
+    for number in 1..=2 { expect status_of("AWARD {number}") == "OK {number} awarded" }
+
+    scenario()
+  })
+}
+
+test "an expiry is the same with or without its milliseconds" {
+  with_sample_plan(() => {
+    expiries = ["2035-02-22T12:00:00.250Z", "2035-02-22T12:00:00Z"]
+    for expires in expiries { expect status_of("EXTEND 3 {expires}") == "OK 3 extended" }
+
+    for expires in expiries {
+      expect send("a", announce_steam.replace(expiry, expires)) == "BID 3 cargo=steam price=1261917"
+    }
+  })
+}
+
+test "a ship that's ready in the last second of a cargo's dates hasn't missed them" {
+  now = each("2035-01-01T00:00:00Z", "2035-03-20T23:59:59.100Z")
+  with_sample_plan(() => {
+    set_time(now)
+    reply = send("a", "REPORT none Norfolk clean 2035-03-20T23:59:59.999Z")
+    expect reply.starts_with("OK report\n") and reply.contains(" loads=2035-03-20T23:59:59Z ")
+    expect not reply.contains("missed")
+  })
+}
+
+test "a time past the year 9999 is shown as the last second of that year" {
+  with_sample_plan(() => {
+    expect status_of("REPORT none Rotterdam coal 9999-12-31T23:59:59Z").starts_with("OK report")
+    expect plan_line("PROMISED 1").contains(" loads=9999-12-31T23:59:59Z ")
+  })
+}

@@ -272,3 +272,22 @@ test "a bid can be extended until the moment that it expires" {
   state.extend(1, day(3), day(2) - 1ms)
   expect state.extend(1, each(day(3), day(4)), day(3)) fails :ended(:expired)
 }
+
+test "a bid that an older build saved with fractions of a second is still the same bid" {
+  var state = commissioned()
+  ore = samples.cargo("ore", :ore, "B", "C", 8, 9)
+  saved = Cargo { ..ore, earliest: day(8) + 1ms, latest: day(9) + 999ms, expires: day(2) + 250ms }
+  bid = state.announce(costs, saved, day(1))
+
+  expect state.announce(costs, ore, day(1)) == bid
+  state.extend(1, day(2), day(1))
+  expect state.extend(1, day(2) - 1s, day(1)) fails :earlier
+
+  expect state.settle(:award, 1, day(1)) == :awarded
+  expect state.announce(costs, ore, day(500)).number == 1
+  expect state.announce(
+    costs,
+    Cargo { ..ore, latest: day(9) + 1s },
+    day(500),
+  ) fails :different_terms
+}
