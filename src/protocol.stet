@@ -26,7 +26,21 @@ pub type BadRequest =
 // Returns the token from a connection's first line.
 pub fn parse_auth(line: [u8]) -> Text? { try (try line.utf8()).trim().strip_prefix("AUTH ") }
 
+spec fn Request.times(self) -> [Moment] {
+  match self {
+    :announce(cargo) => [cargo.earliest, cargo.latest, cargo.expires]
+    :report(_, position) => [position.free_at]
+    :extend(_, expires) => [expires]
+    :plan | :settle(_, _) | :release(_) => []
+  }
+}
+
 pub fn parse(line: [u8]) -> Request {
+  // Replies show whole seconds, so nothing finer may count.
+  claim if succeeds {
+    every moment in result.times() { moment.micros() % 1_000_000 == 0 }
+  }
+
   text = line.utf8() else fail BadRequest.unknown_command
   words = text.words().list()
   match words[..] {

@@ -1,3 +1,4 @@
+import ./cargo { horizon }
 import ./samples { day }
 import ./ship { Position }
 
@@ -12,6 +13,28 @@ test "a cargo has only missed its dates if it loads after its own last loading t
   expect missed(passage) == ""
   expect missed(Passage { ..passage, loads_at: each(day(9) + 1ms, day(12)) })
     == " missed=2100-01-09T00:00:00Z"
+}
+
+test "a plan shows whole seconds, and only says that a cargo missed a time that it shows it after" (
+  millis: u16,
+) {
+  ore = samples.cargo("ore", :ore, "B", "C", 8, 9)
+  var voyage = Voyage(samples.ship(), samples.start())
+  _ = voyage.offer(samples.costs, 1, ore)
+  _ = voyage.promise(0)
+
+  base = each(day(9) - 1s, day(9), horizon + 100 * 366 * 24h)
+  _ = voyage.report(none, Position {
+    port: "B",
+    last_cargo: none,
+    free_at: base + millis % 2_000 * 1ms,
+  })
+
+  shown = plan(voyage)
+  expect not shown.contains(".")
+
+  loads = time.parse(shown.cut_text(" loads=").1?.cut(' ').0 else "") else panic("it shows a time")
+  expect shown.contains(" missed=") == (loads > ore.latest)
 }
 
 test settled {
