@@ -34,7 +34,9 @@
 - If it's already time to set out on a cargo that a report returns to the plan, it's under way again at once. To release it, first report a time that's still to come.
 - A returning cargo is out of reach if new figures have left it too heavy, or with no route between its ports.
 - A repeated release doesn't work the plan out again.
-- A report's time has no limit, since a ship may be laid up for long. A time past the year 9999 is shown as the end of that year.
+- A report's time has no limit, since a ship may be laid up for long. A time past the year 9999 is shown as the last second of that year.
+- A report's time that has passed counts as the start of the present second, and `missed` goes by whole seconds.
+- A bid that an older build saved with fractions of a second keeps them, so it can be awarded until its exact expiry. They're ignored when its cargo is announced again, and extending it to the expiry that the plan shows is a repeat.
 - A late time stands until the next report or release. So if an award or faster figures bring a promise forward, even to within its dates, a new bid, an extension or slower figures may put it back to that time. The owner wants it to stay within its dates, and has left that for a later ticket.
 - An extension works out every `loads_by` afresh, as a new bid does. It can put off the promises behind the bid, up to their last loading times. A repeat leaves them alone.
 - An extension is judged by the bid's state first. So once the bid has ended, even a repeat is refused with the outcome.

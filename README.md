@@ -38,7 +38,7 @@ Soy and iron want the same days, but they're alternatives in the group `april`, 
     END
 
 ## The protocol
-A request is one line of words, of up to 1,024 bytes. A name has up to 64 letters, digits, dots, dashes and underscores. A time is in RFC 3339, and prices are in dollars.
+A request is one line of words, of up to 1,024 bytes. A name has up to 64 letters, digits, dots, dashes and underscores. A time is in RFC 3339. Any fraction of a second is dropped from it, and no reply shows one. Prices are in dollars.
 
 | Request | Reply |
 |-|-|

@@ -34,6 +34,16 @@ pub data Cargo {
   group: Name? = none,
 } where earliest <= latest < horizon
 
+// A request has no fractions of a second, but a cargo that an older build saved may.
+pub fn Cargo.to_the_second(self) -> Cargo {
+  Cargo {
+    ..self,
+    earliest: @earliest.round_down(1s),
+    latest: @latest.round_down(1s),
+    expires: @expires.round_down(1s),
+  }
+}
+
 // At most one of a group's cargoes is carried, so their bids may use the same days.
 pub fn are_alternatives(a: Cargo, b: Cargo) -> Bool { a.group is not none and a.group == b.group }
 

@@ -99,4 +99,7 @@ fn parse_loading_dates(first: Str, last: Str) -> (Moment, Moment) {
   (earliest, latest)
 }
 
-fn parse_time(word: Str) -> Moment { time.parse(word) else fail BadRequest.bad_time }
+fn parse_time(word: Str) -> Moment {
+  moment = time.parse(word) else fail BadRequest.bad_time
+  moment.round_down(1s)
+}

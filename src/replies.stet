@@ -71,7 +71,12 @@ fn times(passage: Passage) -> Text {
 }
 
 fn missed(passage: Passage) -> Text {
-  if passage.is_late() { " missed={stamp(passage.bid.cargo.latest)}" } else { "" }
+  latest = passage.bid.cargo.latest
+  if passage.loads_at.round_down(1s) > latest { " missed={stamp(latest)}" } else { "" }
 }
 
-fn stamp(moment: Moment) -> Text { "{time.Timestamp.of(moment.round_down(1s))}" }
+const last_second = time.Date { year: 9999, month: 12, day: 31 }.start_of_day() + 24h - 1s
+
+fn stamp(moment: Moment) -> Text {
+  "{time.Timestamp.of(min(moment.round_down(1s), last_second))}"
+}

@@ -10,8 +10,8 @@ test "holds that have had no cargo are shown as clean" {
 test "a cargo has only missed its dates if it loads after its own last loading time" {
   bid = Bid { ..samples.promised(samples.cargo("x", :ore, "B", "C", 8, 9)), late_loading: day(12) }
   passage = Passage { bid, starts_at: day(7), loads_at: day(9), free_at: day(15) }
-  expect missed(passage) == ""
-  expect missed(Passage { ..passage, loads_at: each(day(9) + 1ms, day(12)) })
+  expect missed(Passage { ..passage, loads_at: each(day(9), day(9) + 999ms) }) == ""
+  expect missed(Passage { ..passage, loads_at: each(day(9) + 1s, day(12)) })
     == " missed=2100-01-09T00:00:00Z"
 }
 

@@ -135,13 +135,13 @@ pub fn State.announce(edit self, costs: Costs, cargo: Cargo, now: Moment) -> Bid
 
   // The bid is for this cargo, and it's either awarded already or open in the plan.
   claim if succeeds and (old self).is_valid() {
-    result.cargo == cargo
+    result.cargo.to_the_second() == cargo.to_the_second()
       and (@awards.has(result.number) or (result.is_open(now) and holds(@slots(), result)))
   }
 
   // Announcing it again gets the same bid.
   claim every slot in (old self).voyage_at(now).slots {
-    if slot.bid.cargo == cargo and (old self).is_valid() {
+    if slot.bid.cargo.to_the_second() == cargo.to_the_second() and (old self).is_valid() {
       succeeds and result.has_terms_of(slot.bid)
     }
   }
@@ -155,7 +155,7 @@ pub fn State.announce(edit self, costs: Costs, cargo: Cargo, now: Moment) -> Bid
 
   @advance(now)
   if @live_bid_for(cargo.id) is some(bid) {
-    if bid.cargo != cargo { fail Decline.different_terms }
+    if bid.cargo.to_the_second() != cargo.to_the_second() { fail Decline.different_terms }
     return bid
   }
 
@@ -248,7 +248,9 @@ pub fn State.settle(edit self, verdict: Verdict, number: BidNumber, now: Moment)
 pub fn State.extend(edit self, number: BidNumber, expires: Moment, now: Moment) fails CannotExtend {
   spec current = (old self).voyage_at(now)
   spec is_repeat = any slot in (old self).slots() {
-    slot.bid.number == number and slot.bid.is_open(now) and slot.bid.cargo.expires == expires
+    slot.bid.number == number
+      and slot.bid.is_open(now)
+      and slot.bid.cargo.expires.round_down(1s) <= expires <= slot.bid.cargo.expires
   }
 
   claim if (old self).is_valid() { @is_valid() }
@@ -257,7 +259,7 @@ pub fn State.extend(edit self, number: BidNumber, expires: Moment, now: Moment) 
   claim identical(@awards, old @awards) and @next_bid == old @next_bid
 
   // The bid was open, and is now open until the new time.
-  claim if succeeds {
+  claim if succeeds and not is_repeat {
     any slot in (old self).slots() {
       slot.bid.number == number
         and slot.bid.is_open(now)
@@ -283,7 +285,12 @@ pub fn State.extend(edit self, number: BidNumber, expires: Moment, now: Moment) 
     }
   }
 
-  if now < expires and @open_until(number) == expires { return }
+  // The plan shows an expiry that an older build saved without its fraction of a second.
+  if @open_until(number) is some(until)
+      and now < until
+      and until.round_down(1s) <= expires <= until {
+    return
+  }
 
   @advance(now)
   place = @voyage().find_open(number) else {
@@ -315,7 +322,7 @@ pub fn State.report(edit self, loaded: BidNumber?, position: Position, now: Mome
   claim identical(@awards, old @awards)
   claim if succeeds {
     @voyage().position
-      == if position.free_at < now { Position { ..position, free_at: now } } else { position }
+      == Position { ..position, free_at: max(position.free_at, now.round_down(1s)) }
   }
 
   claim if loaded is some(number) and succeeds {
@@ -330,7 +337,7 @@ pub fn State.report(edit self, loaded: BidNumber?, position: Position, now: Mome
   @advance(now)
   if loaded is some(number) and not @has_set_out_on(number) { fail Refusal.not_started }
 
-  @relocate(loaded, Position { ..position, free_at: max(position.free_at, now) })
+  @relocate(loaded, Position { ..position, free_at: max(position.free_at, now.round_down(1s)) })
 }
 
 fn State.has_set_out_on(self, number: BidNumber) -> Bool {

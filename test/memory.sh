@@ -111,7 +111,7 @@ try_chart() {
 
   announce 1 "$3"
   send_at_once 1 10 'EXTEND @ 2100-01-15T00:00:00Z' 'OK @ extended'
-  send_at_once 1 10 "REPORT none ${prefix}3 ore 2100-02-01T00:00:00.@Z" 'OK report'
+  send_at_once 10 19 "REPORT none ${prefix}3 ore 2100-02-01T00:00:@Z" 'OK report'
   award 1 $(($3 / 2))
   send_at_once 1 10 'RELEASE @' 'OK @ released'
 
