@@ -22,11 +22,13 @@ fn ship_file() -> Text {
 const token = "0123456789abcdef0123456789abcdef"
 const empty_plan = "FREE port=A holds=coal at=2100-01-01T00:00:00Z\nEND"
 
-fn with_server(scenario: fn()) {
+fn with_server(scenario: fn()) { with_ship_file(ship_file(), scenario) }
+
+fn with_ship_file(file: Str, scenario: fn()) {
   scenarios.run(
     main,
     settings: ["--listen", "127.0.0.1:8090", "--ship", "ship.json", "TOKENS=desk:{token}"],
-    files: [("ship.json", ship_file())],
+    files: [("ship.json", file)],
     scenario,
   )
 }
@@ -53,15 +55,7 @@ fn set_clock(to: Moment) { move_clock(to - Moment.from_ms(checkpoint().at)) }
 
 const sample_ship: [u8] = embed "../ship.json"
 
-fn with_sample_ship(scenario: fn()) {
-  settings = ["--listen", "127.0.0.1:8090", "--ship", "ship.json", "TOKENS=desk:{token}"]
-  scenarios.run(
-    main,
-    settings: settings,
-    files: [("ship.json", sample_ship.utf8_lossy())],
-    scenario,
-  )
-}
+fn with_sample_ship(scenario: fn()) { with_ship_file(sample_ship.utf8_lossy(), scenario) }
 
 test "the session in README.md, with the sample ship" {
   with_sample_ship(() => {
@@ -970,5 +964,71 @@ test "a time past the year 9999 is shown as the last second of that year" {
   with_sample_plan(() => {
     expect status_of("REPORT none Rotterdam coal 9999-12-31T23:59:59Z").starts_with("OK report")
     expect plan_line("PROMISED 1").contains(" loads=9999-12-31T23:59:59Z ")
+  })
+}
+
+// ## Repeats
+
+// The chart has 100 ports with every distance listed, and the ship is idle.
+fn large_ship_file() -> Text {
+  var ship = samples.ship()
+  ship.miles = Map()
+  for from in 1..100 {
+    for to in 0..from { ship.miles.get_or_insert("P{from}", Map()).put("P{to}", 900) }
+  }
+
+  start = Position { port: "P0", last_cargo: none, free_at: Moment.epoch() }
+  json.encode(ShipFile { ship, costs_per_day: samples.costs, start })
+}
+
+test "repeated verdicts and releases need no room on the disk" {
+  set_time_limit(120s)
+  with_ship_file(large_ship_file(), () => {
+    for number in 1..=3 {
+      dates = "2100-0{3 * number}-01 2100-0{3 * number}-20 2100-01-02T00:00:00Z"
+      expect send("a", "ANNOUNCE c{number} ore 10000 P1 P2 {dates}").starts_with("BID {number} ")
+    }
+
+    for request in ["AWARD 1", "AWARD 3", "RELEASE 3"] {
+      expect send("a", request).starts_with("OK ")
+    }
+
+    // This disk refuses every write, as a real one does once the store's reserve is used up.
+    set_disk_fault(:full, optional: true)
+    for _ in 0..100 {
+      wait(1s)
+      for (request, status) in [
+        ("AWARD 1", "OK 1 awarded"),
+        ("REJECT 1", "REFUSED 1 awarded"),
+        ("AWARD 99", "REFUSED 99 unknown"),
+        ("RELEASE 3", "OK 3 released"),
+      ] {
+        expect send("a", request).starts_with("{status}\nFREE ")
+      }
+    }
+
+    set_disk_fault(:ok)
+    expect send("a", "AWARD 2").starts_with("OK 2 awarded\n")
+  })
+}
+
+test "a verdict or a release that decides nothing doesn't save the time" {
+  (request, status) = each(
+    ("AWARD 1", "OK 1 awarded"),
+    ("EXPIRE 1", "REFUSED 1 awarded"),
+    ("AWARD 2", "REFUSED 2 released"),
+    ("RELEASE 2", "OK 2 released"),
+    ("REJECT 4", "OK 4 rejected"),
+    ("AWARD 99", "REFUSED 99 unknown"),
+  )
+  with_four_bids(() => {
+    expect status_of("RELEASE 2") == "OK 2 released"
+    expect status_of("REJECT 4") == "OK 4 rejected"
+    before = send("a", "PLAN")
+
+    set_date(3, 5)
+    expect status_of(request) == status
+    set_date(1, 1)
+    expect send("a", "PLAN") == before
   })
 }
