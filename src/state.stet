@@ -9,7 +9,7 @@ import ./cargo {
 import ./pricing { Costs }
 import ./ship { Position, Ship }
 import ./timetable { Passage }
-import ./voyage { CannotRefit, Voyage, holds, holds_terms }
+import ./voyage { CannotRefit, Voyage, holds, holds_terms, was_open }
 import ./worst_case { Slot }
 
 // An award for a lost bid that's older than these is still refused, but without the reason.
@@ -207,6 +207,11 @@ pub fn State.settle(edit self, verdict: Verdict, number: BidNumber, now: Moment)
   // It doesn't move the ship, or cancel a promise or make it late.
   claim @voyage().continues((old self).voyage_at(now))
 
+  // It ends a bid that was saved as open, or else changes nothing. So each bid's verdicts only use
+  // the disk once, however many are sent.
+  claim was_open((old self).slots(), number) or identical(self, old self)
+  claim not was_open(@slots(), number)
+
   // An award in time is always accepted.
   claim if verdict is :award and is_open { result == :awarded and @awards.has(number) }
 
@@ -359,6 +364,12 @@ pub fn State.release(edit self, number: BidNumber, now: Moment) -> List<Bid> fai
 
   claim if succeeds and (old self).is_valid() {
     @outcome(number) == :released and every slot in @slots() { slot.bid.number != number }
+  }
+
+  // One that's accepted gives up an award, or else changes nothing. So a repeat doesn't use the
+  // disk.
+  claim if succeeds and (old self).is_valid() and not (old @awards).has(number) {
+    identical(self, old self)
   }
 
   // A promise is only refused for want of a route.
