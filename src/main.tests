@@ -272,8 +272,9 @@ test "only a promise that the ship hasn't set out on is released, and a refusal 
 
 test "a report brings the ship back after a fast clock, and a refused one saves nothing" {
   with_server(() => {
+    expect send("a", announcement("w", "ore B C", 8, 9)).starts_with("BID 1 ")
     set_clock(day(300))
-    expect send("a", "AWARD 1").starts_with("REFUSED 1 unknown\n")
+    expect send("a", "AWARD 1").starts_with("REFUSED 1 expired\n")
     set_clock(day(0))
     expect send("a", announcement("x", "ore B C", 8, 9)) == "DECLINE cargo=x reason=no_room"
     expect send("a", "REPORT none A coal 2100-01-01T00:00:00Z") == "OK report\n{empty_plan}"
@@ -282,7 +283,7 @@ test "a report brings the ship back after a fast clock, and a refused one saves 
     expect send("a", "REPORT none Nowhere coal 2100-01-01T00:00:00Z")
       == "REFUSED report no_route\nFREE port=A holds=coal at=2100-01-30T00:00:00Z\nEND"
     set_clock(day(0))
-    expect send("a", announcement("x", "ore B C", 8, 9)) == "BID 1 cargo=x price=12115"
+    expect send("a", announcement("x", "ore B C", 8, 9)) == "BID 2 cargo=x price=12115"
   })
 }
 
@@ -530,6 +531,22 @@ test "whatever fails, an award happens whole or not at all, and a confirmed one 
     power_loss()
     start([])
     expect send("b", "AWARD 1").starts_with("REFUSED 1 withdrawn\n")
+  })
+}
+
+test "whatever fails, a verdict or a release is kept once it's confirmed, even if only a repeat is" {
+  (request, status) = each(("AWARD 2", "OK 2 awarded\n"), ("RELEASE 1", "OK 1 released\n"))
+  with_server(() => {
+    expect send("a", announcement("x", "ore B C", 8, 9)).starts_with("BID 1 ")
+    expect send("a", "AWARD 1").starts_with("OK 1 awarded\n")
+    expect send("a", announcement("y", "ore C B", 20, 21)).starts_with("BID 2 ")
+
+    replies = simulate(() => tasks.map(["b", "c"], caller => send(caller, request)))
+    confirmed = replies.first_where(reply => reply.starts_with(status)) else send("d", request)
+
+    power_loss()
+    start([])
+    expect "{status}{send("d", "PLAN")}" == confirmed
   })
 }
 

@@ -205,7 +205,7 @@ pub fn State.settle(edit self, verdict: Verdict, number: BidNumber, now: Moment)
   claim accounts_for_open_bids(old self, self)
 
   // It doesn't move the ship, or cancel a promise or make it late.
-  claim @voyage().continues((old self).voyage_at(now))
+  claim identical(self, old self) or @voyage().continues((old self).voyage_at(now))
 
   // It ends a bid that was saved as open, or else changes nothing. So each bid's verdicts only use
   // the disk once, however many are sent.
@@ -238,8 +238,10 @@ pub fn State.settle(edit self, verdict: Verdict, number: BidNumber, now: Moment)
     }
   }
 
+  if @voyage().find_open(number) is none { return @outcome(number) }
+
   @advance(now)
-  place = @voyage().find_open(number) else return @outcome(number)
+  place = @voyage().find_open(number) else return @outcome(number)  // It has just expired.
   match verdict {
     :award => @award(place)
     :reject => @lose(place, :rejected)
@@ -377,10 +379,12 @@ pub fn State.release(edit self, number: BidNumber, now: Moment) -> List<Bid> fai
     succeeds or fails :no_route
   }
 
+  if @outcome(number) == :released { return [] }
+
   @advance(now)
   place = @voyage().find_promise(number) else {
     fail match @outcome(number) {
-      some(:released) => return []
+      some(:released) => panic("time doesn't release a promise")
       some(:awarded) => Refusal.started
       some(:rejected) => Refusal.rejected
       some(:expired) => Refusal.expired
