@@ -1049,3 +1049,60 @@ test "a verdict or a release that decides nothing doesn't save the time" {
     expect send("a", "PLAN") == before
   })
 }
+
+// ## A late promise that comes back within its dates, with the sample ship
+
+fn restart_with(file: Str) {
+  send_sigterm()
+  write_file("ship.json", file)
+  start([])
+}
+
+test "faster figures bring a promise within its dates, and a new cargo or slower ones can't undo that" {
+  with_sample_ship(() => {
+    set_date(1, 1)
+    expect send("a", announce_coke).starts_with("BID 1 ")
+    expect status_of("AWARD 1") == "OK 1 awarded"
+    expect status_of("REPORT none Rotterdam coal 2035-03-10T00:00:00Z") == "OK report"
+    expect plan_line("PROMISED 1").contains(" missed=")
+
+    sample = sample_ship.utf8_lossy()
+    restart_with(
+      sample.replace("13.5,", "16,").replace(`"laden_knots": 12,`, `"laden_knots": 14.5,`)
+    )
+    expect plan_line("PROMISED 1").contains(" loads=2035-03-19T09:00:00Z ")
+    expect send("a", "ANNOUNCE parcel coal 5000 Rotterdam Norfolk 2035-03-10 2035-03-13 {expiry}")
+      == "DECLINE cargo=parcel reason=no_room"
+
+    send_sigterm()
+    write_file("slower.json", sample)
+    refused = run_command("--listen 127.0.0.1:8090 --ship slower.json")
+    expect refused.exit_code == 2 and refused.stderr.contains("might not be kept")
+
+    // A report still can.
+    start([])
+    expect status_of("REPORT none Rotterdam coal 2035-03-12T00:00:00Z") == "OK report"
+    expect plan_line("PROMISED 1").contains(" missed=")
+  })
+}
+
+test "an extension can't take a promise out of its dates again" {
+  with_sample_ship(() => {
+    set_date(1, 1)
+    expect send("a", announce_soy).starts_with("BID 1 ")
+    expect status_of("AWARD 1") == "OK 1 awarded"
+    expect status_of("REPORT none Tubarao coal 2035-04-19T18:00:00Z") == "OK report"
+    expect send("a", "ANNOUNCE iron ore 1000 Tubarao Santos 2035-04-19 2035-04-25 {expiry}")
+      == "BID 2 cargo=iron price=-5125"
+
+    restart_with(sample_ship.utf8_lossy().replace(`"grain": 120`, `"grain": 104`))
+    expect not plan_line("PROMISED 1").contains("missed")
+    for hour in ["08", "04"] {
+      expect status_of("EXTEND 2 2035-04-20T{hour}:00:00Z") == "REFUSED 2 no_room"
+    }
+
+    expect status_of("EXTEND 2 2035-04-20T03:59:59Z") == "OK 2 extended"
+    soy = plan_line("PROMISED 1")
+    expect soy.contains(" loads=2035-04-25T23:59:59Z ") and not soy.contains("missed")
+  })
+}

@@ -291,3 +291,39 @@ test "a bid that an older build saved with fractions of a second is still the sa
     day(500),
   ) fails :different_terms
 }
+
+// The grain (1) has to load by day 13, but the holds take ten days to clean, so its late time is
+// day 14. After the ore (2), which is open, it would load on day 8.
+fn with_late_grain() -> State {
+  var state = with_promises([samples.cargo("grain", :grain, "B", "C", 1, 13)])
+  expect state.report(none, in_port("A", 3), day(1)) == []
+  expect state.announce(costs, samples.cargo("ore", :ore, "A", "B", 1, 9), day(1)).number == 2
+  expect state.voyage().bids().map(bid => bid.late_loading) == [none, day(14)]
+  state
+}
+
+test "an award can bring a late promise within its dates, and it's then held to them" {
+  var state = with_late_grain()
+  expect state.settle(:award, 2, day(1)) == :awarded
+
+  // Between the two, this would have the grain load on the day after its own.
+  between = samples.cargo("between", :grain, "B", "A", 11, 11)
+  expect state.announce(costs, between, day(1)) fails :no_room
+  expect state.announce(costs, Cargo { ..between, earliest: day(10) }, day(1)).number == 3
+}
+
+test "a promise keeps its late time until it's within its dates whichever bids are won" {
+  // If the ore is lost, this cleaning has the grain load at the very end of its dates.
+  var state = with_late_grain(), faster = samples.ship()
+  faster.cleaning_hours.coal.grain = 216
+  state.commission(faster, samples.start(), day(1))
+  state.extend(2, day(3), day(1))
+  expect state.extend(2, day(4), day(1)) fails :no_room
+
+  // This one takes an hour longer.
+  state = with_late_grain()
+  faster.cleaning_hours.coal.grain = 217
+  state.commission(faster, samples.start(), day(1))
+  state.extend(2, day(3) + 23h, day(1))
+  expect state.voyage().slots[1].loads_by == day(14)
+}
