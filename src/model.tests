@@ -225,12 +225,28 @@ fn Model.work_out(edit self, take next: Model) -> Answer {
   Answer { word: "OK", withdrawn }
 }
 
+// A late job that would load within its own dates, whichever open bids are won, is held to them.
+fn Model.hold_to_dates(edit self) {
+  if @jobs.all(job => job.late is none) { return }
+  loadings = careful_loadings(@spot, @jobs, none) else panic("a bid can't be honored")
+  for edit job in @jobs {
+    if loadings.all(((number, time)) => number != job.number or time <= job.latest) {
+      job.late = none
+    }
+  }
+}
+
+// The auctions call this after every request.
 pub fn Model.wait(edit self, hours: Int) {
+  @hold_to_dates()
   @set_out()
   for _ in 0..hours {
     @now += 1
     @spot.free = max(@spot.free, @now)
-    for job in @jobs.filter(job => job.expires <= @now) { @settle(job.number, "expired") }
+    for job in @jobs.filter(job => not job.is_won and job.expires <= @now) {
+      @settle(job.number, "expired")
+      @hold_to_dates()
+    }
 
     @set_out()
   }

@@ -46,6 +46,10 @@ pub type Voyage {
   claim every method except [offer, extend, refit, report, release] {
     keeps_limits(old @slots, @slots)
   }
+  // Of the methods that do move limits, only a report or a release can put a promise at risk.
+  claim every method except [advance, set_out, wait_until, promise, drop_open, report, release] {
+    identical(self, old self) or keeps_gains(old self, @slots)
+  }
 
 spec fn promises_have_no_alternatives(slots: [Slot]) -> Bool {
   every a in 0..slots.size {
@@ -67,6 +71,21 @@ spec fn keeps_limits(before: [Slot], after: [Slot]) -> Bool {
   every slot in after {
     any was in before {
       was.bid.number == slot.bid.number and was.loads_by == slot.loads_by
+    }
+  }
+}
+
+// If the plan had room for a bid within its own dates, it still loads within them.
+spec fn keeps_gains(before: Voyage, after: [Slot]) -> Bool {
+  every schedule: List<Slot> {
+    if worst_case.is_schedule_for(before.ship, before.position, before.bids(), schedule) {
+      every was in schedule {
+        every slot in after {
+          if slot.bid.number == was.bid.number and was.loads_by <= was.bid.cargo.latest {
+            slot.loads_by <= slot.bid.cargo.latest
+          }
+        }
+      }
     }
   }
 }
