@@ -1,7 +1,6 @@
 # Notes
 
 ## Open questions
-- **What should an extension get if there's no room for it?** The ticket names no such refusal. But the ship waits for an open bid, so a later expiry can make that cargo, or one behind it, miss its dates. Rule 1 forbids that, and rule 9 forbids withdrawing or moving a bid to make room. So it gets `REFUSED number no_room`, and the bid keeps its expiry.
 - **Who says that bids are alternatives?** The spec doesn't say. Here the caller does, by announcing cargoes with the same group name. The agent never makes two bids alternatives by itself. It declines the second.
 - **May a bid be negative?** A cargo can save the ship money, as when it spares a long cleaning. The bid is the true added cost even then, since the auction is within one fleet. If bids are ever shown to outsiders, they need a floor.
 - **Is it worth bidding more closely around alternatives?** The agent errs on the safe side (see Other rules), so the order of announcements can cost it a cargo. Say that one of two alternatives expires in May and the other in March. If the May one comes first, the March one is reckoned as starting in May, and a June cargo that could follow either may be declined. In the other order it gets a bid. Closing that gap means a new definition of room, and new proofs.
@@ -18,6 +17,7 @@
 8. A bid's number is never given to another bid.
 9. An extension changes no bid's number, price or place, and costs me no other bid. Sending it again changes nothing.
 10. Repeating a verdict or a release never costs me an award.
+11. Once a promise is safely within its dates, only a report or a release makes it miss them.
 
 ## Other rules
 - The ship carries one cargo at a time. It waits where it last discharged, and then cleans its holds and sails empty, just in time to load. Each of those, and each of loading, laden sailing and discharge, is rounded up to an hour.
@@ -37,7 +37,7 @@
 - A report's time has no limit, since a ship may be laid up for long. A time past the year 9999 is shown as the last second of that year.
 - A report's time that has passed counts as the start of the present second, and `missed` goes by whole seconds.
 - A bid that an older build saved with fractions of a second keeps them, so it can be awarded until its exact expiry. They're ignored when its cargo is announced again, and extending it to the expiry that the plan shows is a repeat.
-- A late time stands until the next report or release. So if an award or faster figures bring a promise forward, even to within its dates, a new bid, an extension or slower figures may put it back to that time. The owner wants it to stay within its dates, and has left that for a later ticket.
+- A verdict or an expiry that brings a late promise within its dates doesn't move its `loads_by`, which can then be later than it need be. The promise is held to its dates all the same.
 - An extension works out every `loads_by` afresh, as a new bid does. It can put off the promises behind the bid, up to their last loading times. A repeat leaves them alone.
 - An extension is judged by the bid's state first. So once the bid has ended, even a repeat is refused with the outcome.
 - Setting the clock back doesn't reopen a bid once a verdict, a report, a release, an extension or a new bid has saved its expiry, and doesn't bring the ship back. A repeated announcement, or a restart with new figures, saves the time too. PLAN, a decline, a repeated extension or release, and a refused report, release or extension save nothing. Nor does a verdict on an unknown number, or on a bid whose ending is already saved. One that finds its bid newly expired saves that, with the time.

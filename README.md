@@ -62,7 +62,7 @@ A request is one line of words, of up to 1,024 bytes. A name has up to 64 letter
 
 **After a report or a release,** the plan is worked out again, and no bid changes its order or its price. A refusal changes nothing.
 1. The promises are timed alone. One that would start loading after its dates is late, and is carried as soon as the ship can.
-2. Until the next report or release, that late time stands in for its last loading time, so no bid, extension or new figures can make it later still. If an award or faster figures bring the promise forward, even to within its dates, a new bid, an extension or slower figures may put it back to its late time. **A fresh report keeps the gain.**
+2. That late time stands in for its last loading time, so no bid, extension or new figures can make it later still. Once it would load within its own dates whichever open bids are won, it's held to those dates again, and only another report or release can make it miss them. Until then, it can be put back to its late time.
 3. Lowest number first, each open bid stays if it has room beside the promises and the bids kept so far. Each of the rest is lost for good, and gets a line `WITHDRAWN number cargo=id`.
 
 **The plan** has a line for the cargo that's `UNDER_WAY` if there is one, a line for where the ship is `FREE` after that, a line for each `PROMISED` or `OPEN` bid in order, and `END`. `starts`, `loads` and `free` say what happens if no more messages come. `loads_by` is a limit that holds whichever open bids are won or lost. A new bid or an extension can move it, up to the cargo's last loading time or the late one that stands in for that. A `PROMISED` or `UNDER_WAY` line whose `loads` is after the cargo's own last loading time ends with `missed=` and that time.

@@ -56,6 +56,7 @@ pub data Bid {
   price: Int,
   is_promised: Bool = false,
   // When the last report or release found that this promise could load, if that's after its dates.
+  // It stops counting once the promise is sure to load within them (`Voyage.held_bids`).
   late_loading: Moment? = none,
 } where is_promised or late_loading is none
 
@@ -65,6 +66,11 @@ pub spec fn Bid.has_terms_of(self, other: Bid) -> Bool {
     and @cargo == other.cargo
     and @price == other.price
     and @is_promised == other.is_promised
+}
+
+// It's the same bid, except that it may be held to its own dates again.
+pub spec fn Bid.is_held_from(self, was: Bid) -> Bool {
+  self == was or self == Bid { ..was, late_loading: none }
 }
 
 pub spec fn Bid.with_expiry(self, expires: Moment) -> Bid {

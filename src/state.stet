@@ -9,7 +9,7 @@ import ./cargo {
 import ./pricing { Costs }
 import ./ship { Position, Ship }
 import ./timetable { Passage }
-import ./voyage { CannotRefit, Voyage, holds, holds_terms, was_open }
+import ./voyage { CannotRefit, Voyage, holds, holds_terms, still_holds, was_open }
 import ./worst_case { Slot }
 
 // An award for a lost bid that's older than these is still refused, but without the reason.
@@ -96,7 +96,8 @@ pub fn State.commission(edit self, ship: Ship, start: Position, now: Moment)
     if was.ship == ship {
       identical(self, old self)
     } else {
-      @voyage().bids() == was.as_of(now).bids()
+      (@voyage().bids() == was.as_of(now).held_bids()
+          or (fails and @voyage().bids() == was.as_of(now).bids()))
         and @voyage().position == was.as_of(now).position
         and @voyage().under_way == was.as_of(now).under_way
     }
@@ -131,7 +132,7 @@ pub fn State.announce(edit self, costs: Costs, cargo: Cargo, now: Moment) -> Bid
 
   // It never awards a bid, or costs the plan one.
   claim identical(@awards, old @awards)
-  claim every slot in (old self).voyage_at(now).slots { holds(@slots(), slot.bid) }
+  claim every slot in (old self).voyage_at(now).slots { still_holds(@slots(), slot.bid) }
 
   // The bid is for this cargo, and it's either awarded already or open in the plan.
   claim if succeeds and (old self).is_valid() {

@@ -40,7 +40,7 @@ spec fn only_extends(before: State, after: State, now: Moment) -> Bool {
 }
 
 spec fn is_same_or_extended(bid: Bid, was: Bid, now: Moment) -> Bool {
-  bid == was
+  bid.is_held_from(was)
     or (was.is_open(now)
       and was.cargo.expires < bid.cargo.expires
       and bid == was.with_expiry(bid.cargo.expires))

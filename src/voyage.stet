@@ -31,7 +31,7 @@ pub type Voyage {
   // that are left out here each have a claim of their own about that.
   claim every method except [advance, set_out, report, release] {
     every slot in old @slots {
-      if slot.bid.is_promised { holds(@slots, slot.bid) }
+      if slot.bid.is_promised { still_holds(@slots, slot.bid) }
     }
   }
   // Only a report or a release makes a promise late, or a late one later.
@@ -77,14 +77,10 @@ spec fn keeps_limits(before: [Slot], after: [Slot]) -> Bool {
 
 // If the plan had room for a bid within its own dates, it still loads within them.
 spec fn keeps_gains(before: Voyage, after: [Slot]) -> Bool {
-  every schedule: List<Slot> {
-    if worst_case.is_schedule_for(before.ship, before.position, before.bids(), schedule) {
-      every was in schedule {
-        every slot in after {
-          if slot.bid.number == was.bid.number and was.loads_by <= was.bid.cargo.latest {
-            slot.loads_by <= slot.bid.cargo.latest
-          }
-        }
+  every place, was in before.slots {
+    every slot in after {
+      if slot.bid.number == was.bid.number and before.is_in_time(place) {
+        slot.loads_by <= slot.bid.cargo.latest
       }
     }
   }
@@ -94,6 +90,11 @@ spec fn count_promises(slots: [Slot]) -> Int { slots.count(slot => slot.bid.is_p
 
 pub spec fn holds(slots: [Slot], bid: Bid) -> Bool {
   any slot in slots { slot.bid == bid }
+}
+
+// The bid is in the plan, though it may have lost its late time.
+pub spec fn still_holds(slots: [Slot], bid: Bid) -> Bool {
+  any slot in slots { slot.bid.is_held_from(bid) }
 }
 
 // The bid is in the plan, though it may be more or less late.
@@ -106,7 +107,7 @@ pub spec fn Voyage.continues(self, earlier: Voyage) -> Bool {
   @position == earlier.position
     and @under_way == earlier.under_way
     and every slot in earlier.slots {
-      if slot.bid.is_promised { holds(@slots, slot.bid) }
+      if slot.bid.is_promised { still_holds(@slots, slot.bid) }
     }
 }
 
@@ -119,6 +120,39 @@ pub Voyage is Json, Bytes
 pub fn Voyage.new(ship: Ship, position: Position) -> Voyage { Voyage { ship, position } }
 
 pub fn Voyage.bids(self) -> List<Bid> { @slots.map(slot => slot.bid) }
+
+// The bids that a new bid, an extension or new figures have to leave room for. A late promise that
+// would now load within its own dates, whichever open bids are won, is held to them again.
+//
+// Verdicts and passing time can bring a promise within its dates, but can't take it out of them.
+// So they leave its late time in the plan, along with the limit that the plan has shown.
+pub fn Voyage.held_bids(self) -> List<Bid> {
+  claim result.size == @slots.size
+  claim every at, slot in @slots { result[at].is_held_from(slot.bid) }
+  claim every at, slot in @slots {
+    if slot.bid.late_loading is not none { (result[at].late_loading is none) == @is_in_time(at) }
+  }
+
+  if @slots.all(slot => slot.bid.late_loading is none) { return @bids() }
+
+  soonest = worst_case.fit(@ship, @position, @bids()) else panic("the plan has room for its bids")
+  soonest.map(slot => {
+    if slot.loads_by <= slot.bid.cargo.latest {
+      Bid { ..slot.bid, late_loading: none }
+    } else {
+      slot.bid
+    }
+  })
+}
+
+// The plan has room for the bid at this place within its own dates.
+pub spec fn Voyage.is_in_time(self, place: Int) -> Bool {
+  any schedule: List<Slot> {
+    worst_case.is_schedule_for(@ship, @position, @bids(), schedule)
+      and 0 <= place < schedule.size
+      and schedule[place].loads_by <= schedule[place].bid.cargo.latest
+  }
+}
 
 pub fn Voyage.passages(self) -> List<Passage> {
   // A verdict's reply needs these, so a panic here would stop every award.
@@ -135,11 +169,11 @@ pub fn Voyage.refit(edit self, ship: Ship) fails CannotRefit {
   claim if fails { identical(self, old self) }
   claim if succeeds { identical(@ship, ship) }
 
-  // No bid is dropped, moved or changed, and the ship stays where it is.
-  claim @bids() == (old self).bids()
+  // No bid is dropped or moved, or changes its terms, and the ship stays where it is.
+  claim if succeeds { @bids() == (old self).held_bids() }
   claim @position == old @position and @under_way == old @under_way
 
-  @slots = worst_case.fit(ship, @position, @bids()) else fail CannotRefit {}
+  @slots = worst_case.fit(ship, @position, @held_bids()) else fail CannotRefit {}
   @ship = ship
 }
 
@@ -151,7 +185,7 @@ pub spec fn Voyage.can_take(self, number: BidNumber, cargo: Cargo) -> Bool {
       not (slot.bid.is_promised and are_alternatives(slot.bid.cargo, cargo))
     })
     and any place in 0..=@slots.size {
-      pricing.fits_at(@ship, @position, @bids(), place, Bid { number, cargo, price: 0 })
+      pricing.fits_at(@ship, @position, @held_bids(), place, Bid { number, cargo, price: 0 })
     }
 }
 
@@ -163,10 +197,11 @@ pub fn Voyage.offer(edit self, costs: Costs, number: BidNumber, cargo: Cargo) ->
   }
 
   // It adds that bid, and does nothing else.
-  claim every slot in old @slots { holds(@slots, slot.bid) }
+  claim every slot in old @slots { still_holds(@slots, slot.bid) }
   claim if succeeds {
-    not result.is_promised
-      and every slot in @slots { slot.bid == result or holds(old @slots, slot.bid) }
+    not result.is_promised and every slot in @slots {
+      slot.bid == result or any was in old @slots { slot.bid.is_held_from(was.bid) }
+    }
   }
 
   claim if fails { identical(self, old self) }
@@ -174,9 +209,9 @@ pub fn Voyage.offer(edit self, costs: Costs, number: BidNumber, cargo: Cargo) ->
   // It bids whenever it can, at the place and the price that were quoted.
   claim succeeds == (old self).can_take(number, cargo)
   claim if succeeds {
-    pricing.cheapest(@ship, costs, @position, (old self).bids(), number, cargo) is some(quote)
+    pricing.cheapest(@ship, costs, @position, (old self).held_bids(), number, cargo) is some(quote)
       and result.price == quote.price
-      and @bids() == pricing.inserted((old self).bids(), quote.place, result)
+      and @bids() == pricing.inserted((old self).held_bids(), quote.place, result)
   }
 
   if cargo.tonnes > @ship.capacity_tonnes { fail Decline.too_heavy }
@@ -186,7 +221,7 @@ pub fn Voyage.offer(edit self, costs: Costs, number: BidNumber, cargo: Cargo) ->
     fail Decline.group_won
   }
 
-  bids = @bids()
+  bids = @held_bids()
   quote = pricing.cheapest(@ship, costs, @position, bids, number, cargo) else fail Decline.no_room
   bid = Bid { number, cargo, price: quote.price }
   @slots = worst_case.fit(@ship, @position, pricing.inserted(bids, quote.place, bid))
@@ -201,7 +236,7 @@ pub fn Voyage.find_open(self, number: BidNumber) -> Size? {
 
 // The same bids in the same order, with another expiry for the one at `place`.
 pub spec fn Voyage.bids_with_expiry(self, place: Int, expires: Moment) -> [Bid] {
-  bids = @bids()
+  bids = @held_bids()
   bid = bids.get(place) else return bids
   bids[..place] + [bid.with_expiry(expires)] + bids[place + 1..]
 }
@@ -217,11 +252,11 @@ pub fn Voyage.extend(edit self, place: Size, expires: Moment) fails CannotExtend
   claim if fails { identical(self, old self) }
   claim if succeeds { @bids() == (old self).bids_with_expiry(place, expires) }
 
-  // No other bid is lost or changed.
-  claim every at, slot in old @slots { at == place or holds(@slots, slot.bid) }
+  // No other bid is lost, or changes its terms.
+  claim every at, slot in old @slots { at == place or still_holds(@slots, slot.bid) }
   claim if succeeds { holds(@slots, (old @slots)[place].bid.with_expiry(expires)) }
 
-  var bids = @bids()
+  var bids = @held_bids()
   bids[place].cargo.expires = expires
   @slots = worst_case.fit(@ship, @position, bids) else fail CannotExtend.no_room
 }

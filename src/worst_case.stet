@@ -83,8 +83,13 @@ pub fn fit(ship: Ship, position: Position, bids: [Bid]) -> List<Slot>? {
     fitted.size == bids.size and every at in 0..bids.size { fitted[at].bid == bids[at] }
   }
 
-  // It only gives up if no choice of times would do.
+  // It only gives up if no choice of times would do, and none has a cargo load sooner.
   claim (result is not none) == has_room(ship, position, bids)
+  claim every other: List<Slot> {
+    if is_schedule_for(ship, position, bids, other) and result is some(fitted) {
+      every at in 0..bids.size { fitted[at].loads_by <= other[at].loads_by }
+    }
+  }
 
   var slots = List<Slot>(), decided_by = position.free_at
   for at, bid in bids {
@@ -99,7 +104,10 @@ pub fn fit(ship: Ship, position: Position, bids: [Bid]) -> List<Slot>? {
 
     invariant every other: List<Slot> {
       if is_schedule_for(ship, position, bids, other) {
-        every done in 0..at { slots[done].free_by <= other[done].free_by }
+        every done in 0..at {
+          slots[done].loads_by <= other[done].loads_by
+            and slots[done].free_by <= other[done].free_by
+        }
       }
     }
 
