@@ -1106,3 +1106,86 @@ test "an extension can't take a promise out of its dates again" {
     expect soy.contains(" loads=2035-04-25T23:59:59Z ") and not soy.contains("missed")
   })
 }
+
+// ## Promises that can't have been loaded, with the sample ship
+
+// The plan has counted coke and soy as discharged, and the clock then shows this day of 2035.
+fn after_a_fast_clock(month: Int, day_of_month: Int, scenario: fn()) {
+  with_sample_plan(() => {
+    set_time("2036-01-01T00:00:00Z")
+    expect send("a", "REJECT 3")
+      == "OK 3 expired\nFREE port=Rotterdam holds=grain at=2036-01-01T00:00:00Z\nEND"
+    set_date(month, day_of_month)
+    scenario()
+  })
+}
+
+const soy_as_promised = "PROMISED 2 cargo=soy kind=grain from=Santos to=Rotterdam price=1379250"
+  + " starts=2035-04-02T10:00:00Z loads=2035-04-08T22:00:00Z free=2035-05-03T05:00:00Z"
+  + " loads_by=2035-04-08T22:00:00Z"
+
+test "a report returns the promises that a fast clock discharged, but not the bids that it expired" {
+  crashes = each(false, true)
+  after_a_fast_clock(1, 1, () => {
+    if crashes {
+      power_loss()
+      start([])
+    }
+
+    for _ in 0..2 {
+      expect send("a", on_time) == """
+        OK report
+        FREE port=Rotterdam holds=coal at=2035-03-01T00:00:00Z
+        PROMISED 1 cargo=coke kind=coal from=Norfolk to=Tubarao price=872125 starts=2035-03-01T00:00:00Z loads=2035-03-12T02:00:00Z free=2035-04-02T10:00:00Z loads_by=2035-03-12T02:00:00Z
+        {soy_as_promised}
+        END
+        """
+    }
+
+    expect send("a", announce_coke.replace("coke", "twin")) == "DECLINE cargo=twin reason=no_room"
+    expect status_of("AWARD 3") == "REFUSED 3 expired"
+    expect status_of("RELEASE 1") == "OK 1 released"
+  })
+}
+
+test "the cargo that's named as loaded doesn't return, unless a later report takes that back" {
+  after_a_fast_clock(3, 5, () => {
+    expect send("a", "REPORT 1 Tubarao coal 2035-04-02T10:00:00Z")
+      == "OK report\nFREE port=Tubarao holds=coal at=2035-04-02T10:00:00Z\n{soy_as_promised}\nEND"
+
+    expect status_of("REPORT none Norfolk coal 2035-03-11T00:00:00Z") == "OK report"
+    expect plan_line("PROMISED 1").contains(" loads=2035-03-11T06:00:00Z ")
+  })
+}
+
+test "a cargo whose first loading time has passed doesn't return" {
+  after_a_fast_clock(3, 15, () => {
+    expect status_of("REPORT none Norfolk coal 2035-03-16T00:00:00Z") == "OK report"
+    expect send("a", "PLAN").count("cargo=") == 1
+    expect plan_line("PROMISED 2").contains(" loads=2035-04-05T03:00:00Z ")
+  })
+}
+
+test "a report can't have a cargo discharged by its first loading time" {
+  with_sample_plan(() => {
+    set_date(3, 5)
+    before = send("a", "PLAN")
+    for place in [
+      "Norfolk clean 2035-03-08T00:00:00Z",
+      "Norfolk clean 2035-03-10T00:00:00Z",
+      "Norfolk clean 2035-03-10T00:00:00.999Z",
+      "Norfolk clean 2035-01-01T00:00:00Z",
+      "Atlantis clean 2035-03-08T00:00:00Z",
+    ] {
+      expect send("a", "REPORT 1 {place}") == "REFUSED report too_soon\n{before}"
+    }
+
+    expect status_of("REPORT 2 Norfolk clean 2035-03-08T00:00:00Z") == "REFUSED report not_started"
+    expect send("a", "PLAN") == before
+    expect status_of("REPORT 1 Norfolk clean 2035-03-10T00:00:01Z") == "OK report"
+
+    // A past time counts as now, which is late enough.
+    set_date(3, 11)
+    expect status_of("REPORT 1 Norfolk clean 2035-01-01T00:00:00Z") == "OK report"
+  })
+}
