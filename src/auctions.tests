@@ -28,6 +28,7 @@ data Auction {
   declines: Int = 0,
   answers: List<Answer> = [],   // to reports and releases
   extensions: List<Text> = [],  // the word that each one got
+  returns: List<Int> = [],      // how many cargoes each report took back
 }
 
 // Times are multiples of 12 hours, as the ship's are, so there are many ties.
@@ -111,7 +112,9 @@ fn Auction.report(edit self, loaded: Int?, spot: Spot) {
     @real.report(loaded.map(number => BidNumber(number)), position, at(@model.now))
   })
 
+  carried = @model.carried.size
   expect answer == @model.report(loaded, spot)
+  @returns.push(carried - @model.carried.size)
   @answers.push(answer)
 }
 
@@ -166,6 +169,13 @@ fn Auction.refit(edit self, spare_tonnes: Int) {
   @model.set_limits()
 }
 
+// The clock runs ahead, is saved with new figures, and is put back.
+fn Auction.have_fast_clock(edit self, hours: Int, spare_tonnes: Int) {
+  @model.wait(hours)
+  @refit(spare_tonnes)
+  @model.now -= hours
+}
+
 fn Auction.compare_plans(self) {
   voyage = @real.voyage_at(at(@model.now))
   expect voyage.bids().map(bid => (Int(bid.number), bid.is_promised))
@@ -179,7 +189,7 @@ fn Auction.compare_plan_reply(self) {
   var lines = List<Text>(), later = copy @model
   later.wait_until_done()
 
-  if @model.carried.last() is some((job, trip)) and @model.now < trip.end.free {
+  if @model.is_under_way and @model.carried.last() is some((job, trip)) {
     lines.push("UNDER_WAY {terms(job)} {times(trip)}{missed(job, trip)}")
   }
 
@@ -215,6 +225,7 @@ fn run_auction(
   has_groups: Bool,
   has_corrections: Bool = false,
   has_extensions: Bool = false,
+  has_fast_clock: Bool = false,
 ) -> Auction {
   var rng = random.new(u64(seed)), auction = Auction { real: State() }
   auction.real.commission(samples.ship(), samples.start(), samples.day(1))
@@ -228,6 +239,10 @@ fn run_auction(
     }
 
     auction.model.wait(0)
+    if has_fast_clock and rng.below(12) == 0 {
+      auction.have_fast_clock(12 * rng.below(100), 100 + step)
+    }
+
     if has_corrections and rng.below(6) == 0 { auction.correct(edit rng) }
     if has_extensions and rng.below(4) == 0 { auction.extend(edit rng) }
     if step % 25 == 0 { auction.refit(step) }
@@ -305,4 +320,24 @@ test "the agent agrees with the model when there are extensions" {
 
 test "the agent agrees with the model on other extensions" (seed: u32, has_groups: Bool) {
   _ = run_auction(seed, has_groups, has_corrections: true, has_extensions: true)
+}
+
+test "the agent agrees with the model when the clock is sometimes ahead" {
+  set_time_limit(120s)
+  has_groups = each(false, true)
+  auctions = List.filled_by(200, seed => {
+    run_auction(seed, has_groups, has_corrections: true, has_extensions: true, has_fast_clock: true)
+  })
+
+  expect auctions.sum(auction => auction.returns.count(cargoes => cargoes > 1)) > 50
+}
+
+test "the agent agrees with the model on other fast clocks" (seed: u32, has_groups: Bool) {
+  _ = run_auction(
+    seed,
+    has_groups,
+    has_corrections: true,
+    has_extensions: true,
+    has_fast_clock: true,
+  )
 }

@@ -27,6 +27,7 @@ pub data Model {
   outcomes: Map<Int, Text> = Map(),
   awarded: List<Job> = [],
   carried: List<(Job, Trip)> = [],
+  is_under_way: Bool = false,  // on the last of those
 }
 
 fn sailing(from: Str, to: Str) -> Int? {
@@ -172,17 +173,31 @@ pub data Answer { word: Text, withdrawn: List<Int> = [] }
 fn Model.has_started(self, number: Int) -> Bool { @carried.any(done => done.0.number == number) }
 
 pub fn Model.report(edit self, loaded: Int?, spot: Spot) -> Answer {
-  if loaded is some(number) and not @has_started(number) { return Answer { word: "not_started" } }
+  var first_unloaded = 0
+  if loaded is some(number) {
+    place = @carried.find_where(done => done.0.number == number)
+      else return Answer { word: "not_started" }
+    if max(spot.free, @now) <= @carried[place].0.earliest { return Answer { word: "too_soon" } }
+    first_unloaded = place + 1
+  }
+
   if not "ABCD".contains(spot.port) { return Answer { word: "no_route" } }
 
   var next = Model { ..self, spot: Spot { ..spot, free: max(spot.free, @now) } }
-  if @carried.last() is some((job, made)) and @now < made.end.free {
+  if @is_under_way and @carried.last() is some((job, made)) {
     _ = next.carried.pop()
     if loaded == job.number {
       next.carried.push((job, Trip { ..made, end: next.spot }))
     } else {
       next.jobs.insert(0, job)
+      next.is_under_way = false
     }
+  }
+
+  while next.carried.size > first_unloaded
+      and next.carried[first_unloaded..].any(done => done.0.earliest > @now)
+      and next.carried.pop() is some((job, _)) {
+    next.jobs.insert(0, job)
   }
 
   @work_out(next)
@@ -257,6 +272,7 @@ pub fn Model.wait_until_done(edit self) {
 }
 
 fn Model.set_out(edit self) {
+  if @carried.last() is some((_, made)) and made.end.free <= @now { @is_under_way = false }
   next = @jobs.first() else return
   if not next.is_won { return }
   made = trip(@spot, next) else panic("a promised cargo would miss its dates")
@@ -264,6 +280,7 @@ fn Model.set_out(edit self) {
     expect made.loads <= next.loads_by
     @spot = made.end
     @carried.push((next, made))
+    @is_under_way = true
     _ = @jobs.remove(0)
   }
 }

@@ -1,7 +1,8 @@
 // Checks what must hold of every promise, in random runs that the model can't follow, since the
-// ship's figures change. The checks only use what the plan shows, and the test for room.
+// ship's figures change and the clock jumps about. The checks only use what the plan shows, and the
+// test for room.
 import random
-import ./cargo { BidNumber, Cargo, Kind, Name, Verdict }
+import ./cargo { Bid, BidNumber, Cargo, Kind, Name, Verdict }
 import ./samples { costs, day }
 import ./ship { Knots, Position, Ship }
 import ./state { State }
@@ -106,3 +107,57 @@ test "once a promise is safely within its dates, only a report or a release make
 test "a promise stays safely within its dates on other seeds" (seed: u32) {
   _ = check_gains_are_kept(seed)
 }
+
+// The promises that the ship has still to discharge, as the plan was last saved.
+fn Run.to_carry(self) -> List<Bid> {
+  saved = @state.voyage_at(Moment.epoch())
+  var bids = saved.bids().filter(bid => bid.is_promised)
+  if saved.under_way is some(passage) { bids.insert(0, passage.bid) }
+  bids
+}
+
+// Returns how many promises came back to the plan.
+fn check_none_is_lost(seed: Int) -> Int {
+  // `promised` is in the order that the plan has the ship carry them.
+  var run = Run(seed), promised = List<Bid>(), returns = 0
+  for _ in 0..120 {
+    match run.rng.below(12) {
+      0 => run.now = day(1 + run.rng.below(60))
+      1 => {
+        number = run.draw_number()
+        var released = copy run.state
+        _ = released.release(number, run.now) catch _ { continue }
+        run.state = released
+        promised.retain(bid => bid.number != number)
+      }
+      2 | 3 => {
+        place = run.rng.below(promised.size + 1)
+        loaded = promised.get(place - 1)
+        position = run.draw_position()
+        var reported = copy run.state
+        _ = reported.report(loaded?.number, position, run.now) catch _ { continue }
+        before = run.to_carry().size
+        run.state = reported
+
+        to_carry = run.to_carry().map(bid => bid.number)
+        returns += max(to_carry.size - before, 0)
+        expect promised[place..].all(
+          bid => bid.cargo.earliest <= run.now or to_carry.has(bid.number)
+        )
+        if loaded is some(bid) { expect bid.cargo.earliest < position.free_at }
+      }
+      else => run.trade()
+    }
+
+    to_carry = run.to_carry()
+    promised = promised.filter(was => to_carry.all(bid => bid.number != was.number)) + to_carry
+  }
+
+  returns
+}
+
+test "after a report, no promise is missing from the plan before it could have been loaded" {
+  expect List.filled_by(200, seed => check_none_is_lost(seed)).sum() > 100
+}
+
+test "no promise is missing on other seeds" (seed: u32) { _ = check_none_is_lost(seed) }
