@@ -18,6 +18,7 @@
 9. An extension changes no bid's number, price or place, and costs me no other bid. Sending it again changes nothing.
 10. Repeating a verdict or a release never costs me an award.
 11. Once a promise is safely within its dates, only a report or a release makes it miss them.
+12. After a report, every promise whose first loading time is still to come is in the plan, unless I released it or reported it, or a later one, as loaded.
 
 ## Other rules
 - The ship carries one cargo at a time. It waits where it last discharged, and then cleans its holds and sails empty, just in time to load. Each of those, and each of loading, laden sailing and discharge, is rounded up to an hour.
@@ -33,7 +34,8 @@
 - Any caller with a token can see the plan, settle or extend any bid, report and release.
 - A report or a release applies to the plan as the clock has left it. A bid that has expired by then is `expired`, and isn't withdrawn.
 - If it's already time to set out on a cargo that a report returns to the plan, it's under way again at once. To release it, first report a time that's still to come.
-- A returning cargo is out of reach if new figures have left it too heavy, or with no route between its ports.
+- A returning cargo is out of reach if new figures have left it too heavy, or with no route between its ports. The report is then refused whole.
+- Each report goes by its own `loaded`. So a cargo that one report named as loaded can return with the next, which is how a wrong name is mended.
 - A report's time has no limit, since a ship may be laid up for long. A time past the year 9999 is shown as the last second of that year.
 - A report's time that has passed counts as the start of the present second, and `missed` goes by whole seconds.
 - A bid that an older build saved with fractions of a second keeps them, so it can be awarded until its exact expiry. They're ignored when its cargo is announced again, and extending it to the expiry that the plan shows is a repeat.
@@ -41,7 +43,7 @@
 - An extension works out every `loads_by` afresh, as a new bid does. It can put off the promises behind the bid, up to their last loading times. A repeat leaves them alone.
 - An extension is judged by the bid's state first. So once the bid has ended, even a repeat is refused with the outcome.
 - Setting the clock back doesn't reopen a bid once a verdict, a report, a release, an extension or a new bid has saved its expiry, and doesn't bring the ship back. A repeated announcement, or a restart with new figures, saves the time too. PLAN, a decline, a repeated extension or release, and a refused report, release or extension save nothing. Nor does a verdict on an unknown number, or on a bid whose ending is already saved. One that finds its bid newly expired saves that, with the time.
-- The plan holds 200 bids, and one more if a report returns a cargo to it. An award is remembered for good, unless it's released. Of the lost bids, the 100,000 with the highest numbers are remembered. An older one is `unknown`, even to a repeated release.
+- The plan holds 200 bids, and more if a report returns cargoes to it. An award is remembered for good, unless it's released. Of the lost bids, the 100,000 with the highest numbers are remembered. An older one is `unknown`, even to a repeated release.
 - Loading dates have to end before the year 9900, and a cargo's two ports have to differ.
 - Once memory is 70% full, every ANNOUNCE gets `ERR down`, even a repeat. Verdicts, reports, releases and extensions go on until the store refuses them, at a little over 75%. On a full disk, they ask for the store's reserve.
 - A connection is closed after an hour of silence, or a minute if it hasn't signed in.

@@ -7,7 +7,7 @@ One ship's agent in a fleet's cargo auction. A caller announces a cargo of grain
     stet build
     TOKENS=desk:0123456789abcdef tmp/main --listen 127.0.0.1:7400 --ship ship.json
 
-TOKENS lists the callers, as `name:token` with commas between them. Make each token from 16 random bytes. The connection isn't encrypted, so keep it on a network that you trust. The plan is saved in `data`, or the folder given by `--data`. Data from before reports and releases still opens, but an older build won't open data that has a late promise or a release.
+TOKENS lists the callers, as `name:token` with commas between them. Make each token from 16 random bytes. The connection isn't encrypted, so keep it on a network that you trust. The plan is saved in `data`, or the folder given by `--data`. Data from any older build still opens, but an older build won't open data that has something new to it, such as a late promise, a release or a record of a discharged cargo.
 
 The server won't start with too little memory to take its awards. About 32 MB, and 2.5 KB for each distance in the ship's file, is enough for ten callers at a time. With a larger crowd and no more memory, some may get no reply and have to send again. The limit is STET_MEMORY, or else the container's or the machine's.
 
@@ -56,7 +56,12 @@ A request is one line of words, of up to 1,024 bytes. A name has up to 64 letter
 
 **Extending** puts off an open bid's expiry to the time `expires`. That's then one of the cargo's terms, so announcing it with the old expiry gets `different_terms`. No bid changes its number, price or place, and none is withdrawn. A repeat is OK, and changes nothing. Nor does a refusal, whose reason is the outcome of a bid that isn't open, `earlier` for a time before the present expiry, or `no_room`. The ship waits for an open bid, so an extension can hold up the cargoes behind it, and `no_room` means that one of those, or the bid's own, could then load too late. A shorter extension may still fit.
 
-**Reporting.** The ship will next be empty in `port` at `time`, which counts as now if it has passed. `holds` is `grain`, `coal`, `ore` or `clean`, and `loaded` is the bid number of the last cargo loaded, or `none`. If that's the cargo under way, it stays so until `time`. Otherwise a cargo under way returns to the head of the plan as a promise, even if the plan is full. **A cargo that the plan counts as discharged never returns,** so report a delay before that cargo's `free` time. A report is refused as `not_started` if `loaded` isn't a promise that the ship has set out on, or else as `no_route` if the port has no routes or a promise would be out of reach. **Check the time before you send it, since it has no limit.** A mistyped time withdraws the open bids that it leaves no room for. Another report mends the promises, but those bids' cargoes must be announced again.
+**Reporting.** The ship will next be empty in `port` at `time`, which counts as now if it has passed. `holds` is `grain`, `coal`, `ore` or `clean`, and `loaded` is the bid number of the last cargo loaded, or `none`. If that's the cargo under way, it stays so until `time`. Otherwise a cargo under way returns to the head of the plan as a promise, even if the plan is full. A report is refused as `not_started` if `loaded` isn't a promise that the ship has set out on, or else as `too_soon` if `time` isn't after that cargo's first loading time, or else as `no_route` if the port has no routes or a promise would be out of reach. **Check the time before you send it, since it has no limit.** A mistyped time withdraws the open bids that it leaves no room for. Another report mends the promises, but those bids' cargoes must be announced again.
+
+**A promise that can't have been loaded returns,** as after a clock that was ahead, or a report that named the wrong cargo. A report looks at the promises that the plan counts as discharged after `loaded`, or at all of them for `none`. If one's first loading time is still to come by the clock, it and those after it return to the head of the plan. They keep their old order, ahead of a returning cargo that was under way, even if the plan is full. There are three limits:
+- **No other discharged cargo returns,** so report a delay before that cargo's `free` time.
+- Bids that expired while the clock was ahead stay expired.
+- A promise that an older build had already counted as discharged doesn't return, since that build kept no record of it.
 
 **Releasing** hands a promise back to the fleet. It's then a lost bid, and its id and group can be won again under a new number. A repeat is OK. The reasons to refuse are `open`, `started` (the ship has set out on it), `no_route` (another promise would be out of reach), `unknown`, `rejected`, `expired` and `withdrawn`.
 

@@ -89,6 +89,7 @@ fn Auction.draw_loaded(self, edit rng: random.Rng) -> Int? {
   match rng.below(8) {
     0 => 1 + rng.below(@bids + 1)
     1 => none
+    2 | 3 if @model.carried.any(done => done.0.earliest > @model.now) => none
     else => @model.carried.get(@model.carried.size - 1 - rng.below(2)).map(done => done.0.number)
   }
 }
@@ -241,6 +242,7 @@ fn run_auction(
     auction.model.wait(0)
     if has_fast_clock and rng.below(12) == 0 {
       auction.have_fast_clock(12 * rng.below(100), 100 + step)
+      if rng.below(4) > 0 { auction.correct(edit rng) }
     }
 
     if has_corrections and rng.below(6) == 0 { auction.correct(edit rng) }

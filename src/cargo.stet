@@ -104,6 +104,7 @@ pub type Outcome = awarded | rejected | expired | withdrawn | released
 // Why a report or a release is refused. The caller is told the case's name.
 pub type Refusal =
   | not_started  // The cargo that's reported as loaded isn't one that the ship has set out on.
+  | too_soon     // The ship would be free of that cargo before it could have begun to load it.
   | no_route     // A promise would be out of reach, or the reported port has no routes.
   | started      // The ship has set out on the promise that was to be released.
   | open         // Here and below, the bid isn't a promise.

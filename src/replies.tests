@@ -24,11 +24,11 @@ test "a plan shows whole seconds, and only says that a cargo missed a time that 
   _ = voyage.promise(0)
 
   base = each(day(9) - 1s, day(9), horizon + 100 * 366 * 24h)
-  _ = voyage.report(none, Position {
-    port: "B",
-    last_cargo: none,
-    free_at: base + millis % 2_000 * 1ms,
-  })
+  _ = voyage.report(
+    none,
+    Position { port: "B", last_cargo: none, free_at: base + millis % 2_000 * 1ms },
+    [],
+  )
 
   shown = plan(voyage)
   expect not shown.contains(".")

@@ -6,7 +6,9 @@ import server/store
 import ./cargo {
   Bid, BidNumber, CannotExtend, Cargo, Decline, Name, Outcome, Refusal, Verdict, are_alternatives,
 }
+import ./discharges { Discharges, is_premature }
 import ./pricing { Costs }
+import ./replan
 import ./ship { Position, Ship }
 import ./timetable { Passage }
 import ./voyage { CannotRefit, Voyage, holds, holds_terms, still_holds, was_open }
@@ -29,12 +31,17 @@ type Loss = Outcome where it is not :awarded
 
 data Award { cargo: Cargo, price: Int }
 
-// An open bid is only in the voyage. When it ends, it's recorded in one of the tables.
+fn Award.promise(self, number: BidNumber) -> Bid {
+  Bid { number, cargo: @cargo, price: @price, is_promised: true }
+}
+
+// An open bid is only in the voyage. When it ends, it's recorded as an award or a loss.
 pub type State {
   saved_voyage: Voyage? = none,
   next_bid: BidNumber = 1,
   awards: store.Table<BidNumber, Award, store.InMemory, AwardIndexes> = store.Table(),
   losses: store.Table<BidNumber, Loss> = store.Table(),
+  discharges: Discharges = store.Table(),
 }
 
 pub State is store.Tables
@@ -69,6 +76,7 @@ pub State is saved_state.Stored {
     if not tx.skips_proof {
       proved require keeps_terms(before, after) or only_extends(before, after, tx.now)
       proved require keeps_promises(before, after, tx.now)
+      proved require loses_no_promise(before, after)
       proved require promises_each_award(before, after)
       proved require accounts_for_open_bids(before, after) or only_extends(before, after, tx.now)
       proved require if before.is_valid() { after.is_valid() }
@@ -84,6 +92,7 @@ pub fn State.commission(edit self, ship: Ship, start: Position, now: Moment)
     fails CannotRefit | Stranded {
   claim if (old self).is_valid() { @is_valid() }
   claim keeps_terms(old self, self) and accounts_for_open_bids(old self, self)
+  claim keeps_track(old self, self)
   claim if succeeds { @voyage().ship == ship }
 
   // The ship is never left in a port that it can't sail from, where it could only decline.
@@ -126,6 +135,7 @@ pub fn State.voyage_at(self, now: Moment) -> Voyage { @voyage().as_of(now) }
 pub fn State.announce(edit self, costs: Costs, cargo: Cargo, now: Moment) -> Bid fails Decline {
   claim if (old self).is_valid() { @is_valid() }
   claim keeps_terms(old self, self) and accounts_for_open_bids(old self, self)
+  claim keeps_track(old self, self)
 
   // It doesn't move the ship, or make a promise late.
   claim @voyage().continues((old self).voyage_at(now))
@@ -187,9 +197,7 @@ fn State.has_won_alternative(self, cargo: Cargo) -> Bool {
 }
 
 fn State.live_bid_for(self, id: Name) -> Bid? {
-  if @awards.find(it => it.cargo, id) is some((number, award)) {
-    return Bid { number, cargo: award.cargo, price: award.price, is_promised: true }
-  }
+  if @awards.find(it => it.cargo, id) is some((number, award)) { return award.promise(number) }
 
   @voyage().slots.first_where(slot => slot.bid.cargo.id == id)?.bid
 }
@@ -204,6 +212,7 @@ pub fn State.settle(edit self, verdict: Verdict, number: BidNumber, now: Moment)
   claim if (old self).is_valid() { @is_valid() }
   claim keeps_terms(old self, self)
   claim accounts_for_open_bids(old self, self)
+  claim keeps_track(old self, self)
 
   // It doesn't move the ship, or cancel a promise or make it late.
   claim identical(self, old self) or @voyage().continues((old self).voyage_at(now))
@@ -263,7 +272,7 @@ pub fn State.extend(edit self, number: BidNumber, expires: Moment, now: Moment) 
 
   claim if (old self).is_valid() { @is_valid() }
   claim only_extends(old self, self, now)
-  claim keeps_promises(old self, self, now)
+  claim keeps_promises(old self, self, now) and keeps_track(old self, self)
   claim identical(@awards, old @awards) and @next_bid == old @next_bid
 
   // The bid was open, and is now open until the new time.
@@ -310,7 +319,7 @@ pub fn State.extend(edit self, number: BidNumber, expires: Moment, now: Moment) 
   }
 
   if expires < @voyage().slots[place].bid.cargo.expires { fail CannotExtend.earlier }
-  @voyage().extend(place, expires)
+  @put_off(place, expires)
 }
 
 fn State.open_until(self, number: BidNumber) -> Moment? {
@@ -323,7 +332,7 @@ pub fn State.report(edit self, loaded: BidNumber?, position: Position, now: Mome
     fails Refusal {
   claim if (old self).is_valid() { @is_valid() }
   claim keeps_terms(old self, self)
-  claim keeps_promises(old self, self, now)
+  claim keeps_promises(old self, self, now) and keeps_track(old self, self)
   claim accounts_for_open_bids(old self, self)
 
   // It cancels no promise, and leaves the ship where it was told.
@@ -337,26 +346,61 @@ pub fn State.report(edit self, loaded: BidNumber?, position: Position, now: Mome
     @awards.has(number) and (old self).voyage_at(now).find_promise(number) is none
   }
 
+  // No cargo is taken to be discharged by its first loading time.
+  claim if loaded is some(number) and succeeds {
+    @awards.row(number) is some(award) and award.cargo.earliest < @voyage().position.free_at
+  }
+
+  // A promise that can't have been loaded yet only stays discharged if it, or a later one, is
+  // named.
+  claim if succeeds and (old self).is_valid() and not @is_aboard(loaded) {
+    every number: BidNumber { not is_premature(@discharges, number, loaded, now) }
+  }
+
   // The plan is told which cargo was loaded, and can always take back another.
-  claim before Voyage.report(voyage, told, _) {
-    told == loaded and (voyage.can_take_back() or not (old self).is_valid())
+  claim before Voyage.report(voyage, told, _, returning) {
+    told == loaded and (voyage.can_take_back(returning) or not (old self).is_valid())
   }
 
   @advance(now)
-  if loaded is some(number) and not @has_set_out_on(number) { fail Refusal.not_started }
+  free_at = max(position.free_at, now.round_down(1s))
+  if loaded is some(number) {
+    award = @awards.get(number) else fail Refusal.not_started
+    if @voyage().find_promise(number) is not none { fail Refusal.not_started }
+    if free_at <= award.cargo.earliest { fail Refusal.too_soon }
+  }
 
-  @relocate(loaded, Position { ..position, free_at: max(position.free_at, now.round_down(1s)) })
+  @relocate(loaded, Position { ..position, free_at }, @returning(loaded, now))
 }
 
-fn State.has_set_out_on(self, number: BidNumber) -> Bool {
-  @awards.has(number) and @voyage().find_promise(number) is none
+// The promises that a report takes back from among those that the plan counts as discharged.
+fn State.returning(self, loaded: BidNumber?, now: Moment) -> List<Bid> {
+  claim replan.are_distinct(result)
+  claim every bid in result {
+    @has_award_for(bid) and @discharges.row(bid.number) is not none
+  }
+
+  claim @is_aboard(loaded) or every number: BidNumber {
+    if is_premature(@discharges, number, loaded, now) {
+      any bid in result { bid.number == number }
+    }
+  }
+
+  if @is_aboard(loaded) { return [] }
+  discharges.to_take_back(@discharges, loaded, now).map(number => {
+    (@awards.get(number) else panic("only an award is discharged")).promise(number)
+  })
+}
+
+fn State.is_aboard(self, loaded: BidNumber?) -> Bool {
+  @voyage().under_way is some(passage) and loaded == passage.bid.number
 }
 
 // Hands a promise back to the fleet, and returns the open bids that are withdrawn as a result.
 pub fn State.release(edit self, number: BidNumber, now: Moment) -> List<Bid> fails Refusal {
   claim if (old self).is_valid() { @is_valid() }
   claim keeps_terms(old self, self)
-  claim keeps_promises(old self, self, now)
+  claim keeps_promises(old self, self, now) and loses_no_promise(old self, self)
   claim accounts_for_open_bids(old self, self)
 
   // It cancels this promise and no other, and never one that the ship has set out on.
@@ -404,6 +448,7 @@ fn State.outcome(self, number: BidNumber) -> Outcome? {
 fn State.award(edit self, place: Size) {
   proved require place < @voyage().slots.size and not @voyage().slots[place].bid.is_promised
   claim if (old self).is_valid() { @is_valid() }
+  claim keeps_track(old self, self)
   claim every slot in @slots() {
     any was in (old self).slots() { comes_from(slot.bid, was.bid) }
   }
@@ -417,18 +462,39 @@ fn State.award(edit self, place: Size) {
 fn State.lose(edit self, place: Size, loss: Loss) {
   proved require place < @voyage().slots.size and not @voyage().slots[place].bid.is_promised
   claim if (old self).is_valid() { @is_valid() }
+  claim keeps_track(old self, self)
 
   number = @voyage().drop_open(place)
   record_loss(edit @losses, number, loss)
 }
 
-fn State.relocate(edit self, loaded: BidNumber?, position: Position) -> List<Bid> fails Refusal {
+fn State.put_off(edit self, place: Size, expires: Moment) fails CannotExtend {
+  proved require place < @voyage().slots.size and not @voyage().slots[place].bid.is_promised
+  claim if (old self).is_valid() { @is_valid() }
+  claim keeps_track(old self, self)
+
+  @voyage().extend(place, expires)
+}
+
+fn State.relocate(edit self, loaded: BidNumber?, position: Position, returning: [Bid]) -> List<Bid>
+    fails Refusal {
+  proved require every bid in returning { @has_award_for(bid) }
   claim if (old self).is_valid() { @is_valid() }
   claim keeps_terms(old self, self)
   claim accounts_for_open_bids(old self, self)
   claim has_promises_of(self, (old self).voyage())
+  claim keeps_track(old self, self)
+  claim if succeeds {
+    @is_aboard(loaded) == (old self).is_aboard(loaded)
+      and (every bid in returning { @discharges.row(bid.number) is none })
+      and every number: BidNumber {
+        @discharges.row(number) == (old @discharges).row(number)
+          or any bid in returning { bid.number == number }
+      }
+  }
 
-  withdrawn = @voyage().report(loaded, position)
+  withdrawn = @voyage().report(loaded, position, returning)
+  discharges.forget(edit @discharges, returning)
   record_losses(edit @losses, numbers_of(withdrawn), :withdrawn)
   prove every slot in (old self).slots() {
     slot.bid.is_promised or holds(@slots(), slot.bid) or withdrawn.has(slot.bid)
@@ -438,6 +504,7 @@ fn State.relocate(edit self, loaded: BidNumber?, position: Position) -> List<Bid
   prove every slot in @slots() {
     holds_terms((old self).slots(), slot.bid)
       or ((old self).under_way() is some(passage) and slot.bid.has_terms_of(passage.bid))
+      or any bid in returning { slot.bid.has_terms_of(bid) }
   }
 
   prove every slot in @slots() {
@@ -448,6 +515,27 @@ fn State.relocate(edit self, loaded: BidNumber?, position: Position) -> List<Bid
     every slot in @slots() { @agrees_with(slot.bid) }
   }
 
+  prove every bid in returning { @will_carry(bid.number) }
+  prove every number: BidNumber {
+    if (old self).will_carry(number) { @will_carry(number) }
+  }
+
+  prove every number: BidNumber {
+    if @will_carry(number) {
+      (old self).will_carry(number) or any bid in returning { bid.number == number }
+    }
+  }
+
+  prove if (old self).is_valid() { @agrees_with_discharges() }
+  prove if (old self).is_valid() {
+    every slot in @slots() {
+      @has_award_for(slot.bid) or holds_terms((old self).slots(), slot.bid)
+    }
+  }
+
+  prove if (old self).is_valid() { @awards_never_clash() }
+  prove if (old self).is_valid() { @has_one_bid_for_each_cargo() }
+
   withdrawn
 }
 
@@ -457,6 +545,7 @@ fn State.hand_back(edit self, place: Size) -> List<Bid> fails Refusal {
   claim keeps_terms(old self, self)
   claim accounts_for_open_bids(old self, self)
   claim has_promises_of(self, (old self).voyage())
+  claim loses_no_promise(old self, self)
 
   number = @voyage().slots[place].bid.number
   withdrawn = @voyage().release(place)
@@ -496,9 +585,12 @@ fn State.advance(edit self, now: Moment) {
   claim if (old self).is_valid() { @is_valid() }
   claim identical(@voyage(), (old self).voyage_at(now))
   claim accounts_for_open_bids(old self, self)
+  claim keeps_track(old self, self)
 
+  to_carry = @voyage().to_carry()
   expired = @voyage().advance(now)
   record_losses(edit @losses, expired, :expired)
+  discharges.record(edit @discharges, to_carry.filter(bid => not @voyage().will_carry(bid.number)))
 }
 
 fn record_losses(edit losses: store.Table<BidNumber, Loss>, numbers: [BidNumber], loss: Loss) {

@@ -1,4 +1,5 @@
 import server/saved_state { fake_tx, run_rules }
+import ./discharges { Discharge }
 import ./samples { costs, day }
 
 fn commissioned() -> State {
@@ -165,7 +166,7 @@ test "a reported time that has passed counts as now" {
   expect not_loaded.release(1, day(11)) fails :started
 }
 
-test "a cargo that the plan counts as discharged never returns" {
+test "a cargo that the plan counts as discharged doesn't return once it could have been loaded" {
   var state = with_ore()
   now = each(day(13) - 1ms, day(13))
   expect state.report(none, in_port("A", 20), now) == []
@@ -326,4 +327,74 @@ test "a promise keeps its late time until it's within its dates whichever bids a
   state.commission(faster, samples.start(), day(1))
   state.extend(2, day(3) + 23h, day(1))
   expect state.voyage().slots[1].loads_by == day(14)
+}
+
+// Each takes a day to load and discharge, and a day to carry. The plan has counted them all as
+// discharged.
+fn with_discharged(first_days: [Int]) -> State {
+  var state = commissioned()
+  for index, first_day in first_days {
+    cargo = samples.cargo("c{index}", :coal, "A", "B", first_day, 99)
+    _ = state.announce(costs, Cargo { ..cargo, expires: day(20 * index + 2) }, day(20 * index + 1))
+    expect state.settle(:award, index + 1, day(20 * index + 1)) == :awarded
+  }
+
+  state.advance(day(200))
+  state
+}
+
+fn numbers_to_carry(state: State) -> List<Int> {
+  state.voyage().to_carry().map(bid => Int(bid.number))
+}
+
+test "the first promise that can't have been loaded returns, with all of those after it" {
+  var state = with_discharged([5, 10, 1, 15])
+  (loaded, now, returned): (BidNumber?, Moment, List<Int>) = each(
+    (none, day(5) - 1ms, [1, 2, 3, 4]),
+    (none, day(5), [2, 3, 4]),
+    (none, day(10), [4]),
+    (none, day(15), []),
+    (1, day(1), [2, 3, 4]),
+    (2, day(1), [4]),
+    (4, day(1), []),
+  )
+  expect state.report(loaded, in_port("A", 30), now) == []
+  expect numbers_to_carry(state) == returned
+}
+
+test "discharged promises return ahead of the cargo that was under way, unless that was loaded" {
+  var state = with_discharged([5, 10])
+  cargo = Cargo { ..samples.cargo("last", :coal, "A", "B", 1, 300), expires: day(201) }
+  _ = state.announce(costs, cargo, day(200))
+  expect state.settle(:award, 3, day(200)) == :awarded
+  state.advance(day(201))
+
+  expect state.report(3, in_port("A", 30), day(2)) == [] and numbers_to_carry(state) == [3]
+  expect state.report(none, in_port("A", 30), day(2)) == [] and numbers_to_carry(state) == [1, 2, 3]
+}
+
+test "a promise that an older build dropped can be named as loaded, but doesn't return" {
+  var state = with_discharged([5, 10])
+  state.discharges.clear()
+  state.discharges.insert(2, Discharge { turn: 0, earliest: day(10) })
+  expect state.report(each(none, 1), in_port("A", 30), day(1)) == []
+  expect numbers_to_carry(state) == [2]
+}
+
+test "a report is refused if a discharged promise would be out of reach" {
+  var state = with_discharged([5, 10])
+  expect state.report(none, in_port("D", 30), day(1)) fails :no_route
+  expect state.report(none, in_port("A", 30), day(1)) == [] and numbers_to_carry(state) == [1, 2]
+}
+
+test "discharged promises return to a full plan, and cost it no bid" {
+  set_time_limit(120s)
+  var state = with_discharged([5, 10])
+  for index in 0..voyage.max_bids {
+    cargo = samples.cargo("d{index}", :coal, "A", "B", 210 + 5 * index, 210 + 5 * index)
+    _ = state.announce(costs, Cargo { ..cargo, expires: day(201) }, day(200))
+  }
+
+  expect state.report(none, in_port("A", 2), day(1)) == []
+  expect state.voyage().slots.size == 202 and numbers_to_carry(state) == [1, 2]
 }

@@ -10,13 +10,18 @@ spec fn State.under_way(self) -> Passage? { @saved_voyage?.under_way }
 // ## Changes
 
 // Each bid in the plan has an unused number, or else has the cargo and price that it had in the
-// plan or under way.
+// plan, under way or as an award.
 spec fn keeps_terms(before: State, after: State) -> Bool {
   every slot in after.slots() {
     slot.bid.number >= before.next_bid
       or (any was in before.slots() { comes_from(slot.bid, was.bid) })
       or (before.under_way() is some(passage) and comes_from(slot.bid, passage.bid))
+      or before.has_award_for(slot.bid)
   }
+}
+
+spec fn State.has_award_for(self, bid: Bid) -> Bool {
+  bid.is_promised and @awards.row(bid.number) == Award { cargo: bid.cargo, price: bid.price }
 }
 
 spec fn comes_from(bid: Bid, was: Bid) -> Bool {
@@ -67,6 +72,31 @@ spec fn has_promises_of(state: State, earlier: Voyage) -> Bool {
         and holds_terms(state.slots(), passage.bid)))
 }
 
+// Until it's released, a promise is in the plan, under way or recorded as discharged. So a report
+// can always find it.
+spec fn loses_no_promise(before: State, after: State) -> Bool {
+  every number: BidNumber {
+    if before.has_promise(number) {
+      after.has_promise(number) or after.losses.row(number) == :released
+    }
+  }
+}
+
+// The same, for any change but a release.
+spec fn keeps_track(before: State, after: State) -> Bool {
+  every number: BidNumber {
+    if before.has_promise(number) { after.has_promise(number) }
+  }
+}
+
+spec fn State.has_promise(self, number: BidNumber) -> Bool {
+  @will_carry(number) or @discharges.row(number) is not none
+}
+
+spec fn State.will_carry(self, number: BidNumber) -> Bool {
+  @saved_voyage is some(voyage) and voyage.will_carry(number)
+}
+
 // A new award is a promise in the plan, with the same cargo and price.
 spec fn promises_each_award(before: State, after: State) -> Bool {
   every number: BidNumber {
@@ -99,6 +129,7 @@ spec fn State.is_valid(self) -> Bool {
     and (every number: BidNumber { @awards.row(number) is none or @losses.row(number) is none })
     and (every slot in @slots() { @agrees_with(slot.bid) })
     and @agrees_with_under_way()
+    and @agrees_with_discharges()
     and @has_one_bid_for_each_cargo()
     and @awards_never_clash()
 }
@@ -152,4 +183,12 @@ spec fn State.agrees_with_under_way(self) -> Bool {
   passage.bid.is_promised
     and @agrees_with(passage.bid)
     and every slot in @slots() { slot.bid.number != passage.bid.number }
+}
+
+spec fn State.agrees_with_discharges(self) -> Bool {
+  every number: BidNumber {
+    if @discharges.row(number) is some(discharge) {
+      @awards.row(number)?.cargo.earliest == discharge.earliest and not @will_carry(number)
+    }
+  }
 }

@@ -10,7 +10,7 @@ import ./timetable { Passage }
 import ./worst_case { Slot }
 
 // Far more than a ship can use. Pricing takes time in proportion to the cube of this. A report can
-// return one more to a full plan.
+// return promises to a full plan.
 pub const max_bids = 200
 
 pub type Voyage {
@@ -154,6 +154,27 @@ pub spec fn Voyage.is_in_time(self, place: Int) -> Bool {
   }
 }
 
+// The promises that the ship has still to discharge, in order.
+pub fn Voyage.to_carry(self) -> List<Bid> {
+  claim every bid in result {
+    (bid.is_promised and holds(@slots, bid)) or @under_way?.bid == bid
+  }
+
+  claim every slot in @slots {
+    if slot.bid.is_promised { result.has(slot.bid) }
+  }
+
+  claim if @under_way is some(passage) { result.has(passage.bid) }
+
+  var bids = @bids().filter(bid => bid.is_promised)
+  if @under_way is some(passage) { bids.insert(0, passage.bid) }
+  bids
+}
+
+pub fn Voyage.will_carry(self, number: BidNumber) -> Bool {
+  @under_way?.bid.number == number or @find_promise(number) is not none
+}
+
 pub fn Voyage.passages(self) -> List<Passage> {
   // A verdict's reply needs these, so a panic here would stop every award.
   claim never panics
@@ -255,6 +276,12 @@ pub fn Voyage.extend(edit self, place: Size, expires: Moment) fails CannotExtend
   // No other bid is lost, or changes its terms.
   claim every at, slot in old @slots { at == place or still_holds(@slots, slot.bid) }
   claim if succeeds { holds(@slots, (old @slots)[place].bid.with_expiry(expires)) }
+  claim if succeeds {
+    every slot in @slots {
+      slot.bid == (old @slots)[place].bid.with_expiry(expires)
+        or any was in old @slots { slot.bid.is_held_from(was.bid) }
+    }
+  }
 
   var bids = @held_bids()
   bids[place].cargo.expires = expires
@@ -345,20 +372,39 @@ pub spec fn Voyage.is_revision_of(self, bids: [Bid], withdrawn: [Bid]) -> Bool {
     and made.withdrawn == withdrawn
 }
 
-// Replaces the ship's position, and returns the open bids that are withdrawn as a result. A cargo
-// that's under way goes back to the head of the plan, unless it's the one that was `loaded`.
-pub fn Voyage.report(edit self, loaded: BidNumber?, position: Position) -> List<Bid> fails Refusal {
-  require @can_take_back()
+// Replaces the ship's position, and returns the open bids that are withdrawn as a result. The
+// `returning` promises go back to the head of the plan, and then the cargo that's under way, unless
+// it's the one that was `loaded`.
+pub fn Voyage.report(
+  edit self,
+  loaded: BidNumber?,
+  position: Position,
+  returning: [Bid],
+) -> List<Bid> fails Refusal {
+  require @can_take_back(returning)
   claim if fails { identical(self, old self) }
   claim if succeeds {
-    replan.accounts_for((old self).bids_to_load(loaded), @slots, result)
+    replan.accounts_for((old self).bids_to_load(loaded, returning), @slots, result)
   }
 
   claim if succeeds {
     @position == position and @ship.has_routes_from(position.port)
   }
 
-  claim if succeeds { @is_revision_of((old self).bids_to_load(loaded), result) }
+  claim if succeeds {
+    @is_revision_of((old self).bids_to_load(loaded, returning), result)
+  }
+
+  // Every promise that has still to be loaded is in the plan.
+  claim if succeeds {
+    (every bid in returning { bid.is_promised and holds_terms(@slots, bid) })
+      and (if (old @under_way) is some(passage) and loaded != passage.bid.number {
+        passage.bid.is_promised and holds_terms(@slots, passage.bid)
+      })
+      and every slot in old @slots {
+        if slot.bid.is_promised { holds_terms(@slots, slot.bid) }
+      }
+  }
 
   // A cargo stays under way just if it's the one that was loaded, and only its end changes.
   claim if succeeds {
@@ -380,26 +426,38 @@ pub fn Voyage.report(edit self, loaded: BidNumber?, position: Position) -> List<
     }
   }
 
-  revision = replan.revise(@ship, position, bids) else fail Refusal.no_route
+  revision = replan.revise(@ship, position, returning + bids) else fail Refusal.no_route
   @under_way = aboard
   @position = position
   @slots = revision.slots
   revision.withdrawn
 }
 
-// The cargo under way is a promise that clashes with nothing in the plan.
-pub fn Voyage.can_take_back(self) -> Bool {
-  bid = @under_way?.bid else return true
-  bid.is_promised and @slots.all(slot => {
-    slot.bid.number != bid.number and not are_alternatives(bid.cargo, slot.bid.cargo)
-  })
+// These and the cargo under way are promises that clash with nothing in the plan, or each other.
+pub fn Voyage.can_take_back(self, returning: [Bid]) -> Bool {
+  if @under_way is some(passage) and not @has_place_for(passage.bid, returning) { return false }
+  for at, bid in returning {
+    if not @has_place_for(bid, returning[..at]) { return false }
+  }
+
+  true
 }
 
-pub spec fn Voyage.bids_to_load(self, loaded: BidNumber?) -> [Bid] {
+fn Voyage.has_place_for(self, bid: Bid, ahead: [Bid]) -> Bool {
+  bid.is_promised
+    and ahead.all(other => can_go_together(bid, other))
+    and @slots.all(slot => can_go_together(bid, slot.bid))
+}
+
+fn can_go_together(a: Bid, b: Bid) -> Bool {
+  a.number != b.number and not are_alternatives(a.cargo, b.cargo)
+}
+
+pub spec fn Voyage.bids_to_load(self, loaded: BidNumber?, returning: [Bid]) -> [Bid] {
   if @under_way is some(passage) and loaded != passage.bid.number {
-    [passage.bid] + @bids()
+    returning + [passage.bid] + @bids()
   } else {
-    @bids()
+    returning + @bids()
   }
 }
 
