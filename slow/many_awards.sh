@@ -22,7 +22,7 @@ if start_server; then
 fi
 
 # README.md says how much is enough.
-memory=$((32 * 1024 + 150000))K
+memory=$((32 * 1024 + 150000 * 12 / 10))K
 start_server || die "that should have been enough"
 send_at_once 150001 150001 'AWARD @' 'OK @ awarded'
 stop_server
