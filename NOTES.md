@@ -45,5 +45,6 @@
 - Setting the clock back doesn't reopen a bid once a verdict, a report, a release, an extension or a new bid has saved its expiry, and doesn't bring the ship back. A repeated announcement, or a restart with new figures, saves the time too. PLAN, a decline, a repeated extension or release, and a refused report, release or extension save nothing. Nor does a verdict on an unknown number, or on a bid whose ending is already saved. One that finds its bid newly expired saves that, with the time.
 - The plan holds 200 bids, and more if a report returns cargoes to it. An award is remembered for good, unless it's released. Of the lost bids, the 100,000 with the highest numbers are remembered. An older one is `unknown`, even to a repeated release.
 - Loading dates have to end before the year 9900, and a cargo's two ports have to differ.
-- Once memory is 70% full, every ANNOUNCE gets `ERR down`, even a repeat. Verdicts, reports, releases and extensions go on until the store refuses them, at a little over 75%. On a full disk, they ask for the store's reserve.
+- Once memory is 70% full, counting room for seven copies of the plan and chart, every ANNOUNCE gets `ERR down`, even a repeat. Verdicts, reports, releases and extensions go on until the store refuses them, at a little over 75%. On a full disk, they ask for the store's reserve.
+- Counted the same way, the server won't start with memory over 72% full, or over 74% in a limit that it has started in before. An older build kept no room for those copies, so data that nearly filled its memory may now need more, if the chart or the plan is large.
 - A connection is closed after an hour of silence, or a minute if it hasn't signed in.

@@ -9,7 +9,12 @@ One ship's agent in a fleet's cargo auction. A caller announces a cargo of grain
 
 TOKENS lists the callers, as `name:token` with commas between them. Make each token from 16 random bytes. The connection isn't encrypted, so keep it on a network that you trust. The plan is saved in `data`, or the folder given by `--data`. Data from any older build still opens, but an older build won't open data that has something new to it, such as a late promise, a release or a record of a discharged cargo.
 
-The server won't start with too little memory to take its awards. About 32 MB, and 2.5 KB for each distance in the ship's file, is enough for ten callers at a time. With a larger crowd and no more memory, some may get no reply and have to send again. The limit is STET_MEMORY, or else the container's or the machine's.
+The server won't start with too little memory to take its awards, and it stops bidding before it gets that short. It can then still restart in the memory that it was running in. The limit is STET_MEMORY, or else the container's or the machine's. This is enough for ten callers at a time:
+- 32 MB, which includes the lost bids that it remembers
+- 2.5 KB for each distance in the ship's file
+- 1.2 KB for each past award, since those stay in memory for good. That allows for the longest names, and half of it will do with ids and groups of 36 characters.
+
+So the sample ship with 150,000 past awards needs at most 210 MB. With a larger crowd and no more memory, some callers may get no reply and have to send again.
 
 Then, in another bash:
 

@@ -72,7 +72,7 @@ try_least_memory() {
 try_filling_memory() {
   restore bids
   write_ship 900
-  memory=$((least * 109 / 100))K
+  memory=$((least * 107 / 100))K
   start_server || die "more memory was refused"
 
   connect

@@ -42,6 +42,9 @@ pub type State {
   awards: store.Table<BidNumber, Award, store.InMemory, AwardIndexes> = store.Table(),
   losses: store.Table<BidNumber, Loss> = store.Table(),
   discharges: Discharges = store.Table(),
+  // The limits on memory that the server has started in with too little to spare for a bid, and
+  // when.
+  pub tight_limits: store.Table<Int, Moment> = store.Table(),
 }
 
 pub State is store.Tables
@@ -127,6 +130,10 @@ fn State.voyage(self) -> edit Voyage {
   edit voyage = @saved_voyage else panic("main commissions the ship before it listens")
   voyage
 }
+
+pub fn State.ship(self) -> read Ship { @voyage().ship }
+
+pub fn State.plan_size(self) -> Size { @saved_voyage?.slots.size else 0 }
 
 pub fn State.voyage_at(self, now: Moment) -> Voyage { @voyage().as_of(now) }
 

@@ -7,6 +7,7 @@ import server/listener
 import server/rules
 import server/saved_state
 import ./cargo { Decline }
+import ./memory
 import ./pricing { Costs }
 import ./protocol { BadRequest }
 import ./replies
@@ -68,7 +69,7 @@ fn respond(request: protocol.Request, costs: Costs) -> Text {
   claim before State.extend(_, _, _, _) { saved_state.Tx.allow_when_full called }
 
   // No bid is made with the memory that the verdicts on earlier ones may need.
-  claim before State.announce(_, _, _, _) { config.has_memory_for_growth returned true }
+  claim before State.announce(_, _, _, _) { memory.has_room_to_bid returned true }
 
   // The plan is told just what the caller said.
   claim before State.settle(_, said, about, _) { request == :settle(said, about) }
@@ -81,7 +82,7 @@ fn respond(request: protocol.Request, costs: Costs) -> Text {
     :plan => replies.plan(database.state().voyage_at(Clock.now()))
     :announce(cargo) => {
       // The store only holds back a change that adds to a table, and an open bid isn't in one.
-      if not config.has_memory_for_growth() { fail error.new(507, "memory is nearly full") }
+      if not has_room_to_bid() { fail error.new(507, "memory is nearly full") }
       bid = database.change(
         rules.no_caller(),
         (state, tx) => state.announce(costs, cargo, tx.now),
@@ -121,6 +122,11 @@ fn respond(request: protocol.Request, costs: Costs) -> Text {
       "OK {number} extended\n{replies.plan(state.voyage_at(tx.now))}"
     })
   }
+}
+
+fn has_room_to_bid() -> Bool {
+  saved = database.state()
+  memory.has_room_to_bid(saved.ship(), saved.plan_size())
 }
 
 fn refused(words: Str, state: State, now: Moment) -> Refused {
