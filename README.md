@@ -89,45 +89,50 @@ A promise that a report or a release makes late gets a *late time*, which is whe
 
 **The plan**
 - It always has room for all of its bids, and never holds a promise beside one of its alternatives.
-- Only a report or a release gives a promise a late time or changes it, and only to when it would load if there were no open bids. No mix of awards takes a promise past its late time, or past its dates if it has none. A promise that has come back within its dates is still only held to its late time, until the next report or release.
+- Only a report or a release gives a promise a late time or moves it, and only to when it would load if there were no open bids. No mix of awards takes a promise past its late time, or past its dates if it has none.
+- If the plan has room for a late promise within its own dates, a new bid, an extension or new figures keep it within them. Otherwise they leave it its late time. That verdicts and passing time never take that room away is only tested.
 - The ship sets out on a promise when it's time to, and no sooner. It then has time to clean and sail, and starts loading by its `loads_by`, and within its dates or by its late time. Only a new bid, an extension, new figures, a report or a release can move that limit. Only a report or passing time moves the ship.
 - New figures keep every bid, in order and at its price, and don't change what the ship has already set out on. They're only taken up if they list a route from the port where it's next free.
 
 **Each request**
-- A new cargo gets a bid if it's in time, its group isn't won, the plan isn't full and some place has room. The bid takes the cheapest such place, and costs the plan no other bid. Announcing a cargo that's in the plan again gets the same bid.
+- A new cargo gets a bid if it's in time, its group isn't won, the plan isn't full and some place has room. The bid takes the cheapest such place, and costs the plan no other bid. Announcing a cargo that's in the plan again gets the same bid, whatever the fractions of a second in its times.
 - An award for an open bid is accepted if it comes before the bid expires, and withdraws only that bid's alternatives. A rejection or an expiry in time takes the bid out of the plan.
 - A late award, a repeated one, a rejection or an expiry adds no award and removes none.
+- A verdict leaves its bid no longer open, and changes nothing at all unless the saved plan had it open. A repeated release changes nothing either. That the store then writes nothing is only tested.
 - An extension is only accepted for a bid that's still open, and never brings its expiry forward. A later expiry is accepted if the plan has room for it, and refused if not. Repeating it while the bid is open changes nothing.
 - An extension withdraws no bid, and changes no bid's number, price, place or other terms. It can change when the cargoes load.
 - A report that's accepted puts the ship where it says, and cancels no promise. The cargo under way stays so if it was loaded, and otherwise returns to the plan.
+- After such a report, no promise is still recorded as discharged while its first loading time is to come, unless it or a later one was named as loaded. The report's time is after the first loading time of the one that was named.
 - A release cancels no promise but the one that it names, and never one that the ship has set out on.
 - A report or a release only withdraws a bid that has no room beside the promises and the lower numbers that stay. The rest keep their order.
-- No request is carried out on a connection until its token has been accepted. A request that reaches the plan is passed on just as it was parsed.
-- A verdict, an extension, a report or a release asks to be saved even when memory or the disk is short. An announcement only reaches the plan if there's memory to spare.
+- No request is carried out on a connection until its token has been accepted. A request that reaches the plan is passed on just as it was parsed, and none of its times has a fraction of a second.
+- A verdict, an extension, a report or a release asks to be saved even when memory or the disk is short. An announcement only reaches the plan, and the server only listens, if a check has found memory to spare. That those checks ask for enough is only tested.
 
 **Every change to the saved data,** including any that's added later
 - Only an open bid is awarded, before it expires by the store's clock. An award is never changed, and is only removed if it's recorded as released. No cargo or group has two awards at once.
 - An award puts a promise in the plan, with the same cargo and price, and every promise has its award. A promise only leaves when the ship sets out on it, or it's released. A cargo that time has left under way stays so, or returns to the plan.
+- Until it's released, a promise is always in the plan, under way or recorded as discharged.
 - A bid's number is never used again, and its cargo and price never change, except that its expiry can be put off while it's open.
 - An open bid only leaves the plan with a record of how it ended. Once 100,000 lost bids are remembered, that's only tested.
 
 **Where the proofs stop**
 - They say what a request does to the plan. That the server passes every request on, saves the result and tells the caller what really happened is only tested.
-- They're about the plan, and not the real ship. A cargo counts as delivered once its `free` time has passed, even if a later report says that it was never loaded.
+- They're about the plan, and not the real ship. A cargo counts as delivered once its `free` time has passed, and a report only takes that back as described above.
 - They rely on these being worked out correctly, which is only tested: the ship's sailing, cleaning and handling times, the late times, the cost of each place, which ports have routes, and which cargoes are alternatives.
 - "Room" is by the agent's own check, which is more careful than it need be about alternatives (NOTES.md).
 - They're about requests that finish. They don't rule out a panic, which saves nothing and ends that connection, or `ERR down` when memory or the disk is short.
-- They assume that the store works as its authors say. That the plan agrees with the records of won and lost bids, and with the next bid number, is proved starting from an empty store. Nothing checks it in data from an earlier version.
+- They assume that the store works as its authors say. That the plan agrees with the records of won, lost and discharged bids, and with the next bid number, is proved starting from an empty store. Nothing checks it in data from an earlier version.
 
 **Also checked as it runs:** a change isn't saved if it would give a cargo or a group two awards, change an award, remove one that isn't released, award a bid that isn't open, or set the count of bids back. A saved plan isn't read unless it has room for its bids.
 
 **Only tested**
 - Prices, the reason given for any decline or refusal, and when a report or a release is refused.
 - That a refused extension, report or release saves nothing.
+- That discharged cargoes are recorded, and return, in the order that they were carried, and that no others return.
 - Reading requests and writing replies. That includes the `WITHDRAWN` lines, `missed`, the clock that PLAN uses, and whether a lost bid is called `expired` or `withdrawn`.
 - Keeping the plan through restarts, crashes and disk faults.
-- Callers who act at once, the limits on connections, running out of memory, and working with the least memory that the server accepts.
+- Callers who act at once, the limits on connections, running out of memory, and working with the least memory that the server accepts. The scripts in slow/ do that with many past awards. They take minutes, so run them by hand after a change to what's saved.
 
-Random auctions have to match a slow model on every request and on the plan's reply, and the model checks each bid against every combination of open bids. With a full plan of 200 bids and 100 ports, the slowest request that we found takes under 0.2 s.
+Random auctions have to match a slow model on every request and on the plan's reply, and the model checks each bid against every combination of open bids. With a full plan of 200 bids and 100 ports, the slowest request that we found takes under 0.2 s. A plan that reports have made far larger is slower: with 3,000 cargoes returned, a change takes about a second.
 
 **Neither proved nor tested:** that the store's reserve does take a verdict, an extension, a report or a release when the disk is full or memory is over 75% full, and the `ERR busy` reply to a public address that has tried too many tokens.
