@@ -1,11 +1,5 @@
 # Notes
 
-## Open questions
-- **Who says that bids are alternatives?** The spec doesn't say. Here the caller does, by announcing cargoes with the same group name. The agent never makes two bids alternatives by itself. It declines the second.
-- **May a bid be negative?** A cargo can save the ship money, as when it spares a long cleaning. The bid is the true added cost even then, since the auction is within one fleet. If bids are ever shown to outsiders, they need a floor.
-- **Is it worth bidding more closely around alternatives?** The agent errs on the safe side (see Other rules), so the order of announcements can cost it a cargo. Say that one of two alternatives expires in May and the other in March. If the May one comes first, the March one is reckoned as starting in May, and a June cargo that could follow either may be declined. In the other order it gets a bid. Closing that gap means a new definition of room, and new proofs.
-- **How large will the chart be?** It's saved again with every bid and verdict. With every distance listed, that takes 3 ms at 100 ports, 0.1 s at 600 and 1 s at 2,000. Past about 400 ports it's also larger than the 1.3 MB that the store keeps for a full disk, so a verdict may then fail until space is freed. For such charts it should be saved apart from the plan, which would change the saved data.
-
 ## Rules that must always hold
 1. Whichever open bids I award, in any order and at any time before they expire, the ship can carry them all, unless they're alternatives. That holds after any report, release or extension too, and makes no promise late, or a late one later.
 2. Only my release cancels a promise. It starts loading within its dates unless a report or a release makes it late, and the plan then says so.
@@ -26,8 +20,10 @@
 - Between reports, the ship is taken to follow the plan as the clock runs. There's no margin for weather, other than what the operator puts in the speeds.
 - The ship doesn't set out for a cargo while its bid, or one ahead of it, is open. So a late expiry can get a cargo declined or an extension refused, and an expiry after its last loading date always does.
 - A price compares the promised cargoes with and without the new one, as if it were awarded at once. Other open bids don't affect it, except by ruling out places. It counts waiting in whole seconds up to the last cargo's loading, is rounded up to a dollar, and never changes afterward.
+- A price may be negative, as when a cargo spares a long cleaning.
 - Bids keep their order. Of equally cheap places, a new one takes the last.
-- The agent knows that a cargo never comes straight after its alternative, but it leaves room for both if a third cargo could come between them. It also allows for a wait until an alternative ahead of it expires, though an award would withdraw that one at once. So with alternatives in the plan, it may decline a cargo, refuse an extension or pass over a place that trying every combination would allow. It never errs the other way.
+- Callers name alternatives, by giving cargoes the same group. The agent never makes two bids alternatives by itself.
+- The agent knows that a cargo never comes straight after its alternative, but it leaves room for both if a third cargo could come between them. It also allows for a wait until an alternative ahead of it expires, though an award would withdraw that one at once. So with alternatives in the plan, it may decline a cargo, refuse an extension or pass over a place that trying every combination would allow, and the order of announcements can decide that. It never errs the other way.
 - A group that has been won stays won, so its name can't be used again unless that promise is released.
 - A cargo whose bid was lost can be announced again, and gets a new number. A decline isn't remembered.
 - A verdict on a number that hasn't been given out is refused as `unknown`, and isn't remembered.
@@ -44,6 +40,7 @@
 - An extension is judged by the bid's state first. So once the bid has ended, even a repeat is refused with the outcome.
 - Setting the clock back doesn't reopen a bid once a verdict, a report, a release, an extension or a new bid has saved its expiry, and doesn't bring the ship back. A repeated announcement, or a restart with new figures, saves the time too. PLAN, a decline, a repeated extension or release, and a refused report, release or extension save nothing. Nor does a verdict on an unknown number, or on a bid whose ending is already saved. One that finds its bid newly expired saves that, with the time.
 - The plan holds 200 bids, and more if a report returns cargoes to it. An award is remembered for good, unless it's released. Of the lost bids, the 100,000 with the highest numbers are remembered. An older one is `unknown`, even to a repeated release.
+- The chart is saved with each change. With every distance listed, that takes 3 ms at 100 ports, 0.1 s at 600 and 1 s at 2,000.
 - Loading dates have to end before the year 9900, and a cargo's two ports have to differ.
 - Once memory is 70% full, counting room for seven copies of the plan and chart, every ANNOUNCE gets `ERR down`, even a repeat. Verdicts, reports, releases and extensions go on until the store refuses them, at a little over 75%. On a full disk, they ask for the store's reserve.
 - Counted the same way, the server won't start with memory over 72% full, or over 74% in a limit that it has started in before. An older build kept no room for those copies, so data that nearly filled its memory may now need more, if the chart or the plan is large.
