@@ -1,61 +1,28 @@
 // These tests run the real main on a simulated network, disk and clock.
 import runtime
 import tasks
-import time
 import server/scenarios {
   checkpoint, set_disk_fault, run_command, close, write_bytes_until, move_clock, power_loss,
   send_sigterm, start, wait, write_bytes, write_file,
 }
 import ./cargo { Name }
 import ./samples { day }
+import ./scenes/helpers {
+  announce_coke, announce_soy, announce_steam, announcement, empty_plan, expiry, long_delay,
+  on_time, plan_line, race, restart_with, sample_ship, send, set_clock, set_date, set_time,
+  status_of, token, two_more_days, with_four_bids, with_sample_plan, with_sample_ship, with_server,
+  with_ship_file,
+}
 
 with scenarios
 
-fn ship_file() -> Text {
+pub fn ship_file() -> Text {
   json.encode(ShipFile {
     ship: samples.ship(),
     costs_per_day: samples.costs,
     start: samples.start(),
   })
 }
-
-const token = "0123456789abcdef0123456789abcdef"
-const empty_plan = "FREE port=A holds=coal at=2100-01-01T00:00:00Z\nEND"
-
-fn with_server(scenario: fn()) { with_ship_file(ship_file(), scenario) }
-
-fn with_ship_file(file: Str, scenario: fn()) {
-  scenarios.run(
-    main,
-    settings: ["--listen", "127.0.0.1:8090", "--ship", "ship.json", "TOKENS=desk:{token}"],
-    files: [("ship.json", file)],
-    scenario,
-  )
-}
-
-// Signs in on a new connection and sends one request. Returns its reply, which is empty if there
-// wasn't one.
-fn send(connection: Str, request: Str) -> Text {
-  reply = write_bytes_until(connection, "AUTH {token}\n{request}\n", 10s, so_far => {
-    so_far.bytes().count(byte => byte == '\n') >= 2
-  })
-
-  close(connection)
-  reply.bytes().utf8_lossy().trim_prefix("OK desk\n").trim_end()
-}
-
-// The bid expires at the start of 2100-01-02.
-fn announcement(id: Str, kind_and_ports: Str, first_day: Int, last_day: Int) -> Text {
-  (kind, ports) = kind_and_ports.cut(' ')
-  dates = "2100-01-{first_day.zero_pad(2)} 2100-01-{last_day.zero_pad(2)}"
-  "ANNOUNCE {id} {kind} 10000 {ports else ""} {dates} 2100-01-02T00:00:00Z"
-}
-
-fn set_clock(to: Moment) { move_clock(to - Moment.from_ms(checkpoint().at)) }
-
-const sample_ship: [u8] = embed "../ship.json"
-
-fn with_sample_ship(scenario: fn()) { with_ship_file(sample_ship.utf8_lossy(), scenario) }
 
 test "the session in README.md, with the sample ship" {
   with_sample_ship(() => {
@@ -598,47 +565,6 @@ test "whatever fails, an extension is kept once it's confirmed, even if only a r
 
 // ## Reports and releases, with the sample ship
 
-// Coke (1) and soy (2) are promised, and steam (3) and corn (4) are open behind them.
-fn with_four_bids(scenario: fn()) {
-  with_sample_ship(() => {
-    for cargo in [
-      "coke coal 65000 Norfolk Tubarao 2035-03-10 2035-03-20 {expiry} march",
-      "soy grain 60000 Santos Rotterdam 2035-04-05 2035-04-25 {expiry}",
-      "steam coal 60000 Rotterdam Norfolk 2035-05-01 2035-05-12 {expiry}",
-      "corn grain 60000 New_Orleans Rotterdam 2035-05-25 2035-06-05 {expiry}",
-    ] {
-      expect send("a", "ANNOUNCE {cargo}").starts_with("BID ")
-    }
-
-    expect status_of("AWARD 1") == "OK 1 awarded"
-    expect status_of("AWARD 2") == "OK 2 awarded"
-    expect plan_line("PROMISED 1").contains(" loads=2035-03-12T02:00:00Z ")
-    expect plan_line("PROMISED 2").contains(" loads=2035-04-08T22:00:00Z ")
-    scenario()
-  })
-}
-
-const expiry = "2035-02-20T12:00:00Z"
-const on_time = "REPORT none Rotterdam coal 2035-03-01T00:00:00Z"
-const long_delay = "REPORT none Rotterdam coal 2035-03-12T00:00:00Z"
-
-// Checks that the reply ends with the plan, and returns what comes before that.
-fn status_of(request: Str) -> Text {
-  reply = send("a", request)
-  plan = "\n{send("a", "PLAN")}"
-  expect reply.ends_with(plan)
-  reply.trim_suffix(plan)
-}
-
-fn plan_line(first_words: Str) -> Text {
-  plan = send("a", "PLAN")
-  plan.lines().first_where(line => line.starts_with("{first_words} ")) else panic("no such line")
-}
-
-fn set_date(month: Int, day_of_month: Int) {
-  set_clock(time.Date { year: 2035, month, day: day_of_month }.start_of_day())
-}
-
 test "a small delay withdraws nothing, and outlasts a crash" {
   with_four_bids(() => {
     report = "REPORT none Rotterdam coal 2035-03-03T00:00:00Z"
@@ -785,10 +711,6 @@ test "when a release and its repeat come at once, both callers hear the same" {
 
 // ## Extensions, with the sample ship
 
-const two_more_days = "EXTEND 3 2035-02-22T12:00:00Z"
-
-fn set_time(text: Str) { set_clock(time.parse(text) else panic("that's a time")) }
-
 test "an extension changes just that bid's expiry, can be sent again, and outlasts a crash" {
   with_four_bids(() => {
     steam = "OPEN 3 cargo=steam kind=coal from=Rotterdam to=Norfolk price=1261917"
@@ -903,15 +825,6 @@ test "a refused or repeated extension doesn't save the time" {
   })
 }
 
-// Sends two requests at once, starting with the one at `first`. The replies are in their order.
-fn race(requests: [Text], first: Size) -> List<Text> {
-  replies = simulate(only: [], () => {
-    tasks.map([first, 1 - first], i => send("caller-{i}", requests[i]))
-  })
-
-  if first == 0 { replies } else { replies.reversed() }
-}
-
 test "when two extensions come at once, the later time stands" {
   first = each(0, 1)
   with_four_bids(() => {
@@ -937,24 +850,6 @@ test "when an extension and a new cargo want the same days at once, only one get
 }
 
 // ## Fractions of a second, with the sample ship
-
-const announce_coke = "ANNOUNCE coke coal 65000 Norfolk Tubarao 2035-03-10 2035-03-20 {expiry}"
-const announce_soy = "ANNOUNCE soy grain 60000 Santos Rotterdam 2035-04-05 2035-04-25 {expiry}"
-const announce_steam = "ANNOUNCE steam coal 60000 Rotterdam Norfolk 2035-05-01 2035-05-12 {expiry}"
-
-// Coke (1) and soy (2) are promised, and steam (3) is open behind them.
-fn with_sample_plan(scenario: fn()) {
-  with_sample_ship(() => {
-    set_date(1, 1)
-    for request in [announce_coke, announce_soy, announce_steam] {
-      expect send("a", request).starts_with("BID ")
-    }
-
-    for number in 1..=2 { expect status_of("AWARD {number}") == "OK {number} awarded" }
-
-    scenario()
-  })
-}
 
 test "an expiry is the same with or without its milliseconds" {
   with_sample_plan(() => {
@@ -1051,12 +946,6 @@ test "a verdict or a release that decides nothing doesn't save the time" {
 }
 
 // ## A late promise that comes back within its dates, with the sample ship
-
-fn restart_with(file: Str) {
-  send_sigterm()
-  write_file("ship.json", file)
-  start([])
-}
 
 test "faster figures bring a promise within its dates, and a new cargo or slower ones can't undo that" {
   with_sample_ship(() => {
