@@ -8,10 +8,10 @@ import server/scenarios {
 import ./cargo { Name }
 import ./samples { day }
 import ./scenes/helpers {
-  announce_coke, announce_soy, announce_steam, announcement, empty_plan, expiry, long_delay,
-  on_time, plan_line, race, restart_with, sample_ship, send, set_clock, set_date, set_time,
-  status_of, token, two_more_days, with_four_bids, with_sample_plan, with_sample_ship, with_server,
-  with_ship_file,
+  announce_coke, announce_soy, announce_steam, announce_x, announcement, crash_and_restart,
+  empty_plan, expiry, four_cargoes, long_delay, on_time, plan_line, race, restart_with, sample_ship,
+  send, set_clock, set_date, set_time, status_of, three_cargoes, token, two_more_days,
+  with_open_bid, with_sample_plan, with_sample_ship, with_server, with_ship_file,
 }
 
 with scenarios
@@ -62,8 +62,7 @@ test "the session in README.md, with the sample ship" {
 }
 
 test "a bid is in the plan until it expires" {
-  with_server(() => {
-    expect send("a", announcement("x", "ore B C", 8, 9)) == "BID 1 cargo=x price=12115"
+  with_open_bid(() => {
     expect send("b", "PLAN") == """
       FREE port=A holds=coal at=2100-01-01T00:00:00Z
       OPEN 1 cargo=x kind=ore from=B to=C price=12115 expires=2100-01-02T00:00:00Z loads_by=2100-01-08T00:00:00Z
@@ -72,15 +71,13 @@ test "a bid is in the plan until it expires" {
 
     set_clock(day(2))
     expect send("b", "PLAN") == "FREE port=A holds=coal at=2100-01-02T00:00:00Z\nEND"
-    expect send("a", announcement("x", "ore B C", 8, 9)) == "DECLINE cargo=x reason=expired"
+    expect send("a", announce_x) == "DECLINE cargo=x reason=expired"
   })
 }
 
 test "announcing a cargo again gets the same bid, unless its terms have changed" {
   with_server(() => {
-    for _ in 0..2 {
-      expect send("a", announcement("x", "ore B C", 8, 9)) == "BID 1 cargo=x price=12115"
-    }
+    for _ in 0..2 { expect send("a", announce_x) == "BID 1 cargo=x price=12115" }
 
     expect send("a", announcement("x", "ore B C", 8, 10))
       == "DECLINE cargo=x reason=different_terms"
@@ -91,18 +88,14 @@ test "announcing a cargo again gets the same bid, unless its terms have changed"
 
 test "when callers want the same days at once, only one gets a bid" {
   with_server(() => {
-    replies = simulate(only: [], () => {
-      tasks.map_index(3, i => send("caller-{i}", announcement("x{i}", "ore B C", 8, 9)))
-    })
-
+    replies = race(["x", "y", "z"].map(id => announcement(id, "ore B C", 8, 9)))
     expect replies.count(reply => reply.starts_with("BID 1 ")) == 1
     expect replies.count(reply => reply.ends_with("reason=no_room")) == 2
   })
 }
 
 test "an award gets the revised plan, and the ship then follows it" {
-  with_server(() => {
-    expect send("a", announcement("x", "ore B C", 8, 9)).starts_with("BID 1 ")
+  with_open_bid(() => {
     passage = "1 cargo=x kind=ore from=B to=C price=12115 starts=2100-01-06T00:00:00Z"
       + " loads=2100-01-08T00:00:00Z free=2100-01-11T00:00:00Z"
     revised = """
@@ -143,7 +136,7 @@ test "the first verdict on a bid stands" {
   (first, outcome) = each(("AWARD", "awarded"), ("REJECT", "rejected"), ("EXPIRE", "expired"))
   with_server(() => {
     expect send("a", "{first} 1") == "REFUSED 1 unknown\n{empty_plan}"
-    expect send("a", announcement("x", "ore B C", 8, 9)).starts_with("BID 1 ")
+    expect send("a", announce_x).starts_with("BID 1 ")
     (status, plan) = send("a", "{first} 1").cut('\n')
     expect status == "OK 1 {outcome}"
     expect (plan == empty_plan) == (first != "AWARD")
@@ -156,8 +149,7 @@ test "the first verdict on a bid stands" {
 }
 
 test "an award for an expired bid is refused, even if the clock is then set back" {
-  with_server(() => {
-    expect send("a", announcement("x", "ore B C", 8, 9)).starts_with("BID 1 ")
+  with_open_bid(() => {
     set_clock(day(2))
     expect send("a", "AWARD 1").starts_with("REFUSED 1 expired\n")
     set_clock(day(1))
@@ -166,10 +158,8 @@ test "an award for an expired bid is refused, even if the clock is then set back
 }
 
 test "when an award and a rejection come at once, both callers hear the same outcome" {
-  with_server(() => {
-    expect send("a", announcement("x", "ore B C", 8, 9)).starts_with("BID 1 ")
-    replies =
-      simulate(only: [], () => tasks.map(["AWARD", "REJECT"], word => send(word, "{word} 1")))
+  with_open_bid(() => {
+    replies = race(["AWARD 1", "REJECT 1"])
     statuses = replies.map(reply => reply.lines()[0]).join(", ")
     expect statuses
       == if send("a", "PLAN") == empty_plan {
@@ -186,7 +176,7 @@ test "when alternatives are awarded at once, only one is promised" {
       expect send("a", "{announcement(id, "ore B C", 8, 9)} group").starts_with("BID ")
     }
 
-    replies = simulate(only: [], () => tasks.map(["1", "2"], bid => send(bid, "AWARD {bid}")))
+    replies = race(["AWARD 1", "AWARD 2"])
     statuses = replies.map(reply => reply.lines()[0]).join(", ")
     expect statuses is "OK 1 awarded, REFUSED 2 withdrawn" | "REFUSED 1 withdrawn, OK 2 awarded"
     plan = send("a", "PLAN")
@@ -196,7 +186,7 @@ test "when alternatives are awarded at once, only one is promised" {
 
 test "a released promise is a lost bid, and its cargo and group can be won again" {
   with_server(() => {
-    request = "{announcement("x", "ore B C", 8, 9)} group"
+    request = "{announce_x} group"
     expect send("a", request).starts_with("BID 1 ")
     expect send("a", "AWARD 1").starts_with("OK 1 awarded\n")
     for command in ["RELEASE", "RELEASE", "REJECT", "EXPIRE"] {
@@ -208,8 +198,7 @@ test "a released promise is a lost bid, and its cargo and group can be won again
     expect send("a", "AWARD 2").starts_with("OK 2 awarded\n")
 
     plan = send("a", "PLAN")
-    power_loss()
-    start([])
+    crash_and_restart()
     expect send("b", "RELEASE 1") == "OK 1 released\n{plan}"
   })
 }
@@ -223,8 +212,7 @@ test "only a promise that the ship hasn't set out on is released, and a refusal 
     ("AWARD 1", 6, "1 started"),
     ("AWARD 1", 30, "1 started"),
   )
-  with_server(() => {
-    expect send("a", announcement("x", "ore B C", 8, 9)).starts_with("BID 1 ")
+  with_open_bid(() => {
     _ = send("a", request)
     before = send("a", "PLAN")
 
@@ -243,20 +231,19 @@ test "a report brings the ship back after a fast clock, and a refused one saves 
     set_clock(day(300))
     expect send("a", "AWARD 1").starts_with("REFUSED 1 expired\n")
     set_clock(day(0))
-    expect send("a", announcement("x", "ore B C", 8, 9)) == "DECLINE cargo=x reason=no_room"
+    expect send("a", announce_x) == "DECLINE cargo=x reason=no_room"
     expect send("a", "REPORT none A coal 2100-01-01T00:00:00Z") == "OK report\n{empty_plan}"
 
     set_clock(day(30))
     expect send("a", "REPORT none Nowhere coal 2100-01-01T00:00:00Z")
       == "REFUSED report no_route\nFREE port=A holds=coal at=2100-01-30T00:00:00Z\nEND"
     set_clock(day(0))
-    expect send("a", announcement("x", "ore B C", 8, 9)) == "BID 2 cargo=x price=12115"
+    expect send("a", announce_x) == "BID 2 cargo=x price=12115"
   })
 }
 
 test "PLAN and a decline save nothing, so a clock that was fast for them does no harm" {
-  with_server(() => {
-    expect send("a", announcement("x", "ore B C", 8, 9)).starts_with("BID 1 ")
+  with_open_bid(() => {
     set_clock(day(30))
     expect not send("a", "PLAN").contains("OPEN")
     expect send("a", announcement("y", "ore B C", 8, 9)) == "DECLINE cargo=y reason=expired"
@@ -267,8 +254,7 @@ test "PLAN and a decline save nothing, so a clock that was fast for them does no
 }
 
 test "prices, outcomes and the count of bids outlast a restart with other costs" {
-  with_server(() => {
-    expect send("a", announcement("x", "ore B C", 8, 9)) == "BID 1 cargo=x price=12115"
+  with_open_bid(() => {
     expect send("a", announcement("y", "ore C B", 20, 21)).starts_with("BID 2 ")
     expect send("a", "REJECT 2").starts_with("OK 2 rejected\n")
     before = send("a", "PLAN")
@@ -277,9 +263,9 @@ test "prices, outcomes and the count of bids outlast a restart with other costs"
     write_file("ship.json", ship_file().replace(`"in_port":10000`, `"in_port":20000`))
     start([])
     expect send("b", "PLAN") == before
-    expect send("b", announcement("x", "ore B C", 8, 9)) == "BID 1 cargo=x price=12115"
+    expect send("b", announce_x) == "BID 1 cargo=x price=12115"
     expect send("b", "REJECT 1").starts_with("OK 1 rejected\n")
-    expect send("b", announcement("x", "ore B C", 8, 9)) == "BID 3 cargo=x price=22115"
+    expect send("b", announce_x) == "BID 3 cargo=x price=22115"
     expect send("b", "AWARD 2").starts_with("REFUSED 2 rejected\n")
   })
 }
@@ -297,8 +283,7 @@ test "the file's start only counts the first time" {
 }
 
 test "new figures for the ship are taken up, unless they could break a bid" {
-  with_server(() => {
-    expect send("a", announcement("x", "ore B C", 8, 9)).starts_with("BID 1 ")
+  with_open_bid(() => {
     send_sigterm()
 
     // At one knot, A to B takes ten days.
@@ -342,13 +327,12 @@ test "a chart that leaves out the port where the ship is gets refused" {
     expect refused.exit_code == 2 and refused.stderr.contains("has no routes")
 
     start([])
-    expect send("a", announcement("x", "ore B C", 8, 9)) == "BID 1 cargo=x price=12115"
+    expect send("a", announce_x) == "BID 1 cargo=x price=12115"
   })
 }
 
 test "a chart can leave out the start port once the ship has left it" {
-  with_server(() => {
-    expect send("a", announcement("x", "ore B C", 8, 9)).starts_with("BID 1 ")
+  with_open_bid(() => {
     expect send("a", "AWARD 1").starts_with("OK 1 awarded\n")
     set_clock(day(20))
 
@@ -369,9 +353,7 @@ test "a line that isn't a command closes the connection, and the lines after it 
 }
 
 test "a request that's cut off before its line ends isn't run" {
-  with_server(() => {
-    expect send("a", announcement("x", "ore B C", 8, 9)).starts_with("BID 1 ")
-
+  with_open_bid(() => {
     // This could be the start of AWARD 12.
     expect write_bytes("b", "AUTH {token}\nAWARD 1", 1s).bytes() == "OK desk\n"
     close("b")
@@ -382,8 +364,7 @@ test "a request that's cut off before its line ends isn't run" {
 
 test "a caller without a token can do nothing" {
   first_line = each("AWARD 1", "AUTH", "AUTH desk", "AUTH {token}0")
-  with_server(() => {
-    expect send("a", announcement("x", "ore B C", 8, 9)).starts_with("BID 1 ")
+  with_open_bid(() => {
     reply = write_bytes("stranger", "{first_line}\nAWARD 1\n", 1s)
     expect reply.bytes() == "ERR unauthorized\n"
     expect reply.is_closed()
@@ -425,8 +406,7 @@ test "a shutdown doesn't wait for an idle client" {
 }
 
 test "an award that can't be saved isn't confirmed, and can be sent again" {
-  with_server(() => {
-    expect send("a", announcement("x", "ore B C", 8, 9)).starts_with("BID 1 ")
+  with_open_bid(() => {
     set_disk_fault(:full)
     expect send("a", "AWARD 1") == "ERR down"
     expect send("a", "PLAN").contains("OPEN 1 ")
@@ -438,8 +418,7 @@ test "an award that can't be saved isn't confirmed, and can be sent again" {
 
 test "no bid is made while memory is too full to take its award" {
   (verdict, outcome) = each(("AWARD", "awarded"), ("REJECT", "rejected"), ("EXPIRE", "expired"))
-  with_server(() => {
-    expect send("a", announcement("x", "ore B C", 8, 9)).starts_with("BID 1 ")
+  with_open_bid(() => {
     before = send("a", "PLAN")
 
     // This shortage is past the store's reserve, so no change at all can add a row.
@@ -455,8 +434,7 @@ test "no bid is made while memory is too full to take its award" {
 }
 
 test "an extension is taken while memory is too full for a bid" {
-  with_server(() => {
-    expect send("a", announcement("x", "ore B C", 8, 9)).starts_with("BID 1 ")
+  with_open_bid(() => {
     runtime.simulate_memory_shortage(true)
     expect send("a", announcement("y", "ore C B", 20, 21)) == "ERR down"
     expect send("a", "EXTEND 1 2100-01-04T00:00:00Z").starts_with("OK 1 extended\n")
@@ -471,12 +449,11 @@ test "an extension is taken while memory is too full for a bid" {
 // full disk or a failed sync, at each write and sync in turn.
 test "whatever fails, a bid that was sent can be awarded" {
   with_server(() => {
-    reply = simulate(() => send("a", announcement("x", "ore B C", 8, 9)))
+    reply = simulate(() => send("a", announce_x))
     bid = "BID 1 cargo=x price=12115"
-    if reply != bid { expect send("b", announcement("x", "ore B C", 8, 9)) == bid }
+    if reply != bid { expect send("b", announce_x) == bid }
 
-    power_loss()
-    start([])
+    crash_and_restart()
     expect send("b", "AWARD 1").starts_with("OK 1 awarded\n")
   })
 }
@@ -495,24 +472,21 @@ test "whatever fails, an award happens whole or not at all, and a confirmed one 
     expect was_saved or (after == before and not reply.starts_with("OK"))
     expect send("b", "AWARD 2").count("PROMISED") == 1
 
-    power_loss()
-    start([])
+    crash_and_restart()
     expect send("b", "AWARD 1").starts_with("REFUSED 1 withdrawn\n")
   })
 }
 
 test "whatever fails, a verdict or a release is kept once it's confirmed, even if only a repeat is" {
   (request, status) = each(("AWARD 2", "OK 2 awarded\n"), ("RELEASE 1", "OK 1 released\n"))
-  with_server(() => {
-    expect send("a", announcement("x", "ore B C", 8, 9)).starts_with("BID 1 ")
+  with_open_bid(() => {
     expect send("a", "AWARD 1").starts_with("OK 1 awarded\n")
     expect send("a", announcement("y", "ore C B", 20, 21)).starts_with("BID 2 ")
 
     replies = simulate(() => tasks.map(["b", "c"], caller => send(caller, request)))
     confirmed = replies.first_where(reply => reply.starts_with(status)) else send("d", request)
 
-    power_loss()
-    start([])
+    crash_and_restart()
     expect "{status}{send("d", "PLAN")}" == confirmed
   })
 }
@@ -522,8 +496,7 @@ test "whatever fails, a report or a release is saved whole or not at all, and ke
     ("REPORT none A coal 2100-01-25T00:00:00Z", "AWARD 2", "REFUSED 2 withdrawn"),
     ("RELEASE 1", "AWARD 1", "REFUSED 1 released"),
   )
-  with_server(() => {
-    expect send("a", announcement("x", "ore B C", 8, 9)).starts_with("BID 1 ")
+  with_open_bid(() => {
     expect send("a", "AWARD 1").starts_with("OK 1 awarded\n")
     expect send("a", announcement("y", "ore C B", 20, 21)).starts_with("BID 2 ")
 
@@ -535,15 +508,13 @@ test "whatever fails, a report or a release is saved whole or not at all, and ke
     whole = send("b", "PLAN")
     expect whole != before and (after == whole or (after == before and not reply.starts_with("OK")))
 
-    power_loss()
-    start([])
+    crash_and_restart()
     expect send("b", award) == "{refusal}\n{whole}"
   })
 }
 
 test "whatever fails, an extension is kept once it's confirmed, even if only a repeat is" {
-  with_server(() => {
-    expect send("a", announcement("x", "ore B C", 8, 9)).starts_with("BID 1 ")
+  with_open_bid(() => {
     before = send("a", "PLAN")
     extended = before.replace("expires=2100-01-02", "expires=2100-01-04")
     request = "EXTEND 1 2100-01-04T00:00:00Z"
@@ -557,8 +528,7 @@ test "whatever fails, an extension is kept once it's confirmed, even if only a r
       expect send("d", request) == confirmed
     }
 
-    power_loss()
-    start([])
+    crash_and_restart()
     expect send("d", "PLAN") == extended
   })
 }
@@ -566,7 +536,7 @@ test "whatever fails, an extension is kept once it's confirmed, even if only a r
 // ## Reports and releases, with the sample ship
 
 test "a small delay withdraws nothing, and outlasts a crash" {
-  with_four_bids(() => {
+  with_sample_plan(four_cargoes, () => {
     report = "REPORT none Rotterdam coal 2035-03-03T00:00:00Z"
     expect status_of(report) == "OK report"
     plan = send("a", "PLAN")
@@ -575,14 +545,13 @@ test "a small delay withdraws nothing, and outlasts a crash" {
     expect plan_line("PROMISED 2").contains(" loads=2035-04-10T22:00:00Z ")
     expect send("a", report) == "OK report\n{plan}"
 
-    power_loss()
-    start([])
+    crash_and_restart()
     expect send("b", "PLAN") == plan
   })
 }
 
 test "with room for one of two open bids, the higher number is withdrawn for good" {
-  with_four_bids(() => {
+  with_sample_plan(four_cargoes, () => {
     expect status_of("REPORT none Rotterdam coal 2035-03-08T00:00:00Z")
       == "OK report\nWITHDRAWN 4 cargo=corn"
     expect status_of(on_time) == "OK report"
@@ -592,7 +561,7 @@ test "with room for one of two open bids, the higher number is withdrawn for goo
 }
 
 test "a late promise is shown and kept from being later, and the ship goes on bidding" {
-  with_four_bids(() => {
+  with_sample_plan(four_cargoes, () => {
     expect status_of(long_delay) == "OK report\nWITHDRAWN 3 cargo=steam"
     expect send("a", "PLAN").contains("\nOPEN 4 ")
     soy = plan_line("PROMISED 2")
@@ -602,8 +571,7 @@ test "a late promise is shown and kept from being later, and the ship goes on bi
         + " starts=2035-03-12T00:00:00Z loads=2035-03-23T02:00:00Z free=2035-04-13T10:00:00Z"
         + " loads_by=2035-03-23T02:00:00Z missed=2035-03-20T23:59:59Z"
 
-    power_loss()
-    start([])
+    crash_and_restart()
     expect send("a", "ANNOUNCE early coal 1000 Rotterdam Norfolk 2035-03-01 2035-03-13 {expiry}")
       == "DECLINE cargo=early reason=no_room"
     expect send("a", "ANNOUNCE iron ore 70000 Tubarao Qingdao 2035-07-01 2035-07-31 {expiry}")
@@ -616,7 +584,7 @@ test "a late promise is shown and kept from being later, and the ship goes on bi
 }
 
 test "a late promise can be released, and won again on new dates" {
-  with_four_bids(() => {
+  with_sample_plan(four_cargoes, () => {
     expect status_of(long_delay) == "OK report\nWITHDRAWN 3 cargo=steam"
     expect status_of("RELEASE 1") == "OK 1 released"
     expect plan_line("PROMISED 2")
@@ -633,7 +601,7 @@ test "a late promise can be released, and won again on new dates" {
 }
 
 test "a refused report or release leaves the plan as it was" {
-  with_four_bids(() => {
+  with_sample_plan(four_cargoes, () => {
     before = send("a", "PLAN")
     expect status_of("REPORT none Atlantis coal 2035-03-03T00:00:00Z") == "REFUSED report no_route"
     expect status_of("REPORT 1 Tubarao coal 2035-04-09T00:00:00Z") == "REFUSED report not_started"
@@ -645,7 +613,7 @@ test "a refused report or release leaves the plan as it was" {
 }
 
 test "a cargo that's aboard stays under way until the reported time" {
-  with_four_bids(() => {
+  with_sample_plan(four_cargoes, () => {
     set_date(3, 25)
     before = plan_line("UNDER_WAY 1")
     expect status_of("REPORT 1 Tubarao coal 2035-04-22T00:00:00Z") == "OK report"
@@ -661,7 +629,7 @@ test "a cargo that's aboard stays under way until the reported time" {
 }
 
 test "a report brings back a plan that has run ahead of the ship" {
-  with_four_bids(() => {
+  with_sample_plan(four_cargoes, () => {
     set_date(4, 5)
     expect send("a", "PLAN").starts_with("UNDER_WAY 2 ")
     expect status_of("REPORT 1 Tubarao coal 2035-04-08T00:00:00Z") == "OK report"
@@ -672,7 +640,7 @@ test "a report brings back a plan that has run ahead of the ship" {
 }
 
 test "a cargo that hasn't been loaded is a promise again, and can then be released" {
-  with_four_bids(() => {
+  with_sample_plan(four_cargoes, () => {
     set_date(3, 5)
     expect status_of("RELEASE 1") == "REFUSED 1 started"
     expect status_of("REPORT none Norfolk clean 2035-03-22T00:00:00Z") == "OK report"
@@ -688,9 +656,8 @@ test "a cargo that hasn't been loaded is a promise again, and can then be releas
 }
 
 test "when an award and a report come at once, the bid is either a late promise or withdrawn" {
-  with_four_bids(() => {
-    requests = ["AWARD 3", long_delay]
-    replies = simulate(only: [], () => tasks.map_index(2, i => send("caller-{i}", requests[i])))
+  with_sample_plan(four_cargoes, () => {
+    replies = race(["AWARD 3", long_delay])
     if replies[0].starts_with("OK 3 awarded\n") {
       expect replies[1].starts_with("OK report\nWITHDRAWN 4 cargo=corn\nFREE ")
       expect plan_line("PROMISED 3").ends_with(" missed=2035-05-12T23:59:59Z")
@@ -702,8 +669,8 @@ test "when an award and a report come at once, the bid is either a late promise 
 }
 
 test "when a release and its repeat come at once, both callers hear the same" {
-  with_four_bids(() => {
-    replies = simulate(only: [], () => tasks.map(["b", "c"], caller => send(caller, "RELEASE 1")))
+  with_sample_plan(four_cargoes, () => {
+    replies = race(["RELEASE 1", "RELEASE 1"])
     plan = send("a", "PLAN")
     expect replies.all(reply => reply == "OK 1 released\n{plan}") and plan.count("PROMISED") == 1
   })
@@ -712,20 +679,19 @@ test "when a release and its repeat come at once, both callers hear the same" {
 // ## Extensions, with the sample ship
 
 test "an extension changes just that bid's expiry, can be sent again, and outlasts a crash" {
-  with_four_bids(() => {
+  with_sample_plan(four_cargoes, () => {
     steam = "OPEN 3 cargo=steam kind=coal from=Rotterdam to=Norfolk price=1261917"
       + " expires=2035-02-22T12:00:00Z loads_by=2035-05-03T17:00:00Z"
     plan = send("a", "PLAN").replace(plan_line("OPEN 3"), steam)
     for _ in 0..2 { expect send("a", two_more_days) == "OK 3 extended\n{plan}" }
 
-    power_loss()
-    start([])
+    crash_and_restart()
     expect send("b", "PLAN") == plan
   })
 }
 
 test "an extended bid can be awarded in the extra time, and no other can" {
-  with_four_bids(() => {
+  with_sample_plan(four_cargoes, () => {
     expect status_of(two_more_days) == "OK 3 extended"
     set_time("2035-02-21T12:00:00Z")
     expect send("a", "AWARD 3").starts_with("OK 3 awarded\n")
@@ -734,7 +700,7 @@ test "an extended bid can be awarded in the extra time, and no other can" {
 }
 
 test "the extra time runs out" {
-  with_four_bids(() => {
+  with_sample_plan(four_cargoes, () => {
     expect status_of(two_more_days) == "OK 3 extended"
     set_time("2035-02-22T12:00:00Z")
     expect status_of(two_more_days) == "REFUSED 3 expired"
@@ -743,7 +709,7 @@ test "the extra time runs out" {
 }
 
 test "a bid can be extended twice, and the first extension then can't undo the second" {
-  with_four_bids(() => {
+  with_sample_plan(four_cargoes, () => {
     expect status_of(two_more_days) == "OK 3 extended"
     expect status_of("EXTEND 3 2035-02-25T09:00:00-03:00") == "OK 3 extended"
     expect plan_line("OPEN 3").contains(" expires=2035-02-25T12:00:00Z ")
@@ -755,7 +721,7 @@ test "a bid can be extended twice, and the first extension then can't undo the s
 }
 
 test "the new expiry is one of the cargo's terms, before and after its award" {
-  with_four_bids(() => {
+  with_sample_plan(four_cargoes, () => {
     steam = "ANNOUNCE steam coal 60000 Rotterdam Norfolk 2035-05-01 2035-05-12"
     for (request, status) in [(two_more_days, "OK 3 extended"), ("AWARD 3", "OK 3 awarded")] {
       expect status_of(request) == status
@@ -774,7 +740,7 @@ test "a bid that isn't open isn't extended" {
     ("RELEASE 1", 1, "released"),
     (long_delay, 3, "withdrawn"),
   )
-  with_four_bids(() => {
+  with_sample_plan(four_cargoes, () => {
     _ = send("a", request)
     before = send("a", "PLAN")
     expect status_of("EXTEND {number} 2035-02-22T12:00:00Z") == "REFUSED {number} {word}"
@@ -783,7 +749,7 @@ test "a bid that isn't open isn't extended" {
 }
 
 test "a malformed extension gets an error" {
-  with_four_bids(() => {
+  with_sample_plan(four_cargoes, () => {
     expect send("a", "EXTEND 3") == "ERR bad_arguments"
     expect send("a", "EXTEND 0 2035-02-22T12:00:00Z") == "ERR bad_number"
     expect send("a", "EXTEND 3 2035-02-22") == "ERR bad_time"
@@ -791,7 +757,7 @@ test "a malformed extension gets an error" {
 }
 
 test "an extension is refused if waiting that long could make any cargo late" {
-  with_four_bids(() => {
+  with_sample_plan(four_cargoes, () => {
     // Steam could still load if it were awarded on May 10, but corn couldn't follow it.
     before = send("a", "PLAN")
     for expires in ["2035-05-10T00:00:00Z", "9999-12-31T23:59:59Z"] {
@@ -814,7 +780,7 @@ test "a refused or repeated extension doesn't save the time" {
     ("EXTEND 3 2036-01-01T00:00:00Z", "REFUSED 3 no_room"),
     ("EXTEND 4 2035-02-22T12:00:00Z", "REFUSED 4 expired"),
   )
-  with_four_bids(() => {
+  with_sample_plan(four_cargoes, () => {
     expect status_of(two_more_days) == "OK 3 extended"
     before = send("a", "PLAN")
 
@@ -826,9 +792,8 @@ test "a refused or repeated extension doesn't save the time" {
 }
 
 test "when two extensions come at once, the later time stands" {
-  first = each(0, 1)
-  with_four_bids(() => {
-    replies = race([two_more_days, "EXTEND 3 2035-02-25T12:00:00Z"], first)
+  with_sample_plan(four_cargoes, () => {
+    replies = race([two_more_days, "EXTEND 3 2035-02-25T12:00:00Z"])
     plan = send("a", "PLAN")
     expect replies[1] == "OK 3 extended\n{plan}" and plan.contains(" expires=2035-02-25T12:00:00Z ")
     expect replies[0] == "REFUSED 3 earlier\n{plan}"
@@ -837,10 +802,9 @@ test "when two extensions come at once, the later time stands" {
 }
 
 test "when an extension and a new cargo want the same days at once, only one gets them" {
-  first = each(0, 1)
   with_server(() => {
     expect send("a", announcement("x", "ore B C", 8, 15)).starts_with("BID 1 ")
-    replies = race(["EXTEND 1 2100-01-13T00:00:00Z", announcement("y", "ore C B", 13, 14)], first)
+    replies = race(["EXTEND 1 2100-01-13T00:00:00Z", announcement("y", "ore C B", 13, 14)])
     if replies[0].starts_with("OK 1 extended\n") {
       expect replies[1] == "DECLINE cargo=y reason=no_room"
     } else {
@@ -852,7 +816,7 @@ test "when an extension and a new cargo want the same days at once, only one get
 // ## Fractions of a second, with the sample ship
 
 test "an expiry is the same with or without its milliseconds" {
-  with_sample_plan(() => {
+  with_sample_plan(three_cargoes, () => {
     expiries = ["2035-02-22T12:00:00.250Z", "2035-02-22T12:00:00Z"]
     for expires in expiries { expect status_of("EXTEND 3 {expires}") == "OK 3 extended" }
 
@@ -864,7 +828,7 @@ test "an expiry is the same with or without its milliseconds" {
 
 test "a ship that's ready in the last second of a cargo's dates hasn't missed them" {
   now = each("2035-01-01T00:00:00Z", "2035-03-20T23:59:59.100Z")
-  with_sample_plan(() => {
+  with_sample_plan(three_cargoes, () => {
     set_time(now)
     reply = send("a", "REPORT none Norfolk clean 2035-03-20T23:59:59.999Z")
     expect reply.starts_with("OK report\n") and reply.contains(" loads=2035-03-20T23:59:59Z ")
@@ -873,7 +837,7 @@ test "a ship that's ready in the last second of a cargo's dates hasn't missed th
 }
 
 test "a time past the year 9999 is shown as the last second of that year" {
-  with_sample_plan(() => {
+  with_sample_plan(three_cargoes, () => {
     expect status_of("REPORT none Rotterdam coal 9999-12-31T23:59:59Z").starts_with("OK report")
     expect plan_line("PROMISED 1").contains(" loads=9999-12-31T23:59:59Z ")
   })
@@ -933,7 +897,7 @@ test "a verdict or a release that decides nothing doesn't save the time" {
     ("REJECT 4", "OK 4 rejected"),
     ("AWARD 99", "REFUSED 99 unknown"),
   )
-  with_four_bids(() => {
+  with_sample_plan(four_cargoes, () => {
     expect status_of("RELEASE 2") == "OK 2 released"
     expect status_of("REJECT 4") == "OK 4 rejected"
     before = send("a", "PLAN")
@@ -1000,7 +964,7 @@ test "an extension can't take a promise out of its dates again" {
 
 // The plan has counted coke and soy as discharged, and the clock then shows this day of 2035.
 fn after_a_fast_clock(month: Int, day_of_month: Int, scenario: fn()) {
-  with_sample_plan(() => {
+  with_sample_plan(three_cargoes, () => {
     set_time("2036-01-01T00:00:00Z")
     expect send("a", "REJECT 3")
       == "OK 3 expired\nFREE port=Rotterdam holds=grain at=2036-01-01T00:00:00Z\nEND"
@@ -1016,10 +980,7 @@ const soy_as_promised = "PROMISED 2 cargo=soy kind=grain from=Santos to=Rotterda
 test "a report returns the promises that a fast clock discharged, but not the bids that it expired" {
   crashes = each(false, true)
   after_a_fast_clock(1, 1, () => {
-    if crashes {
-      power_loss()
-      start([])
-    }
+    if crashes { crash_and_restart() }
 
     for _ in 0..2 {
       expect send("a", on_time) == """
@@ -1056,7 +1017,7 @@ test "a cargo whose first loading time has passed doesn't return" {
 }
 
 test "a report can't have a cargo discharged by its first loading time" {
-  with_sample_plan(() => {
+  with_sample_plan(three_cargoes, () => {
     set_date(3, 5)
     before = send("a", "PLAN")
     for place in [

@@ -2,7 +2,7 @@
 import tasks
 import time
 import server/scenarios {
-  checkpoint, close, move_clock, send_sigterm, start, write_bytes_until, write_file,
+  checkpoint, close, move_clock, power_loss, send_sigterm, start, write_bytes_until, write_file,
 }
 import ../main { ship_file }
 
@@ -30,6 +30,11 @@ pub fn restart_with(file: Str) {
   start([])
 }
 
+pub fn crash_and_restart() {
+  power_loss()
+  start([])
+}
+
 // ## Requests
 
 // Signs in on a new connection and sends one request. Returns its reply, which is empty if there
@@ -43,13 +48,18 @@ pub fn send(connection: Str, request: Str) -> Text {
   reply.bytes().utf8_lossy().trim_prefix("OK desk\n").trim_end()
 }
 
-// Sends two requests at once, starting with the one at `first`. The replies are in their order.
-pub fn race(requests: [Text], first: Size) -> List<Text> {
+// Sends the requests at once, each from a caller of its own, and returns the replies in the same
+// order. The test runs with each of them starting first, and with many orders of the server's
+// tasks.
+pub fn race(requests: [Text]) -> List<Text> {
+  first = each(0..requests.size)
   replies = simulate(only: [], () => {
-    tasks.map([first, 1 - first], i => send("caller-{i}", requests[i]))
+    tasks.map_index(requests.size, turn => {
+      send("caller-{turn}", requests[(first + turn) % requests.size])
+    })
   })
 
-  if first == 0 { replies } else { replies.reversed() }
+  replies.last_items(first) + replies.first_items(requests.size - first)
 }
 
 // Checks that the reply ends with the plan, and returns what comes before that.
@@ -86,6 +96,16 @@ pub fn announcement(id: Str, kind_and_ports: Str, first_day: Int, last_day: Int)
   "ANNOUNCE {id} {kind} 10000 {ports else ""} {dates} 2100-01-02T00:00:00Z"
 }
 
+pub const announce_x: Text = announcement("x", "ore B C", 8, 9)
+
+// The cargo x has bid 1, which is open.
+pub fn with_open_bid(scenario: fn()) {
+  with_server(() => {
+    expect send("a", announce_x) == "BID 1 cargo=x price=12115"
+    scenario()
+  })
+}
+
 // ## Cargoes for the sample ship
 
 pub const expiry = "2035-02-20T12:00:00Z"
@@ -95,38 +115,28 @@ pub const announce_soy = "ANNOUNCE soy grain 60000 Santos Rotterdam 2035-04-05 2
 pub const announce_steam =
   "ANNOUNCE steam coal 60000 Rotterdam Norfolk 2035-05-01 2035-05-12 {expiry}"
 
+pub const three_cargoes: List<Text> = [announce_coke, announce_soy, announce_steam]
+
+// Here coke is in a group, and corn follows steam.
+pub const four_cargoes: List<Text> = [
+  "{announce_coke} march",
+  announce_soy,
+  announce_steam,
+  "ANNOUNCE corn grain 60000 New_Orleans Rotterdam 2035-05-25 2035-06-05 {expiry}",
+]
+
 pub const on_time = "REPORT none Rotterdam coal 2035-03-01T00:00:00Z"
 pub const long_delay = "REPORT none Rotterdam coal 2035-03-12T00:00:00Z"
 pub const two_more_days = "EXTEND 3 2035-02-22T12:00:00Z"
 
-// Coke (1) and soy (2) are promised, and steam (3) is open behind them.
-pub fn with_sample_plan(scenario: fn()) {
+// On 2035-01-01, coke (1) and soy (2) are promised, and the other cargoes are open behind them.
+pub fn with_sample_plan(announcements: [Text], scenario: fn()) {
   with_sample_ship(() => {
     set_date(1, 1)
-    for request in [announce_coke, announce_soy, announce_steam] {
-      expect send("a", request).starts_with("BID ")
-    }
+    for request in announcements { expect send("a", request).starts_with("BID ") }
 
     for number in 1..=2 { expect status_of("AWARD {number}") == "OK {number} awarded" }
 
-    scenario()
-  })
-}
-
-// Coke (1) and soy (2) are promised, and steam (3) and corn (4) are open behind them.
-pub fn with_four_bids(scenario: fn()) {
-  with_sample_ship(() => {
-    for cargo in [
-      "coke coal 65000 Norfolk Tubarao 2035-03-10 2035-03-20 {expiry} march",
-      "soy grain 60000 Santos Rotterdam 2035-04-05 2035-04-25 {expiry}",
-      "steam coal 60000 Rotterdam Norfolk 2035-05-01 2035-05-12 {expiry}",
-      "corn grain 60000 New_Orleans Rotterdam 2035-05-25 2035-06-05 {expiry}",
-    ] {
-      expect send("a", "ANNOUNCE {cargo}").starts_with("BID ")
-    }
-
-    expect status_of("AWARD 1") == "OK 1 awarded"
-    expect status_of("AWARD 2") == "OK 2 awarded"
     expect plan_line("PROMISED 1").contains(" loads=2035-03-12T02:00:00Z ")
     expect plan_line("PROMISED 2").contains(" loads=2035-04-08T22:00:00Z ")
     scenario()
