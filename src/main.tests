@@ -5,7 +5,8 @@ import ./cargo { Name }
 import ./samples { day }
 import ./scenes/helpers {
   announce_coke, announce_x, announcement, empty_plan, expiry, plan_line, restart_with, sample_ship,
-  send, set_clock, set_date, status_of, with_open_bid, with_sample_ship, with_server,
+  send, set_clock, set_date, status_of, three_cargoes, with_open_bid, with_sample_plan,
+  with_sample_ship, with_server,
 }
 
 with scenarios
@@ -15,6 +16,13 @@ pub fn file_for(ship: Ship, position: Position) -> Text {
 }
 
 pub fn ship_file() -> Text { file_for(samples.ship(), samples.start()) }
+
+test "a second server can't use the same data, and the first goes on" {
+  with_sample_plan(three_cargoes, () => {
+    expect run_command("--listen 127.0.0.1:8091 --ship ship.json").exit_code == 3
+    expect status_of("AWARD 3") == "OK 3 awarded"
+  })
+}
 
 test "prices, outcomes and the count of bids outlast a restart with other costs" {
   with_open_bid(() => {

@@ -2,8 +2,8 @@
 import server/scenarios
 import ../samples { day }
 import ./helpers {
-  announce_x, announcement, empty_plan, send, set_clock, with_open_bid, with_sample_ship,
-  with_server,
+  announce_x, announcement, empty_plan, expiry, send, set_clock, status_of, three_cargoes,
+  with_open_bid, with_sample_plan, with_sample_ship, with_server,
 }
 
 with scenarios
@@ -67,6 +67,27 @@ test "announcing a cargo again gets the same bid, unless its terms have changed"
       == "DECLINE cargo=x reason=different_terms"
     expect send("a", announcement("x", "oil B C", 8, 9)) == "ERR bad_kind"
     expect send("a", "PLAN").count("OPEN") == 1
+  })
+}
+
+test "a cargo with several reasons to decline it gets the first" {
+  with_sample_plan(three_cargoes, () => {
+    iron = "ANNOUNCE iron ore 70000 Tubarao Qingdao 2035-07-01 2035-07-31 {expiry} july"
+    expect send("a", iron).starts_with("BID 4 ")
+    expect status_of("AWARD 4") == "OK 4 awarded"
+
+    past = "2034-12-31T00:00:00Z"
+    for (id, tonnes, to, expires, group, reason) in [
+      ("coke", 75_001, "Atlantis", past, "july", "different_terms"),
+      ("twin", 75_001, "Atlantis", past, "july", "expired"),
+      ("twin", 75_001, "Atlantis", expiry, "july", "group_won"),
+      ("twin", 75_001, "Atlantis", expiry, "", "too_heavy"),
+      ("twin", 75_000, "Atlantis", expiry, "", "no_route"),
+      ("twin", 75_000, "Tubarao", expiry, "", "no_room"),
+    ] {
+      request = "ANNOUNCE {id} coal {tonnes} Norfolk {to} 2035-03-10 2035-03-20 {expires} {group}"
+      expect send("a", request) == "DECLINE cargo={id} reason={reason}"
+    }
   })
 }
 

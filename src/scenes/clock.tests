@@ -2,8 +2,8 @@
 import server/scenarios
 import ../samples { day }
 import ./helpers {
-  announce_x, announcement, empty_plan, expiry, four_cargoes, send, set_clock, set_date, status_of,
-  two_more_days, with_open_bid, with_sample_plan, with_server,
+  announce_coke, announce_x, announcement, empty_plan, expiry, four_cargoes, send, set_clock,
+  set_date, status_of, three_cargoes, two_more_days, with_open_bid, with_sample_plan, with_server,
 }
 
 with scenarios
@@ -42,6 +42,15 @@ test "PLAN and a decline save nothing, so a clock that was fast for them does no
 
     set_clock(day(1))
     expect send("a", "AWARD 1").starts_with("OK 1 awarded\nFREE port=A holds=coal at=2100-01-01T")
+  })
+}
+
+test "a repeated announcement saves the time" {
+  with_sample_plan(three_cargoes, () => {
+    set_date(2, 21)
+    expect send("a", announce_coke) == "BID 1 cargo=coke price=872125"
+    set_date(1, 1)
+    expect status_of("AWARD 3") == "REFUSED 3 expired"
   })
 }
 

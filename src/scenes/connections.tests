@@ -1,6 +1,9 @@
 // Signing in, and what ends a connection.
 import server/scenarios { checkpoint, close, send_sigterm, wait, write_bytes }
-import ./helpers { empty_plan, send, token, with_open_bid, with_server }
+import ./helpers {
+  empty_plan, other_token, send, three_cargoes, token, two_more_days, with_open_bid,
+  with_sample_plan, with_server,
+}
 
 with scenarios
 
@@ -11,6 +14,20 @@ test "a caller without a token can do nothing" {
     expect reply.bytes() == "ERR unauthorized\n"
     expect reply.is_closed()
     expect send("a", "PLAN").contains("OPEN 1 ")
+  })
+}
+
+test "any caller with a token can extend, award and release another's bids" {
+  with_sample_plan(three_cargoes, () => {
+    expect write_bytes("other", "AUTH {other_token}\n", 1s).bytes() == "OK other\n"
+    for (request, status) in [
+      (two_more_days, "OK 3 extended"),
+      ("AWARD 3", "OK 3 awarded"),
+      ("RELEASE 1", "OK 1 released"),
+    ] {
+      reply = write_bytes("other", "{request}\n", 1s)
+      expect reply.bytes() == "{status}\n{send("desk", "PLAN")}\n"
+    }
   })
 }
 

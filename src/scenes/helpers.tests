@@ -9,12 +9,14 @@ import ../main { ship_file }
 // ## Starting the server
 
 pub const token = "0123456789abcdef0123456789abcdef"
+pub const other_token = "fedcba9876543210fedcba9876543210"
 pub const sample_ship: [u8] = embed "../../ship.json"
 
 pub fn with_ship_file(file: Str, scenario: fn()) {
+  tokens = "TOKENS=desk:{token},other:{other_token}"
   scenarios.run(
     main.main,
-    settings: ["--listen", "127.0.0.1:8090", "--ship", "ship.json", "TOKENS=desk:{token}"],
+    settings: ["--listen", "127.0.0.1:8090", "--ship", "ship.json", tokens],
     files: [("ship.json", file)],
     scenario,
   )

@@ -1,8 +1,9 @@
 // Reporting where the ship really is.
 import server/scenarios
 import ./helpers {
-  announce_coke, crash_and_restart, expiry, four_cargoes, long_delay, on_time, plan_line, send,
-  set_date, set_time, status_of, three_cargoes, with_sample_plan,
+  announce_coke, announce_steam, crash_and_restart, expiry, four_cargoes, long_delay, on_time,
+  plan_line, restart_with, sample_ship, send, set_date, set_time, status_of, three_cargoes,
+  with_sample_plan,
 }
 
 with scenarios
@@ -54,6 +55,25 @@ test "a late promise is shown and kept from being later, and the ship goes on bi
     expect status_of(on_time) == "OK report"
     coke = plan_line("PROMISED 1")
     expect coke.contains(" loads=2035-03-12T02:00:00Z ") and not coke.contains("missed")
+  })
+}
+
+test "the last report can be sent again, but an earlier one puts the ship back" {
+  with_sample_plan(three_cargoes, () => {
+    small_delay = "REPORT none Rotterdam coal 2035-03-03T00:00:00Z"
+    expect status_of(small_delay) == "OK report"
+    expect status_of(long_delay) == "OK report\nWITHDRAWN 3 cargo=steam"
+    expect plan_line("PROMISED 1").ends_with(" missed=2035-03-20T23:59:59Z")
+    plan = send("a", "PLAN")
+    expect send("a", long_delay) == "OK report\n{plan}"
+
+    expect status_of(small_delay) == "OK report"
+    coke = plan_line("PROMISED 1")
+    expect coke.contains(" loads=2035-03-14T02:00:00Z ") and not coke.contains("missed")
+
+    // Steam stays withdrawn, and is now priced behind the two promises.
+    expect status_of("AWARD 3") == "REFUSED 3 withdrawn"
+    expect send("a", announce_steam) == "BID 4 cargo=steam price=476417"
   })
 }
 
@@ -210,5 +230,19 @@ test "a report can't have a cargo discharged by its first loading time" {
     // A past time counts as now, which is late enough.
     set_date(3, 11)
     expect status_of("REPORT 1 Norfolk clean 2035-01-01T00:00:00Z") == "OK report"
+  })
+}
+
+test "a report is refused whole if a discharged promise is too heavy to return" {
+  after_a_fast_clock(1, 1, () => {
+    sample = sample_ship.utf8_lossy()
+    restart_with(sample.replace("75000", "64999"))
+    expect status_of(on_time) == "REFUSED report no_route"
+    expect not send("a", "PLAN").contains("cargo=")
+
+    restart_with(sample.replace("75000", "65000"))
+    expect status_of(on_time) == "OK report"
+    expect plan_line("PROMISED 1").contains(" loads=2035-03-12T02:00:00Z ")
+    expect plan_line("PROMISED 2").contains(" loads=2035-04-08T22:00:00Z ")
   })
 }
