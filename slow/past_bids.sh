@@ -40,7 +40,7 @@ make_bids() {
   restore history
   write_ship 900
   start_server
-  announce $((past + 1)) "$last"
+  get_bids $((past + 1)) "$last"
   stop_server
   rm -rf bids && mv data bids
 }
@@ -79,8 +79,7 @@ try_filling_memory() {
   terms="coal 1 ${prefix}1 ${prefix}2 2026-01-01 2095-01-01 2089-01-01T00:00:00Z"
   for ((number = last + 1; ; number++)); do
     printf -v id %064d "$number"
-    echo "ANNOUNCE $id $terms $id" >&"$connection"
-    expect_line "$connection" "@(BID $number *|ERR down)"
+    expect_reply "ANNOUNCE $id $terms $id" "@(BID $number *|ERR down)"
     [ "$reply" != 'ERR down' ] || break
 
     printf 'AWARD %d\nREPORT %d %s coal 2026-01-01T00:00:00Z\n' "$number" "$number" "${prefix}1" \

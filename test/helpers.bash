@@ -1,35 +1,51 @@
-# What the scripts about memory share. The test runner sets PROGRAM and PORT.
+# What the scripts in test/ and slow/ share. The test runner sets PROGRAM and PORT.
 set -e
 trap 'kill "$pid" 2> /dev/null || true' EXIT
 
 token=0123456789abcdef0123456789abcdef
 
-die() { echo "$ports ports in $memory: $1"; tail -n 20 log; exit 1; }
+# A script sets $ports and $prefix for its chart, and may change these.
+memory=
+free_at=2020-01-01T00:00:00Z
+daily_cost=1
+figures='"capacity_tonnes": 75000, "empty_knots": 13, "laden_knots": 12,
+  "load_tonnes_per_day": 25000, "discharge_tonnes_per_day": 20000'
 
-# Lists $1 miles between every two of $ports ports, whose names are $prefix and a number.
-write_ship() {
-  awk -v miles="$1" -v ports="$ports" -v prefix="$prefix" 'BEGIN {
-    hours = "{\"grain\": 72, \"coal\": 24, \"ore\": 36}"
-    print "{\"start\": {\"port\": \"" prefix "0\", \"free_at\": \"2020-01-01T00:00:00Z\"},"
-    print "\"costs_per_day\": {\"waiting\": 1, \"cleaning\": 1, \"sailing_empty\": 1,"
-    print "\"sailing_laden\": 1, \"in_port\": 1},"
-    print "\"ship\": {\"capacity_tonnes\": 75000, \"empty_knots\": 13, \"laden_knots\": 12,"
-    print "\"load_tonnes_per_day\": 25000, \"discharge_tonnes_per_day\": 20000,"
-    print "\"cleaning_hours\": {\"grain\": " hours ", \"coal\": " hours ", \"ore\": " hours "},"
-    printf "\"miles\": {"
+die() { echo "$ports ports${memory:+ in $memory}: $1"; tail -n 20 log; exit 1; }
+
+# Lists the miles between every two of $ports ports, whose names are $prefix and a number. $1 is an
+# awk expression for the miles, which can use those numbers as `from` and `to`.
+chart() {
+  awk -v ports="$ports" -v prefix="$prefix" 'BEGIN {
     for (from = 1; from < ports; from++) {
       printf "%s\"%s%d\": {", (from > 1 ? "," : ""), prefix, from
-      for (to = 0; to < from; to++) printf "%s\"%s%d\": %d", (to > 0 ? "," : ""), prefix, to, miles
+      for (to = 0; to < from; to++) printf "%s\"%s%d\": %d", (to > 0 ? "," : ""), prefix, to, '"$1"'
       print "}"
     }
-    print "}}}"
-  }' > ship.json
+  }'
+}
+
+# Writes ship.json, with the miles $1 as for `chart`.
+write_ship() {
+  hours='{"grain": 72, "coal": 24, "ore": 36}'
+  cat > ship.json <<END
+{
+  "start": {"port": "${prefix}0", "free_at": "$free_at"},
+  "costs_per_day": {"waiting": $daily_cost, "cleaning": $daily_cost, "in_port": $daily_cost,
+    "sailing_empty": $daily_cost, "sailing_laden": $daily_cost},
+  "ship": {
+    $figures,
+    "cleaning_hours": {"grain": $hours, "coal": $hours, "ore": $hours},
+    "miles": {$(chart "$1")}
+  }
+}
+END
 }
 
 # Returns false if the server refuses a limit of $memory as too small.
 start_server() {
   : > log
-  STET_MEMORY=$memory TOKENS="desk:$token" \
+  env ${memory:+"STET_MEMORY=$memory"} TOKENS="desk:$token" \
     "$PROGRAM" --listen "127.0.0.1:$PORT" --ship ship.json >> log 2>&1 &
   pid=$!
   for _ in $(seq 3000); do
@@ -55,21 +71,30 @@ expect_line() {
   [[ $reply == $2 ]] || die "expected $2, and got $reply"
 }
 
+# Sends the request $1 on $connection, and expects the reply's first line to match the pattern $2.
+expect_reply() {
+  echo "$1" >&"$connection"
+  expect_line "$connection" "$2"
+}
+
 # Signs in on a new connection, and leaves its number in $connection.
 connect() {
   exec {connection}<> "/dev/tcp/127.0.0.1/$PORT"
-  echo "AUTH $token" >&"$connection"
-  expect_line "$connection" 'OK desk'
+  expect_reply "AUTH $token" 'OK desk'
 }
 
-# Gets the bids numbered $1 to $2.
+# Announces the cargoes numbered $1 to $2 on $connection, and expects a bid for each. The command
+# after those prints a cargo's terms, given its number.
 announce() {
+  for n in $(seq "$1" "$2"); do expect_reply "ANNOUNCE c$n $("${@:3}" "$n")" "BID $n *"; done
+}
+
+coal() { echo "coal 60000 ${prefix}1 ${prefix}2 2100-02-01 2200-01-01 2100-01-01T00:00:00Z"; }
+
+# Gets the bids numbered $1 to $2, on a connection of its own.
+get_bids() {
   connect
-  for n in $(seq "$1" "$2"); do
-    terms="coal 60000 ${prefix}1 ${prefix}2 2100-02-01 2200-01-01 2100-01-01T00:00:00Z"
-    echo "ANNOUNCE c$n $terms" >&"$connection"
-    expect_line "$connection" "BID $n *"
-  done
+  announce "$1" "$2" coal
   exec {connection}>&-
 }
 

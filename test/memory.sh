@@ -17,7 +17,7 @@ try_chart() {
   enough=$((32 + ports * (ports - 1) / 2 * 2500 / 1048576))
   ((megabytes * 10 / 11 < enough)) || die "$enough MB should have been accepted"
 
-  announce 1 "$3"
+  get_bids 1 "$3"
   send_at_once 1 10 'EXTEND @ 2100-01-15T00:00:00Z' 'OK @ extended'
   send_at_once 10 19 "REPORT none ${prefix}3 ore 2100-02-01T00:00:@Z" 'OK report'
   award 1 $(($3 / 2))
