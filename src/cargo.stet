@@ -56,7 +56,7 @@ pub data Bid {
   price: Int,
   is_promised: Bool = false,
   // When the last report or release found that this promise could load, if that's after its dates.
-  // It stops counting once the promise is sure to load within them (`Voyage.held_bids`).
+  // It stops counting once the promise is sure to load within them (`Voyage.bids_held_to_dates`).
   late_loading: Moment? = none,
 } where is_promised or late_loading is none
 
@@ -69,7 +69,7 @@ pub spec fn Bid.has_terms_of(self, other: Bid) -> Bool {
 }
 
 // It's the same bid, except that it may be held to its own dates again.
-pub spec fn Bid.is_held_from(self, was: Bid) -> Bool {
+pub spec fn Bid.is_same_or_held_to_dates(self, was: Bid) -> Bool {
   self == was or self == Bid { ..was, late_loading: none }
 }
 

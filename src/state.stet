@@ -11,7 +11,10 @@ import ./pricing { Costs }
 import ./replan
 import ./ship { Position, Ship }
 import ./timetable { Passage }
-import ./voyage { CannotRefit, Voyage, holds, holds_terms, still_holds, was_open }
+import ./voyage {
+  CannotRefit, Voyage, has_exact_bid, has_bid_however_late, has_bid_maybe_held_to_dates,
+  has_open_bid,
+}
 import ./worst_case { Slot }
 
 // An award for a lost bid that's older than these is still refused, but without the reason.
@@ -78,8 +81,8 @@ pub State is saved_state.Stored {
     // These are proved for every change that the server makes, and never run (state_rules.stet).
     if not tx.skips_proof {
       proved require keeps_terms(before, after) or only_extends(before, after, tx.now)
-      proved require keeps_promises(before, after, tx.now)
-      proved require loses_no_promise(before, after)
+      proved require only_time_or_release_ends_promises(before, after, tx.now)
+      proved require tracks_unreleased_promises(before, after)
       proved require promises_each_award(before, after)
       proved require accounts_for_open_bids(before, after) or only_extends(before, after, tx.now)
       proved require if before.is_valid() { after.is_valid() }
@@ -95,7 +98,7 @@ pub fn State.commission(edit self, ship: Ship, start: Position, now: Moment)
     fails CannotRefit | Stranded {
   claim if (old self).is_valid() { @is_valid() }
   claim keeps_terms(old self, self) and accounts_for_open_bids(old self, self)
-  claim keeps_track(old self, self)
+  claim tracks_every_promise(old self, self)
   claim if succeeds { @voyage().ship == ship }
 
   // The ship is never left in a port that it can't sail from, where it could only decline.
@@ -108,7 +111,7 @@ pub fn State.commission(edit self, ship: Ship, start: Position, now: Moment)
     if was.ship == ship {
       identical(self, old self)
     } else {
-      (@voyage().bids() == was.as_of(now).held_bids()
+      (@voyage().bids() == was.as_of(now).bids_held_to_dates()
           or (fails and @voyage().bids() == was.as_of(now).bids()))
         and @voyage().position == was.as_of(now).position
         and @voyage().under_way == was.as_of(now).under_way
@@ -142,19 +145,21 @@ pub fn State.voyage_at(self, now: Moment) -> Voyage { @voyage().as_of(now) }
 pub fn State.announce(edit self, costs: Costs, cargo: Cargo, now: Moment) -> Bid fails Decline {
   claim if (old self).is_valid() { @is_valid() }
   claim keeps_terms(old self, self) and accounts_for_open_bids(old self, self)
-  claim keeps_track(old self, self)
+  claim tracks_every_promise(old self, self)
 
   // It doesn't move the ship, or make a promise late.
   claim @voyage().continues((old self).voyage_at(now))
 
   // It never awards a bid, or costs the plan one.
   claim identical(@awards, old @awards)
-  claim every slot in (old self).voyage_at(now).slots { still_holds(@slots(), slot.bid) }
+  claim every slot in (old self).voyage_at(now).slots {
+    has_bid_maybe_held_to_dates(@slots(), slot.bid)
+  }
 
   // The bid is for this cargo, and it's either awarded already or open in the plan.
   claim if succeeds and (old self).is_valid() {
     result.cargo.to_the_second() == cargo.to_the_second()
-      and (@awards.has(result.number) or (result.is_open(now) and holds(@slots(), result)))
+      and (@awards.has(result.number) or (result.is_open(now) and has_exact_bid(@slots(), result)))
   }
 
   // Announcing it again gets the same bid.
@@ -219,15 +224,15 @@ pub fn State.settle(edit self, verdict: Verdict, number: BidNumber, now: Moment)
   claim if (old self).is_valid() { @is_valid() }
   claim keeps_terms(old self, self)
   claim accounts_for_open_bids(old self, self)
-  claim keeps_track(old self, self)
+  claim tracks_every_promise(old self, self)
 
   // It doesn't move the ship, or cancel a promise or make it late.
   claim identical(self, old self) or @voyage().continues((old self).voyage_at(now))
 
   // It ends a bid that was saved as open, or else changes nothing. So each bid's verdicts only use
   // the disk once, however many are sent.
-  claim was_open((old self).slots(), number) or identical(self, old self)
-  claim not was_open(@slots(), number)
+  claim has_open_bid((old self).slots(), number) or identical(self, old self)
+  claim not has_open_bid(@slots(), number)
 
   // An award in time is always accepted.
   claim if verdict is :award and is_open { result == :awarded and @awards.has(number) }
@@ -248,7 +253,7 @@ pub fn State.settle(edit self, verdict: Verdict, number: BidNumber, now: Moment)
   // Every other bid that's in time stays open, unless it's an alternative to this one.
   claim every slot in (old self).voyage().slots {
     if slot.bid.is_open(now) and slot.bid.number != number {
-      holds(@voyage().slots, slot.bid)
+      has_exact_bid(@voyage().slots, slot.bid)
         or (verdict is :award and any won in (old self).voyage().slots {
           won.bid.number == number and are_alternatives(slot.bid.cargo, won.bid.cargo)
         })
@@ -279,7 +284,8 @@ pub fn State.extend(edit self, number: BidNumber, expires: Moment, now: Moment) 
 
   claim if (old self).is_valid() { @is_valid() }
   claim only_extends(old self, self, now)
-  claim keeps_promises(old self, self, now) and keeps_track(old self, self)
+  claim only_time_or_release_ends_promises(old self, self, now)
+    and tracks_every_promise(old self, self)
   claim identical(@awards, old @awards) and @next_bid == old @next_bid
 
   // The bid was open, and is now open until the new time.
@@ -288,13 +294,13 @@ pub fn State.extend(edit self, number: BidNumber, expires: Moment, now: Moment) 
       slot.bid.number == number
         and slot.bid.is_open(now)
         and slot.bid.cargo.expires <= expires
-        and holds(@slots(), slot.bid.with_expiry(expires))
+        and has_exact_bid(@slots(), slot.bid.with_expiry(expires))
     }
   }
 
   // It costs the plan no other bid, and sending it again changes nothing.
   claim every slot in (old self).slots() {
-    if slot.bid.is_open(now) and slot.bid.number != number { holds(@slots(), slot.bid) }
+    if slot.bid.is_open(now) and slot.bid.number != number { has_exact_bid(@slots(), slot.bid) }
   }
 
   claim if is_repeat { succeeds and identical(self, old self) }
@@ -339,7 +345,8 @@ pub fn State.report(edit self, loaded: BidNumber?, position: Position, now: Mome
     fails Refusal {
   claim if (old self).is_valid() { @is_valid() }
   claim keeps_terms(old self, self)
-  claim keeps_promises(old self, self, now) and keeps_track(old self, self)
+  claim only_time_or_release_ends_promises(old self, self, now)
+    and tracks_every_promise(old self, self)
   claim accounts_for_open_bids(old self, self)
 
   // It cancels no promise, and leaves the ship where it was told.
@@ -407,7 +414,8 @@ fn State.is_aboard(self, loaded: BidNumber?) -> Bool {
 pub fn State.release(edit self, number: BidNumber, now: Moment) -> List<Bid> fails Refusal {
   claim if (old self).is_valid() { @is_valid() }
   claim keeps_terms(old self, self)
-  claim keeps_promises(old self, self, now) and loses_no_promise(old self, self)
+  claim only_time_or_release_ends_promises(old self, self, now)
+    and tracks_unreleased_promises(old self, self)
   claim accounts_for_open_bids(old self, self)
 
   // It cancels this promise and no other, and never one that the ship has set out on.
@@ -455,7 +463,7 @@ fn State.outcome(self, number: BidNumber) -> Outcome? {
 fn State.award(edit self, place: Size) {
   proved require place < @voyage().slots.size and not @voyage().slots[place].bid.is_promised
   claim if (old self).is_valid() { @is_valid() }
-  claim keeps_track(old self, self)
+  claim tracks_every_promise(old self, self)
   claim every slot in @slots() {
     any was in (old self).slots() { comes_from(slot.bid, was.bid) }
   }
@@ -469,7 +477,7 @@ fn State.award(edit self, place: Size) {
 fn State.lose(edit self, place: Size, loss: Loss) {
   proved require place < @voyage().slots.size and not @voyage().slots[place].bid.is_promised
   claim if (old self).is_valid() { @is_valid() }
-  claim keeps_track(old self, self)
+  claim tracks_every_promise(old self, self)
 
   number = @voyage().drop_open(place)
   record_loss(edit @losses, number, loss)
@@ -478,7 +486,7 @@ fn State.lose(edit self, place: Size, loss: Loss) {
 fn State.put_off(edit self, place: Size, expires: Moment) fails CannotExtend {
   proved require place < @voyage().slots.size and not @voyage().slots[place].bid.is_promised
   claim if (old self).is_valid() { @is_valid() }
-  claim keeps_track(old self, self)
+  claim tracks_every_promise(old self, self)
 
   @voyage().extend(place, expires)
 }
@@ -489,8 +497,8 @@ fn State.relocate(edit self, loaded: BidNumber?, position: Position, returning: 
   claim if (old self).is_valid() { @is_valid() }
   claim keeps_terms(old self, self)
   claim accounts_for_open_bids(old self, self)
-  claim has_promises_of(self, (old self).voyage())
-  claim keeps_track(old self, self)
+  claim carries_unreleased_promises_of(self, (old self).voyage())
+  claim tracks_every_promise(old self, self)
   claim if succeeds {
     @is_aboard(loaded) == (old self).is_aboard(loaded)
       and (every bid in returning { @discharges.row(bid.number) is none })
@@ -504,12 +512,15 @@ fn State.relocate(edit self, loaded: BidNumber?, position: Position, returning: 
   discharges.forget(edit @discharges, returning)
   record_losses(edit @losses, numbers_of(withdrawn), :withdrawn)
   prove every slot in (old self).slots() {
-    slot.bid.is_promised or holds(@slots(), slot.bid) or withdrawn.has(slot.bid)
+    slot.bid.is_promised or has_exact_bid(@slots(), slot.bid) or withdrawn.has(slot.bid)
   }
 
-  prove every lost in withdrawn { not lost.is_promised and holds((old self).slots(), lost) }
+  prove every lost in withdrawn {
+    not lost.is_promised and has_exact_bid((old self).slots(), lost)
+  }
+
   prove every slot in @slots() {
-    holds_terms((old self).slots(), slot.bid)
+    has_bid_however_late((old self).slots(), slot.bid)
       or ((old self).under_way() is some(passage) and slot.bid.has_terms_of(passage.bid))
       or any bid in returning { slot.bid.has_terms_of(bid) }
   }
@@ -536,7 +547,7 @@ fn State.relocate(edit self, loaded: BidNumber?, position: Position, returning: 
   prove if (old self).is_valid() { @agrees_with_discharges() }
   prove if (old self).is_valid() {
     every slot in @slots() {
-      @has_award_for(slot.bid) or holds_terms((old self).slots(), slot.bid)
+      @has_award_for(slot.bid) or has_bid_however_late((old self).slots(), slot.bid)
     }
   }
 
@@ -551,8 +562,8 @@ fn State.hand_back(edit self, place: Size) -> List<Bid> fails Refusal {
   claim if (old self).is_valid() { @is_valid() }
   claim keeps_terms(old self, self)
   claim accounts_for_open_bids(old self, self)
-  claim has_promises_of(self, (old self).voyage())
-  claim loses_no_promise(old self, self)
+  claim carries_unreleased_promises_of(self, (old self).voyage())
+  claim tracks_unreleased_promises(old self, self)
 
   number = @voyage().slots[place].bid.number
   withdrawn = @voyage().release(place)
@@ -560,12 +571,15 @@ fn State.hand_back(edit self, place: Size) -> List<Bid> fails Refusal {
   @awards.remove(number)
   record_loss(edit @losses, number, :released)  // This comes last, so that a full table keeps it.
   prove every slot in (old self).slots() {
-    slot.bid.is_promised or holds(@slots(), slot.bid) or withdrawn.has(slot.bid)
+    slot.bid.is_promised or has_exact_bid(@slots(), slot.bid) or withdrawn.has(slot.bid)
   }
 
-  prove every lost in withdrawn { not lost.is_promised and holds((old self).slots(), lost) }
+  prove every lost in withdrawn {
+    not lost.is_promised and has_exact_bid((old self).slots(), lost)
+  }
+
   prove every slot in @slots() {
-    slot.bid.number != number and holds_terms((old self).slots(), slot.bid)
+    slot.bid.number != number and has_bid_however_late((old self).slots(), slot.bid)
   }
 
   prove every slot in @slots() {
@@ -592,7 +606,7 @@ fn State.advance(edit self, now: Moment) {
   claim if (old self).is_valid() { @is_valid() }
   claim identical(@voyage(), (old self).voyage_at(now))
   claim accounts_for_open_bids(old self, self)
-  claim keeps_track(old self, self)
+  claim tracks_every_promise(old self, self)
 
   to_carry = @voyage().to_carry()
   expired = @voyage().advance(now)

@@ -45,7 +45,7 @@ spec fn only_extends(before: State, after: State, now: Moment) -> Bool {
 }
 
 spec fn is_same_or_extended(bid: Bid, was: Bid, now: Moment) -> Bool {
-  bid.is_held_from(was)
+  bid.is_same_or_held_to_dates(was)
     or (was.is_open(now)
       and was.cargo.expires < bid.cargo.expires
       and bid == was.with_expiry(bid.cargo.expires))
@@ -54,42 +54,42 @@ spec fn is_same_or_extended(bid: Bid, was: Bid, now: Moment) -> Bool {
 // A change leaves the voyage alone, or else takes it as time has left it. So only a release or the
 // passing of time takes a promise out of the plan, and `Voyage.advance` says when time does. A
 // cargo that's under way stays so, or goes back in the plan.
-spec fn keeps_promises(before: State, after: State, now: Moment) -> Bool {
+spec fn only_time_or_release_ends_promises(before: State, after: State, now: Moment) -> Bool {
   was = before.saved_voyage else return true
   voyage = after.saved_voyage else return false
-  identical(voyage, was) or has_promises_of(after, was.as_of(now))
+  identical(voyage, was) or carries_unreleased_promises_of(after, was.as_of(now))
 }
 
-spec fn has_promises_of(state: State, earlier: Voyage) -> Bool {
+spec fn carries_unreleased_promises_of(state: State, earlier: Voyage) -> Bool {
   (every slot in earlier.slots {
     not slot.bid.is_promised
-      or holds_terms(state.slots(), slot.bid)
+      or has_bid_however_late(state.slots(), slot.bid)
       or state.losses.row(slot.bid.number) == :released
   })
     and (state.under_way()?.bid == earlier.under_way?.bid
       or (state.under_way() is none
         and earlier.under_way is some(passage)
-        and holds_terms(state.slots(), passage.bid)))
+        and has_bid_however_late(state.slots(), passage.bid)))
 }
 
 // Until it's released, a promise is in the plan, under way or recorded as discharged. So a report
 // can always find it.
-spec fn loses_no_promise(before: State, after: State) -> Bool {
+spec fn tracks_unreleased_promises(before: State, after: State) -> Bool {
   every number: BidNumber {
-    if before.has_promise(number) {
-      after.has_promise(number) or after.losses.row(number) == :released
+    if before.tracks_promise(number) {
+      after.tracks_promise(number) or after.losses.row(number) == :released
     }
   }
 }
 
-// The same, for any change but a release.
-spec fn keeps_track(before: State, after: State) -> Bool {
+// The same with no exception, which is true of any change but a release.
+spec fn tracks_every_promise(before: State, after: State) -> Bool {
   every number: BidNumber {
-    if before.has_promise(number) { after.has_promise(number) }
+    if before.tracks_promise(number) { after.tracks_promise(number) }
   }
 }
 
-spec fn State.has_promise(self, number: BidNumber) -> Bool {
+spec fn State.tracks_promise(self, number: BidNumber) -> Bool {
   @will_carry(number) or @discharges.row(number) is not none
 }
 
@@ -101,7 +101,7 @@ spec fn State.will_carry(self, number: BidNumber) -> Bool {
 spec fn promises_each_award(before: State, after: State) -> Bool {
   every number: BidNumber {
     if before.awards.row(number) is none and after.awards.row(number) is some(award) {
-      holds(after.slots(), Bid {
+      has_exact_bid(after.slots(), Bid {
         number,
         cargo: award.cargo,
         price: award.price,
@@ -115,7 +115,9 @@ spec fn promises_each_award(before: State, after: State) -> Bool {
 // is full, that may be the one that's forgotten.
 spec fn accounts_for_open_bids(before: State, after: State) -> Bool {
   after.losses.size() >= max_losses or every slot in before.slots() {
-    slot.bid.is_promised or holds(after.slots(), slot.bid) or after.has_ended(slot.bid.number)
+    slot.bid.is_promised
+      or has_exact_bid(after.slots(), slot.bid)
+      or after.has_ended(slot.bid.number)
   }
 }
 

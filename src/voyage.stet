@@ -31,12 +31,14 @@ pub type Voyage {
   // that are left out here each have a claim of their own about that.
   claim every method except [advance, set_out, report, release] {
     every slot in old @slots {
-      if slot.bid.is_promised { still_holds(@slots, slot.bid) }
+      if slot.bid.is_promised { has_bid_maybe_held_to_dates(@slots, slot.bid) }
     }
   }
   // Only a report or a release makes a promise late, or a late one later.
   claim every method except [report, release] {
-    every slot in @slots { slot.bid.late_loading is none or holds(old @slots, slot.bid) }
+    every slot in @slots {
+      slot.bid.late_loading is none or has_exact_bid(old @slots, slot.bid)
+    }
   }
   // Only a report or passing time moves the ship.
   claim every method except [advance, set_out, wait_until, report] {
@@ -48,7 +50,7 @@ pub type Voyage {
   }
   // Of the methods that do move limits, only a report or a release can put a promise at risk.
   claim every method except [advance, set_out, wait_until, promise, drop_open, report, release] {
-    identical(self, old self) or keeps_gains(old self, @slots)
+    identical(self, old self) or safe_bids_stay_within_dates(old self, @slots)
   }
 
 spec fn promises_have_no_alternatives(slots: [Slot]) -> Bool {
@@ -76,7 +78,7 @@ spec fn keeps_limits(before: [Slot], after: [Slot]) -> Bool {
 }
 
 // If the plan had room for a bid within its own dates, it still loads within them.
-spec fn keeps_gains(before: Voyage, after: [Slot]) -> Bool {
+spec fn safe_bids_stay_within_dates(before: Voyage, after: [Slot]) -> Bool {
   every place, was in before.slots {
     every slot in after {
       if slot.bid.number == was.bid.number and before.is_in_time(place) {
@@ -88,18 +90,22 @@ spec fn keeps_gains(before: Voyage, after: [Slot]) -> Bool {
 
 spec fn count_promises(slots: [Slot]) -> Int { slots.count(slot => slot.bid.is_promised) }
 
-pub spec fn holds(slots: [Slot], bid: Bid) -> Bool {
+pub spec fn has_exact_bid(slots: [Slot], bid: Bid) -> Bool {
   any slot in slots { slot.bid == bid }
 }
 
 // The bid is in the plan, though it may have lost its late time.
-pub spec fn still_holds(slots: [Slot], bid: Bid) -> Bool {
-  any slot in slots { slot.bid.is_held_from(bid) }
+pub spec fn has_bid_maybe_held_to_dates(slots: [Slot], bid: Bid) -> Bool {
+  any slot in slots { slot.bid.is_same_or_held_to_dates(bid) }
 }
 
 // The bid is in the plan, though it may be more or less late.
-pub spec fn holds_terms(slots: [Slot], bid: Bid) -> Bool {
+pub spec fn has_bid_however_late(slots: [Slot], bid: Bid) -> Bool {
   any slot in slots { slot.bid.has_terms_of(bid) }
+}
+
+pub spec fn has_open_bid(slots: [Slot], number: BidNumber) -> Bool {
+  any slot in slots { slot.bid.number == number and not slot.bid.is_promised }
 }
 
 // The ship is where `earlier` has it, and still has all of its promises.
@@ -107,12 +113,8 @@ pub spec fn Voyage.continues(self, earlier: Voyage) -> Bool {
   @position == earlier.position
     and @under_way == earlier.under_way
     and every slot in earlier.slots {
-      if slot.bid.is_promised { still_holds(@slots, slot.bid) }
+      if slot.bid.is_promised { has_bid_maybe_held_to_dates(@slots, slot.bid) }
     }
-}
-
-pub spec fn was_open(slots: [Slot], number: BidNumber) -> Bool {
-  any slot in slots { slot.bid.number == number and not slot.bid.is_promised }
 }
 
 pub Voyage is Json, Bytes
@@ -126,9 +128,9 @@ pub fn Voyage.bids(self) -> List<Bid> { @slots.map(slot => slot.bid) }
 //
 // Verdicts and passing time can bring a promise within its dates, but can't take it out of them.
 // So they leave its late time in the plan, along with the limit that the plan has shown.
-pub fn Voyage.held_bids(self) -> List<Bid> {
+pub fn Voyage.bids_held_to_dates(self) -> List<Bid> {
   claim result.size == @slots.size
-  claim every at, slot in @slots { result[at].is_held_from(slot.bid) }
+  claim every at, slot in @slots { result[at].is_same_or_held_to_dates(slot.bid) }
   claim every at, slot in @slots {
     if slot.bid.late_loading is not none { (result[at].late_loading is none) == @is_in_time(at) }
   }
@@ -157,7 +159,7 @@ pub spec fn Voyage.is_in_time(self, place: Int) -> Bool {
 // The promises that the ship has still to discharge, in order.
 pub fn Voyage.to_carry(self) -> List<Bid> {
   claim every bid in result {
-    (bid.is_promised and holds(@slots, bid)) or @under_way?.bid == bid
+    (bid.is_promised and has_exact_bid(@slots, bid)) or @under_way?.bid == bid
   }
 
   claim every slot in @slots {
@@ -191,10 +193,10 @@ pub fn Voyage.refit(edit self, ship: Ship) fails CannotRefit {
   claim if succeeds { identical(@ship, ship) }
 
   // No bid is dropped or moved, or changes its terms, and the ship stays where it is.
-  claim if succeeds { @bids() == (old self).held_bids() }
+  claim if succeeds { @bids() == (old self).bids_held_to_dates() }
   claim @position == old @position and @under_way == old @under_way
 
-  @slots = worst_case.fit(ship, @position, @held_bids()) else fail CannotRefit {}
+  @slots = worst_case.fit(ship, @position, @bids_held_to_dates()) else fail CannotRefit {}
   @ship = ship
 }
 
@@ -206,7 +208,11 @@ pub spec fn Voyage.can_take(self, number: BidNumber, cargo: Cargo) -> Bool {
       not (slot.bid.is_promised and are_alternatives(slot.bid.cargo, cargo))
     })
     and any place in 0..=@slots.size {
-      pricing.fits_at(@ship, @position, @held_bids(), place, Bid { number, cargo, price: 0 })
+      pricing.fits_at(@ship, @position, @bids_held_to_dates(), place, Bid {
+        number,
+        cargo,
+        price: 0,
+      })
     }
 }
 
@@ -214,14 +220,14 @@ pub spec fn Voyage.can_take(self, number: BidNumber, cargo: Cargo) -> Bool {
 pub fn Voyage.offer(edit self, costs: Costs, number: BidNumber, cargo: Cargo) -> Bid fails Decline {
   require @slots.all(slot => slot.bid.number != number)
   claim if succeeds {
-    holds(@slots, result) and result.cargo == cargo and result.number == number
+    has_exact_bid(@slots, result) and result.cargo == cargo and result.number == number
   }
 
   // It adds that bid, and does nothing else.
-  claim every slot in old @slots { still_holds(@slots, slot.bid) }
+  claim every slot in old @slots { has_bid_maybe_held_to_dates(@slots, slot.bid) }
   claim if succeeds {
     not result.is_promised and every slot in @slots {
-      slot.bid == result or any was in old @slots { slot.bid.is_held_from(was.bid) }
+      slot.bid == result or any was in old @slots { slot.bid.is_same_or_held_to_dates(was.bid) }
     }
   }
 
@@ -230,9 +236,10 @@ pub fn Voyage.offer(edit self, costs: Costs, number: BidNumber, cargo: Cargo) ->
   // It bids whenever it can, at the place and the price that were quoted.
   claim succeeds == (old self).can_take(number, cargo)
   claim if succeeds {
-    pricing.cheapest(@ship, costs, @position, (old self).held_bids(), number, cargo) is some(quote)
+    pricing.cheapest(@ship, costs, @position, (old self).bids_held_to_dates(), number, cargo)
+        is some(quote)
       and result.price == quote.price
-      and @bids() == pricing.inserted((old self).held_bids(), quote.place, result)
+      and @bids() == pricing.inserted((old self).bids_held_to_dates(), quote.place, result)
   }
 
   if cargo.tonnes > @ship.capacity_tonnes { fail Decline.too_heavy }
@@ -242,7 +249,7 @@ pub fn Voyage.offer(edit self, costs: Costs, number: BidNumber, cargo: Cargo) ->
     fail Decline.group_won
   }
 
-  bids = @held_bids()
+  bids = @bids_held_to_dates()
   quote = pricing.cheapest(@ship, costs, @position, bids, number, cargo) else fail Decline.no_room
   bid = Bid { number, cargo, price: quote.price }
   @slots = worst_case.fit(@ship, @position, pricing.inserted(bids, quote.place, bid))
@@ -257,7 +264,7 @@ pub fn Voyage.find_open(self, number: BidNumber) -> Size? {
 
 // The same bids in the same order, with another expiry for the one at `place`.
 pub spec fn Voyage.bids_with_expiry(self, place: Int, expires: Moment) -> [Bid] {
-  bids = @held_bids()
+  bids = @bids_held_to_dates()
   bid = bids.get(place) else return bids
   bids[..place] + [bid.with_expiry(expires)] + bids[place + 1..]
 }
@@ -274,16 +281,22 @@ pub fn Voyage.extend(edit self, place: Size, expires: Moment) fails CannotExtend
   claim if succeeds { @bids() == (old self).bids_with_expiry(place, expires) }
 
   // No other bid is lost, or changes its terms.
-  claim every at, slot in old @slots { at == place or still_holds(@slots, slot.bid) }
-  claim if succeeds { holds(@slots, (old @slots)[place].bid.with_expiry(expires)) }
+  claim every at, slot in old @slots {
+    at == place or has_bid_maybe_held_to_dates(@slots, slot.bid)
+  }
+
+  claim if succeeds {
+    has_exact_bid(@slots, (old @slots)[place].bid.with_expiry(expires))
+  }
+
   claim if succeeds {
     every slot in @slots {
       slot.bid == (old @slots)[place].bid.with_expiry(expires)
-        or any was in old @slots { slot.bid.is_held_from(was.bid) }
+        or any was in old @slots { slot.bid.is_same_or_held_to_dates(was.bid) }
     }
   }
 
-  var bids = @held_bids()
+  var bids = @bids_held_to_dates()
   bids[place].cargo.expires = expires
   @slots = worst_case.fit(@ship, @position, bids) else fail CannotExtend.no_room
 }
@@ -292,12 +305,12 @@ pub fn Voyage.extend(edit self, place: Size, expires: Moment) fails CannotExtend
 // nothing to check, since its slot has kept room for it.
 pub fn Voyage.promise(edit self, place: Size) -> List<BidNumber> {
   proved require place < @slots.size
-  claim holds(@slots, Bid { ..(old @slots)[place].bid, is_promised: true })
+  claim has_exact_bid(@slots, Bid { ..(old @slots)[place].bid, is_promised: true })
 
   // Only an alternative is lost by it, and each of those is reported.
   claim every at, slot in old @slots {
     at == place
-      or holds(@slots, slot.bid)
+      or has_exact_bid(@slots, slot.bid)
       or (result.has(slot.bid.number)
         and are_alternatives(slot.bid.cargo, (old @slots)[place].bid.cargo))
   }
@@ -306,10 +319,10 @@ pub fn Voyage.promise(edit self, place: Size) -> List<BidNumber> {
   claim every slot in @slots {
     not result.has(slot.bid.number)
       and (slot.bid == Bid { ..(old @slots)[place].bid, is_promised: true }
-        or holds(old @slots, slot.bid))
+        or has_exact_bid(old @slots, slot.bid))
   }
 
-  claim every number in result { was_open(old @slots, number) }
+  claim every number in result { has_open_bid(old @slots, number) }
 
   spec before = @slots
   var withdrawn = List<BidNumber>(), won = place
@@ -324,10 +337,10 @@ pub fn Voyage.promise(edit self, place: Size) -> List<BidNumber> {
     }
 
     invariant every slot in @slots {
-      not withdrawn.has(slot.bid.number) and holds(before, slot.bid)
+      not withdrawn.has(slot.bid.number) and has_exact_bid(before, slot.bid)
     }
 
-    invariant every number in withdrawn { was_open(before, number) }
+    invariant every number in withdrawn { has_open_bid(before, number) }
 
     withdrawn.push(@drop_open(other))
     if other < won { won -= 1 }
@@ -397,12 +410,12 @@ pub fn Voyage.report(
 
   // Every promise that has still to be loaded is in the plan.
   claim if succeeds {
-    (every bid in returning { bid.is_promised and holds_terms(@slots, bid) })
+    (every bid in returning { bid.is_promised and has_bid_however_late(@slots, bid) })
       and (if (old @under_way) is some(passage) and loaded != passage.bid.number {
-        passage.bid.is_promised and holds_terms(@slots, passage.bid)
+        passage.bid.is_promised and has_bid_however_late(@slots, passage.bid)
       })
       and every slot in old @slots {
-        if slot.bid.is_promised { holds_terms(@slots, slot.bid) }
+        if slot.bid.is_promised { has_bid_however_late(@slots, slot.bid) }
       }
   }
 
@@ -498,23 +511,23 @@ pub fn Voyage.advance(edit self, now: Moment) -> List<BidNumber> {
   // An open bid is dropped exactly when its time is up.
   claim every slot in @slots { slot.bid.is_promised or slot.bid.is_open(now) }
   claim every slot in old @slots {
-    if slot.bid.is_open(now) { holds(@slots, slot.bid) }
+    if slot.bid.is_open(now) { has_exact_bid(@slots, slot.bid) }
   }
 
-  claim every slot in @slots { holds(old @slots, slot.bid) }
+  claim every slot in @slots { has_exact_bid(old @slots, slot.bid) }
 
   // It reports just the bids that were open, and are gone.
   claim every slot in old @slots {
-    slot.bid.is_promised or holds(@slots, slot.bid) or result.has(slot.bid.number)
+    slot.bid.is_promised or has_exact_bid(@slots, slot.bid) or result.has(slot.bid.number)
   }
 
-  claim every number in result { was_open(old @slots, number) }
+  claim every number in result { has_open_bid(old @slots, number) }
   claim every slot in @slots { not result.has(slot.bid.number) }
 
   // A cargo that's newly under way was a promise, and has left the plan.
   claim if @under_way is some(passage) and @under_way != old @under_way {
     passage.bid.is_promised
-      and holds(old @slots, passage.bid)
+      and has_exact_bid(old @slots, passage.bid)
       and every slot in @slots { slot.bid.number != passage.bid.number }
   }
 
