@@ -1,7 +1,9 @@
 // Runs random auctions through the real agent and the model side by side.
 import random
 import time
-import ./cargo { Bid, BidNumber, Cargo, Decline, Kind, Name, Outcome, Refusal, Verdict }
+import ./cargo {
+  Bid, BidNumber, CannotRelease, CannotReport, Cargo, Decline, Kind, Name, Outcome, Verdict,
+}
 import ./model { Answer, Job, Model, Spot, Trip }
 import ./replies
 import ./samples
@@ -125,8 +127,14 @@ fn Auction.release(edit self, number: Int) {
   @answers.push(answer)
 }
 
-fn answer_of(request: fn() -> List<Bid> fails Refusal) -> Answer {
-  withdrawn = request() catch reason { return Answer { word: reason.name } }
+fn answer_of(request: fn() -> List<Bid> fails CannotReport | CannotRelease) -> Answer {
+  withdrawn = request() catch e {
+    return match e {
+      CannotReport(reason) => Answer { word: reason.name }
+      CannotRelease(reason) => Answer { word: replies.why_not_released(reason) }
+    }
+  }
+
   Answer { word: "OK", withdrawn: withdrawn.map(bid => Int(bid.number)) }
 }
 
@@ -291,8 +299,12 @@ test "the agent agrees with the model when there are reports and releases" {
 
   // Each answer has to come up, and so do late cargoes and several withdrawals at once.
   answers = auctions.flat_map(auction => auction.answers)
-  for reason in Refusal.all {
+  for reason in CannotReport.all {
     expect answers.count(answer => answer.word == reason.name) > 10
+  }
+
+  for word in ["started", "open", "rejected", "expired", "withdrawn", "unknown"] {
+    expect answers.count(answer => answer.word == word) > 10
   }
 
   expect answers.count(answer => answer.withdrawn.size > 1) > 20

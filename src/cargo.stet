@@ -101,17 +101,21 @@ pub type Verdict = award | reject | expire
 // when an alternative is awarded, or when a report or a release leaves no room for it.
 pub type Outcome = awarded | rejected | expired | withdrawn | released
 
-// Why a report or a release is refused. The caller is told the case's name.
-pub type Refusal =
+pub type Loss = Outcome where it is not :awarded
+
+// Why a report is refused.
+pub type CannotReport =
   | not_started  // The cargo that's reported as loaded isn't one that the ship has set out on.
   | too_soon     // The ship would be free of that cargo before it could have begun to load it.
   | no_route     // A promise would be out of reach, or the reported port has no routes.
-  | started      // The ship has set out on the promise that was to be released.
-  | open         // Here and below, the bid isn't a promise.
-  | rejected
-  | expired
-  | withdrawn
+
+// Why a release is refused.
+pub type CannotRelease =
+  | lost(Loss)
   | unknown
+  | open
+  | started   // The ship has set out on the promise.
+  | no_route  // Another promise would be out of reach.
 
 // Why an extension is refused.
 pub type CannotExtend =

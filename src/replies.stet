@@ -1,6 +1,6 @@
 // Words the replies. None of them ends with a line break.
 import time
-import ./cargo { Bid, BidNumber, CannotExtend, Cargo, Decline, Outcome, Verdict }
+import ./cargo { Bid, BidNumber, CannotExtend, CannotRelease, Cargo, Decline, Outcome, Verdict }
 import ./timetable { Passage }
 import ./voyage { Voyage }
 
@@ -23,6 +23,16 @@ pub fn why_not_extended(reason: CannotExtend) -> Str {
     :unknown => "unknown"
     :earlier => "earlier"
     :no_room => "no_room"
+  }
+}
+
+pub fn why_not_released(reason: CannotRelease) -> Str {
+  match reason {
+    :lost(loss) => loss.name
+    :unknown => "unknown"
+    :open => "open"
+    :started => "started"
+    :no_route => "no_route"
   }
 }
 

@@ -4,7 +4,8 @@ part state_rules
 import server/saved_state
 import server/store
 import ./cargo {
-  Bid, BidNumber, CannotExtend, Cargo, Decline, Name, Outcome, Refusal, Verdict, are_alternatives,
+  Bid, BidNumber, CannotExtend, CannotRelease, CannotReport, Cargo, Decline, Loss, Name, Outcome,
+  Verdict, are_alternatives,
 }
 import ./discharges { Discharges, is_premature }
 import ./pricing { Costs }
@@ -29,8 +30,6 @@ AwardIndexes is store.Indexes<BidNumber, Award> {
     if award.cargo.group is some(group) { @group.add_unique(group) }
   }
 }
-
-type Loss = Outcome where it is not :awarded
 
 data Award { cargo: Cargo, price: Int }
 
@@ -342,7 +341,7 @@ fn State.open_until(self, number: BidNumber) -> Moment? {
 // Takes the ship to be next free at `position`, with `loaded` as the last cargo that it loaded.
 // Returns the open bids that are withdrawn as a result.
 pub fn State.report(edit self, loaded: BidNumber?, position: Position, now: Moment) -> List<Bid>
-    fails Refusal {
+    fails CannotReport {
   claim if (old self).is_valid() { @is_valid() }
   claim keeps_terms(old self, self)
   claim only_time_or_release_ends_promises(old self, self, now)
@@ -379,9 +378,9 @@ pub fn State.report(edit self, loaded: BidNumber?, position: Position, now: Mome
   @advance(now)
   free_at = max(position.free_at, now.round_down(1s))
   if loaded is some(number) {
-    award = @awards.get(number) else fail Refusal.not_started
-    if @voyage().find_promise(number) is not none { fail Refusal.not_started }
-    if free_at <= award.cargo.earliest { fail Refusal.too_soon }
+    award = @awards.get(number) else fail CannotReport.not_started
+    if @voyage().find_promise(number) is not none { fail CannotReport.not_started }
+    if free_at <= award.cargo.earliest { fail CannotReport.too_soon }
   }
 
   @relocate(loaded, Position { ..position, free_at }, @returning(loaded, now))
@@ -411,7 +410,7 @@ fn State.is_aboard(self, loaded: BidNumber?) -> Bool {
 }
 
 // Hands a promise back to the fleet, and returns the open bids that are withdrawn as a result.
-pub fn State.release(edit self, number: BidNumber, now: Moment) -> List<Bid> fails Refusal {
+pub fn State.release(edit self, number: BidNumber, now: Moment) -> List<Bid> fails CannotRelease {
   claim if (old self).is_valid() { @is_valid() }
   claim keeps_terms(old self, self)
   claim only_time_or_release_ends_promises(old self, self, now)
@@ -442,18 +441,15 @@ pub fn State.release(edit self, number: BidNumber, now: Moment) -> List<Bid> fai
   if @outcome(number) == :released { return [] }
 
   @advance(now)
-  place = @voyage().find_promise(number) else {
-    fail match @outcome(number) {
-      some(:released) => panic("time doesn't release a promise")
-      some(:awarded) => Refusal.started
-      some(:rejected) => Refusal.rejected
-      some(:expired) => Refusal.expired
-      some(:withdrawn) => Refusal.withdrawn
-      none => if @voyage().find_open(number) is none { Refusal.unknown } else { Refusal.open }
-    }
-  }
-
+  place = @voyage().find_promise(number) else fail @why_not_releasable(number)
   @hand_back(place)
+}
+
+// This is for a number that isn't among the plan's promises.
+fn State.why_not_releasable(self, number: BidNumber) -> CannotRelease {
+  if @awards.has(number) { return :started }
+  if @losses.get(number) is some(loss) { return :lost(loss) }
+  if @voyage().find_open(number) is none { :unknown } else { :open }
 }
 
 fn State.outcome(self, number: BidNumber) -> Outcome? {
@@ -492,7 +488,7 @@ fn State.put_off(edit self, place: Size, expires: Moment) fails CannotExtend {
 }
 
 fn State.relocate(edit self, loaded: BidNumber?, position: Position, returning: [Bid]) -> List<Bid>
-    fails Refusal {
+    fails CannotReport {
   proved require every bid in returning { @has_award_for(bid) }
   claim if (old self).is_valid() { @is_valid() }
   claim keeps_terms(old self, self)
@@ -557,7 +553,7 @@ fn State.relocate(edit self, loaded: BidNumber?, position: Position, returning: 
   withdrawn
 }
 
-fn State.hand_back(edit self, place: Size) -> List<Bid> fails Refusal {
+fn State.hand_back(edit self, place: Size) -> List<Bid> fails CannotRelease {
   proved require place < @voyage().slots.size and @voyage().slots[place].bid.is_promised
   claim if (old self).is_valid() { @is_valid() }
   claim keeps_terms(old self, self)

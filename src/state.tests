@@ -122,7 +122,7 @@ test "a release can make another promise late, and withdraw the bids behind that
   expect state.release(1, day(1)) == [behind]
   expect state.voyage().bids().map(bid => bid.late_loading) == [day(12)]
   expect state.release(1, day(1)) == []
-  expect state.release(3, day(1)) fails :withdrawn
+  expect state.release(3, day(1)) fails :lost(:withdrawn)
   expect state.voyage_at(day(2)).under_way?.loads_at == day(12)
 }
 

@@ -108,7 +108,7 @@ fn respond(request: protocol.Request, costs: Costs) -> Text {
     :release(number) => database.change(rules.no_caller(), (state, tx) => {
       tx.allow_when_full()
       withdrawn = state.release(number, tx.now) catch reason {
-        fail refused("{number} {reason.name}", state, tx.now)
+        fail refused("{number} {replies.why_not_released(reason)}", state, tx.now)
       }
 
       replies.revised("OK {number} released", withdrawn, state.voyage_at(tx.now))

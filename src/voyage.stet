@@ -2,7 +2,9 @@
 // can't write its fields.
 import bytes { Bytes }
 import json { Json }
-import ./cargo { Bid, BidNumber, CannotExtend, Cargo, Decline, Refusal, are_alternatives }
+import ./cargo {
+  Bid, BidNumber, CannotExtend, CannotRelease, CannotReport, Cargo, Decline, are_alternatives,
+}
 import ./pricing { Costs }
 import ./replan
 import ./ship { Position, Ship }
@@ -393,7 +395,7 @@ pub fn Voyage.report(
   loaded: BidNumber?,
   position: Position,
   returning: [Bid],
-) -> List<Bid> fails Refusal {
+) -> List<Bid> fails CannotReport {
   require @can_take_back(returning)
   claim if fails { identical(self, old self) }
   claim if succeeds {
@@ -428,7 +430,7 @@ pub fn Voyage.report(
     }
   }
 
-  if not @ship.has_routes_from(position.port) { fail Refusal.no_route }
+  if not @ship.has_routes_from(position.port) { fail CannotReport.no_route }
 
   var bids = @bids(), aboard: Passage? = none
   if @under_way is some(passage) {
@@ -439,7 +441,7 @@ pub fn Voyage.report(
     }
   }
 
-  revision = replan.revise(@ship, position, returning + bids) else fail Refusal.no_route
+  revision = replan.revise(@ship, position, returning + bids) else fail CannotReport.no_route
   @under_way = aboard
   @position = position
   @slots = revision.slots
@@ -475,7 +477,7 @@ pub spec fn Voyage.bids_to_load(self, loaded: BidNumber?, returning: [Bid]) -> [
 }
 
 // Takes a promise out of the plan, and returns the open bids that are withdrawn as a result.
-pub fn Voyage.release(edit self, place: Size) -> List<Bid> fails Refusal {
+pub fn Voyage.release(edit self, place: Size) -> List<Bid> fails CannotRelease {
   proved require place < @slots.size and @slots[place].bid.is_promised
   claim if fails { identical(self, old self) }
   claim if succeeds {
@@ -486,7 +488,7 @@ pub fn Voyage.release(edit self, place: Size) -> List<Bid> fails Refusal {
 
   var bids = @bids()
   _ = bids.remove(place)
-  revision = replan.revise(@ship, @position, bids) else fail Refusal.no_route
+  revision = replan.revise(@ship, @position, bids) else fail CannotRelease.no_route
   @slots = revision.slots
   revision.withdrawn
 }
