@@ -17,6 +17,20 @@ pub fn settled(verdict: Verdict, number: BidNumber, outcome: Outcome?) -> Text {
   "{if agrees { "OK" } else { "REFUSED" }} {number} {ended.name}"
 }
 
+pub fn extended(number: BidNumber) -> Text { "OK {number} extended" }
+
+pub fn reported(withdrawn: [Bid]) -> Text { "OK report{withdrawals(withdrawn)}" }
+
+pub fn released(number: BidNumber, withdrawn: [Bid]) -> Text {
+  "OK {number} released{withdrawals(withdrawn)}"
+}
+
+fn withdrawals(bids: [Bid]) -> Text {
+  bids.map(lost => "\nWITHDRAWN {lost.number} cargo={lost.cargo.id}").join("")
+}
+
+pub fn refused(subject: Str, reason: Str) -> Text { "REFUSED {subject} {reason}" }
+
 pub fn why_not_extended(reason: CannotExtend) -> Str {
   match reason {
     :ended(outcome) => outcome.name
@@ -36,11 +50,8 @@ pub fn why_not_released(reason: CannotRelease) -> Str {
   }
 }
 
-// The reply to a report or a release.
-pub fn revised(status: Str, withdrawn: [Bid], voyage: Voyage) -> Text {
-  losses = withdrawn.map(lost => "WITHDRAWN {lost.number} cargo={lost.cargo.id}\n")
-  "{status}\n{losses.join("")}{plan(voyage)}"
-}
+// The reply to a verdict, an extension, a report or a release, whether it's accepted or refused.
+pub fn with_plan(status: Str, voyage: Voyage) -> Text { "{status}\n{plan(voyage)}" }
 
 // The lines are in the order that the ship would do the work.
 pub fn plan(voyage: Voyage) -> Text {

@@ -6,7 +6,7 @@ import server/config
 import server/listener
 import server/rules
 import server/saved_state
-import ./cargo { Decline }
+import ./cargo { CannotExtend, CannotRelease, CannotReport, Decline }
 import ./memory
 import ./pricing { Costs }
 import ./protocol { BadRequest }
@@ -92,45 +92,49 @@ fn respond(request: protocol.Request, costs: Costs) -> Text {
 
       replies.bid(bid)
     }
-    :settle(verdict, number) => database.change(rules.no_caller(), (state, tx) => {
-      tx.allow_when_full()  // The ship has to stand behind its bids even when room is short.
-      outcome = state.settle(verdict, number, tx.now)
-      "{replies.settled(verdict, number, outcome)}\n{replies.plan(state.voyage_at(tx.now))}"
+    :settle(verdict, number) => revise_plan("{number}", (state, now) => {
+      replies.settled(verdict, number, state.settle(verdict, number, now))
     })
-    :report(loaded, position) => database.change(rules.no_caller(), (state, tx) => {
-      tx.allow_when_full()
-      withdrawn = state.report(loaded, position, tx.now) catch reason {
-        fail refused("report {reason.name}", state, tx.now)
-      }
-
-      replies.revised("OK report", withdrawn, state.voyage_at(tx.now))
+    :report(loaded, position) => revise_plan("report", (state, now) => {
+      replies.reported(state.report(loaded, position, now))
     })
-    :release(number) => database.change(rules.no_caller(), (state, tx) => {
-      tx.allow_when_full()
-      withdrawn = state.release(number, tx.now) catch reason {
-        fail refused("{number} {replies.why_not_released(reason)}", state, tx.now)
-      }
-
-      replies.revised("OK {number} released", withdrawn, state.voyage_at(tx.now))
+    :release(number) => revise_plan("{number}", (state, now) => {
+      replies.released(number, state.release(number, now))
     })
-    :extend(number, expires) => database.change(rules.no_caller(), (state, tx) => {
-      tx.allow_when_full()
-      state.extend(number, expires, tx.now) catch reason {
-        fail refused("{number} {replies.why_not_extended(reason)}", state, tx.now)
-      }
-
-      "OK {number} extended\n{replies.plan(state.voyage_at(tx.now))}"
+    :extend(number, expires) => revise_plan("{number}", (state, now) => {
+      state.extend(number, expires, now)
+      replies.extended(number)
     })
   }
+}
+
+// Saves a change, and returns its status and then the plan. If it fails, nothing is saved, and the
+// status says why `subject` was refused.
+fn revise_plan(
+  subject: Str,
+  change: fn(edit State, Moment) -> Text fails CannotExtend | CannotReport | CannotRelease,
+) -> Text {
+  database.change(rules.no_caller(), (state, tx) => {
+    // The ship has to stand behind its bids even when memory or disk is short.
+    tx.allow_when_full()
+    status = change(edit state, tx.now) catch e {
+      reason = match e {
+        CannotExtend(why) => replies.why_not_extended(why)
+        CannotReport(why) => why.name
+        CannotRelease(why) => replies.why_not_released(why)
+      }
+
+      refusal = replies.refused(subject, reason)
+      fail Refused { reply: replies.with_plan(refusal, state.voyage_at(tx.now)) }
+    }
+
+    replies.with_plan(status, state.voyage_at(tx.now))
+  })
 }
 
 fn has_room_to_bid() -> Bool {
   saved = database.state()
   memory.has_room_to_bid(saved.ship(), saved.plan_size())
-}
-
-fn refused(words: Str, state: State, now: Moment) -> Refused {
-  Refused { reply: replies.revised("REFUSED {words}", [], state.voyage_at(now)) }
 }
 
 pub fn send_goodbye(socket: net.Conn, reason: listener.EndReason) {
