@@ -6,7 +6,6 @@ import cli
 import error
 import json { Json }
 import net
-import runtime
 import settings
 import system
 import tasks
@@ -33,7 +32,7 @@ data ShipFile is Json { ship: Ship, costs_per_day: Costs, start: Position }
 // other failure.
 fn main() {
   // It doesn't listen unless it has the memory to take an award.
-  claim before serve(_, _, _) { memory.has_room_to_start returned true }
+  claim before serve(_, _, _) { memory.is_enough_to_start returned true }
 
   system.private_file_modes()  // so that this machine's other users can't read the bids
   options = cli.read<Options>("cargo-ship")
@@ -41,40 +40,14 @@ fn main() {
 
   // allow(mass-assignment): The file is the operator's, who is meant to set every field.
   file = settings.json_file<ShipFile>(options.ship.path())
-  if not memory.has_room_for_chart(file.ship) {
-    fail too_little_memory("raise STET_MEMORY, or shorten \"miles\"")
-  }
+  memory.check_for_chart(file.ship)
 
   data: Path = options.data?.path() else "data"
   with saved_state.Store = database.open_in(data, saved_state.Options {}) {
-    check_memory_for_saved_bids(file.ship)
+    memory.check_for_saved_bids(file.ship)
+    memory.save_limit_if_tight(file.ship)
     commission(file)
     database.upkeep().run(() => serve(options.listen, tokens, file.costs_per_day))
-  }
-}
-
-fn too_little_memory(advice: Literal) -> error.Error {
-  config.exit_error(2, "there's too little memory to be sure of taking an award: {advice}")
-}
-
-fn check_memory_for_saved_bids(ship: Ship) {
-  saved = database.state()
-  limit = runtime.read(:memory_limit)
-  has_run_in_it = limit is some(bytes) and saved.tight_limits.has(bytes)
-  if not memory.has_room_to_start(ship, saved.plan_size(), has_run_in_it) {
-    fail too_little_memory("raise STET_MEMORY, since past bids are kept in memory")
-  }
-
-  // If it only just fits, the next start may have to know that it did.
-  if limit is some(bytes)
-      and not has_run_in_it
-      and not memory.has_room_to_bid(ship, saved.plan_size()) {
-    database.change(rules.no_caller(), (state, tx) => {
-      tx.allow_when_full()
-      state.tight_limits.put(bytes, tx.now)
-    }) catch e {
-      Log.line("can't save the memory limit, so a restart may ask for more: {e}")
-    }
   }
 }
 

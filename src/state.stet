@@ -45,8 +45,8 @@ pub type State {
   losses: store.Table<BidNumber, Loss> = store.Table(),
   discharges: Discharges = store.Table(),
   // The limits on memory that the server has started in with too little to spare for a bid, and
-  // when.
-  pub tight_limits: store.Table<Int, Moment> = store.Table(),
+  // when (memory.stet).
+  tight_limits: store.Table<Int, Moment> = store.Table(),
 }
 
 pub State is store.Tables
@@ -138,6 +138,10 @@ pub fn State.ship(self) -> read Ship { @voyage().ship }
 pub fn State.plan_size(self) -> Size { @saved_voyage?.slots.size else 0 }
 
 pub fn State.voyage_at(self, now: Moment) -> Voyage { @voyage().as_of(now) }
+
+pub fn State.has_tight_limit(self, bytes: Int) -> Bool { @tight_limits.has(bytes) }
+
+pub fn State.add_tight_limit(edit self, bytes: Int, now: Moment) { @tight_limits.put(bytes, now) }
 
 // Announcing a cargo again returns its bid, if that's open or was awarded. Otherwise the cargo gets
 // a new number, so that a late message about the old bid can't be taken for the new one.

@@ -69,7 +69,7 @@ fn respond(request: protocol.Request, costs: Costs) -> Text {
   claim before State.extend(_, _, _, _) { saved_state.Tx.allow_when_full called }
 
   // No bid is made with the memory that the verdicts on earlier ones may need.
-  claim before State.announce(_, _, _, _) { memory.has_room_to_bid returned true }
+  claim before State.announce(_, _, _, _) { memory.is_enough_to_bid returned true }
 
   // The plan is told just what the caller said.
   claim before State.settle(_, said, about, _) { request == :settle(said, about) }
@@ -81,8 +81,7 @@ fn respond(request: protocol.Request, costs: Costs) -> Text {
   match request {
     :plan => replies.plan(database.state().voyage_at(Clock.now()))
     :announce(cargo) => {
-      // The store only holds back a change that adds to a table, and an open bid isn't in one.
-      if not has_room_to_bid() { fail error.new(507, "memory is nearly full") }
+      memory.check_for_new_bid()
       bid = database.change(
         rules.no_caller(),
         (state, tx) => state.announce(costs, cargo, tx.now),
@@ -130,11 +129,6 @@ fn revise_plan(
 
     replies.with_plan(status, state.voyage_at(tx.now))
   })
-}
-
-fn has_room_to_bid() -> Bool {
-  saved = database.state()
-  memory.has_room_to_bid(saved.ship(), saved.plan_size())
 }
 
 pub fn send_goodbye(socket: net.Conn, reason: listener.EndReason) {
