@@ -8,6 +8,7 @@ import ./cargo {
   Verdict, are_alternatives,
 }
 import ./discharges { Discharges, is_premature }
+import ./losses { Losses, max_losses }
 import ./pricing { Costs }
 import ./replan
 import ./ship { Position, Ship }
@@ -17,9 +18,6 @@ import ./voyage {
   has_open_bid,
 }
 import ./worst_case { Slot }
-
-// An award for a lost bid that's older than these is still refused, but without the reason.
-const max_losses = 100_000
 
 // The store refuses any change that would award a cargo twice, or two cargoes of a group.
 data AwardIndexes { cargo: store.Index<Name>, group: store.Index<Name> }
@@ -42,7 +40,7 @@ pub type State {
   saved_voyage: Voyage? = none,
   next_bid: BidNumber = 1,
   awards: store.Table<BidNumber, Award, store.InMemory, AwardIndexes> = store.Table(),
-  losses: store.Table<BidNumber, Loss> = store.Table(),
+  losses: Losses = store.Table(),
   discharges: Discharges = store.Table(),
   // The limits on memory that the server has started in with too little to spare for a bid, and
   // when (memory.stet).
@@ -471,7 +469,7 @@ fn State.award(edit self, place: Size) {
   bid = @voyage().slots[place].bid
   @awards.insert(bid.number, Award { cargo: bid.cargo, price: bid.price })
   withdrawn = @voyage().promise(place)
-  record_losses(edit @losses, withdrawn, :withdrawn)
+  losses.record_all(edit @losses, withdrawn, :withdrawn)
 }
 
 fn State.lose(edit self, place: Size, loss: Loss) {
@@ -480,7 +478,7 @@ fn State.lose(edit self, place: Size, loss: Loss) {
   claim tracks_every_promise(old self, self)
 
   number = @voyage().drop_open(place)
-  record_loss(edit @losses, number, loss)
+  losses.record(edit @losses, number, loss)
 }
 
 fn State.put_off(edit self, place: Size, expires: Moment) fails CannotExtend {
@@ -510,7 +508,7 @@ fn State.relocate(edit self, loaded: BidNumber?, position: Position, returning: 
 
   withdrawn = @voyage().report(loaded, position, returning)
   discharges.forget(edit @discharges, returning)
-  record_losses(edit @losses, numbers_of(withdrawn), :withdrawn)
+  losses.record_all(edit @losses, numbers_of(withdrawn), :withdrawn)
   prove every slot in (old self).slots() {
     slot.bid.is_promised or has_exact_bid(@slots(), slot.bid) or withdrawn.has(slot.bid)
   }
@@ -567,9 +565,9 @@ fn State.hand_back(edit self, place: Size) -> List<Bid> fails CannotRelease {
 
   number = @voyage().slots[place].bid.number
   withdrawn = @voyage().release(place)
-  record_losses(edit @losses, numbers_of(withdrawn), :withdrawn)
+  losses.record_all(edit @losses, numbers_of(withdrawn), :withdrawn)
   @awards.remove(number)
-  record_loss(edit @losses, number, :released)  // This comes last, so that a full table keeps it.
+  losses.record(edit @losses, number, :released)  // This comes last, so that a full table keeps it.
   prove every slot in (old self).slots() {
     slot.bid.is_promised or has_exact_bid(@slots(), slot.bid) or withdrawn.has(slot.bid)
   }
@@ -610,40 +608,6 @@ fn State.advance(edit self, now: Moment) {
 
   to_carry = @voyage().to_carry()
   expired = @voyage().advance(now)
-  record_losses(edit @losses, expired, :expired)
+  losses.record_all(edit @losses, expired, :expired)
   discharges.record(edit @discharges, to_carry.filter(bid => not @voyage().will_carry(bid.number)))
-}
-
-fn record_losses(edit losses: store.Table<BidNumber, Loss>, numbers: [BidNumber], loss: Loss) {
-  claim every number: BidNumber {
-    losses.row(number) is none
-      or losses.row(number) == (old losses).row(number)
-      or numbers.has(number)
-  }
-
-  claim losses.size() >= (old losses).size()
-  claim losses.size() >= max_losses or every number: BidNumber {
-    if numbers.has(number) or (old losses).row(number) is not none {
-      losses.row(number) is not none
-    }
-  }
-
-  for number in numbers { record_loss(edit losses, number, loss) }
-}
-
-// The oldest is forgotten first, so that the bid that has just ended can always be reported.
-fn record_loss(edit losses: store.Table<BidNumber, Loss>, number: BidNumber, loss: Loss) {
-  claim losses.row(number) == loss
-  claim every other: BidNumber {
-    other == number or losses.row(other) is none or losses.row(other) == (old losses).row(other)
-  }
-
-  claim losses.size() >= (old losses).size()
-  claim losses.size() >= max_losses or losses.differs_only_at(old losses, number)
-
-  if losses.size() >= max_losses {
-    for oldest in losses.all().limit(1).keys() { losses.remove(oldest) }
-  }
-
-  losses.insert(number, loss)
 }

@@ -43,7 +43,7 @@ test "a cargo that was delivered long ago isn't promised again" {
 
 test "only the oldest losses are forgotten, and their awards are still refused" {
   var state = commissioned()
-  for number in 1..=max_losses + 1 { record_loss(edit state.losses, number, :rejected) }
+  for number in 1..=max_losses + 1 { losses.record(edit state.losses, number, :rejected) }
 
   expect state.losses.size() == max_losses
   expect state.settle(:award, 1, day(1)) is none
@@ -137,7 +137,7 @@ test "a promise isn't released if another could only be reached by way of it" {
 test "a release is recorded even when the table of losses is full" {
   ore = samples.cargo("ore", :ore, "A", "B", 3, 9)
   var state = with_promises([ore, samples.cargo("grain", :grain, "B", "C", 1, 11)])
-  for number in 3..max_losses + 3 { record_loss(edit state.losses, number, :rejected) }
+  for number in 3..max_losses + 3 { losses.record(edit state.losses, number, :rejected) }
 
   state.next_bid = max_losses + 3
   behind = state.announce(costs, samples.cargo("behind", :grain, "C", "D", 9, 14), day(1))
@@ -228,7 +228,7 @@ test "the store only lets an award go if it's recorded as released" {
   loss: Loss = each(:released, :rejected, :expired, :withdrawn)
   var after = copy awarded
   after.awards.remove(1)
-  record_loss(edit after.losses, 1, loss)
+  losses.record(edit after.losses, 1, loss)
   expect keeps_rules(awarded, after, day(1)) == (loss is :released)
 }
 
