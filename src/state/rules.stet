@@ -1,5 +1,39 @@
-// What `State.rules` has proved of every change. None of this runs.
+// The rules that every change to the saved data has to keep.
 part of state
+
+pub State is saved_state.Stored {
+  // This runs after every change, and nothing is saved if a rule is broken.
+  fn rules(before: State, after: State, edit tx: saved_state.Tx) {
+    awards_are_fixed = after.awards.all_changes(before.awards, (number, was, award) => {
+      was is none or (award is none and after.losses.get(number) == :released)
+    })
+
+    kept_awards = tx.keeps_rule("an award stays as it is, unless it's released", awards_are_fixed)
+    proved require kept_awards
+
+    were_open = after.awards.all_changes(before.awards, (number, _, award) => {
+      award is none or before.voyage().slots.any(slot => {
+        slot.bid.number == number and not slot.bid.is_promised and tx.now < slot.bid.cargo.expires
+      })
+    })
+
+    kept_in_time = tx.keeps_rule("only an open bid is awarded, before it expires", were_open)
+    proved require kept_in_time
+
+    kept_counting = tx.keeps_rule("bid numbers never go back", after.next_bid >= before.next_bid)
+    proved require kept_counting
+
+    // These are proved for every change that the server makes, and never run.
+    if not tx.skips_proof {
+      proved require keeps_terms(before, after) or only_extends(before, after, tx.now)
+      proved require only_time_or_release_ends_promises(before, after, tx.now)
+      proved require tracks_unreleased_promises(before, after)
+      proved require promises_each_award(before, after)
+      proved require accounts_for_open_bids(before, after) or only_extends(before, after, tx.now)
+      proved require if before.is_valid() { after.is_valid() }
+    }
+  }
+}
 
 spec fn State.slots(self) -> [Slot] {
   if @saved_voyage is some(voyage) { voyage.slots } else { [] }
