@@ -387,6 +387,27 @@ pub spec fn Voyage.is_revision_of(self, bids: [Bid], withdrawn: [Bid]) -> Bool {
     and made.withdrawn == withdrawn
 }
 
+// `withdrawn` has just the open bids that have left the plan, and the others are as they were.
+pub spec fn withdraws_just(before: [Slot], after: [Slot], withdrawn: [Bid]) -> Bool {
+  (every slot in before {
+    slot.bid.is_promised or has_exact_bid(after, slot.bid) or withdrawn.has(slot.bid)
+  })
+    and (every lost in withdrawn { not lost.is_promised and has_exact_bid(before, lost) })
+    and every slot in after {
+      every lost in withdrawn { lost.number != slot.bid.number }
+    }
+}
+
+// A report or a release only adds or removes promises before it has the plan worked out again. So
+// what `replan.revise` does to the open bids that it's given, it does to the plan's.
+proof fn revision_withdraws_just(before: [Slot], bids: [Bid], revision: replan.Revision) {
+  require replan.are_distinct(bids)
+    and replan.accounts_for(bids, revision.slots, revision.withdrawn)
+  require every slot in before { slot.bid.is_promised or bids.has(slot.bid) }
+  require every bid in bids { bid.is_promised or has_exact_bid(before, bid) }
+  claim withdraws_just(before, revision.slots, revision.withdrawn)
+}
+
 // Replaces the ship's position, and returns the open bids that are withdrawn as a result. The
 // `returning` promises go back to the head of the plan, and then the cargo that's under way, unless
 // it's the one that was `loaded`.
@@ -410,6 +431,15 @@ pub fn Voyage.report(
     @is_revision_of((old self).bids_to_load(loaded, returning), result)
   }
 
+  claim if succeeds { withdraws_just(old @slots, @slots, result) }
+
+  // Only the returning promises and the cargo that was under way can join the plan.
+  claim every slot in @slots {
+    has_bid_however_late(old @slots, slot.bid)
+      or ((old @under_way) is some(passage) and slot.bid.has_terms_of(passage.bid))
+      or any bid in returning { slot.bid.has_terms_of(bid) }
+  }
+
   // Every promise that has still to be loaded is in the plan.
   claim if succeeds {
     (every bid in returning { bid.is_promised and has_bid_however_late(@slots, bid) })
@@ -419,6 +449,14 @@ pub fn Voyage.report(
       and every slot in old @slots {
         if slot.bid.is_promised { has_bid_however_late(@slots, slot.bid) }
       }
+  }
+
+  // So the ship will carry what it was going to, and the returning promises.
+  claim if succeeds {
+    every number: BidNumber {
+      @will_carry(number)
+        == ((old self).will_carry(number) or any bid in returning { bid.number == number })
+    }
   }
 
   // A cargo stays under way just if it's the one that was loaded, and only its end changes.
@@ -441,7 +479,9 @@ pub fn Voyage.report(
     }
   }
 
-  revision = replan.revise(@ship, position, returning + bids) else fail CannotReport.no_route
+  to_load = returning + bids
+  revision = replan.revise(@ship, position, to_load) else fail CannotReport.no_route
+  proof revision_withdraws_just(@slots, to_load, revision)
   @under_way = aboard
   @position = position
   @slots = revision.slots
@@ -485,10 +525,20 @@ pub fn Voyage.release(edit self, place: Size) -> List<Bid> fails CannotRelease {
   }
 
   claim if succeeds { @is_revision_of((old self).bids().without(place), result) }
+  claim if succeeds { withdraws_just(old @slots, @slots, result) }
+
+  // The promise is gone, and no bid joins the plan.
+  claim if succeeds {
+    every slot in @slots {
+      slot.bid.number != (old @slots)[place].bid.number
+        and has_bid_however_late(old @slots, slot.bid)
+    }
+  }
 
   var bids = @bids()
   _ = bids.remove(place)
   revision = replan.revise(@ship, @position, bids) else fail CannotRelease.no_route
+  proof revision_withdraws_just(@slots, bids, revision)
   @slots = revision.slots
   revision.withdrawn
 }

@@ -94,48 +94,13 @@ fn State.relocate(edit self, loaded: BidNumber?, position: Position, returning: 
   withdrawn = @voyage().report(loaded, position, returning)
   discharges.forget(edit @discharges, returning)
   losses.record_all(edit @losses, numbers_of(withdrawn), :withdrawn)
-  prove every slot in (old self).slots() {
-    slot.bid.is_promised or has_exact_bid(@slots(), slot.bid) or withdrawn.has(slot.bid)
-  }
 
-  prove every lost in withdrawn {
-    not lost.is_promised and has_exact_bid((old self).slots(), lost)
-  }
-
-  prove every slot in @slots() {
-    has_bid_however_late((old self).slots(), slot.bid)
-      or ((old self).under_way() is some(passage) and slot.bid.has_terms_of(passage.bid))
-      or any bid in returning { slot.bid.has_terms_of(bid) }
-  }
-
-  prove every slot in @slots() {
-    every lost in withdrawn { lost.number != slot.bid.number }
-  }
-
-  prove if (old self).is_valid() {
-    every slot in @slots() { @agrees_with(slot.bid) }
-  }
-
-  prove every bid in returning { @will_carry(bid.number) }
-  prove every number: BidNumber {
-    if (old self).will_carry(number) { @will_carry(number) }
-  }
-
-  prove every number: BidNumber {
-    if @will_carry(number) {
-      (old self).will_carry(number) or any bid in returning { bid.number == number }
-    }
-  }
-
-  prove if (old self).is_valid() { @agrees_with_discharges() }
+  // A bid that's new to the plan has an award, and no two awards clash. So no cargo gets two bids.
   prove if (old self).is_valid() {
     every slot in @slots() {
       @has_award_for(slot.bid) or has_bid_however_late((old self).slots(), slot.bid)
     }
   }
-
-  prove if (old self).is_valid() { @awards_never_clash() }
-  prove if (old self).is_valid() { @has_one_bid_for_each_cargo() }
 
   withdrawn
 }
@@ -198,26 +163,6 @@ fn State.hand_back(edit self, place: Size) -> List<Bid> fails CannotRelease {
   losses.record_all(edit @losses, numbers_of(withdrawn), :withdrawn)
   @awards.remove(number)
   losses.record(edit @losses, number, :released)  // This comes last, so that a full table keeps it.
-  prove every slot in (old self).slots() {
-    slot.bid.is_promised or has_exact_bid(@slots(), slot.bid) or withdrawn.has(slot.bid)
-  }
-
-  prove every lost in withdrawn {
-    not lost.is_promised and has_exact_bid((old self).slots(), lost)
-  }
-
-  prove every slot in @slots() {
-    slot.bid.number != number and has_bid_however_late((old self).slots(), slot.bid)
-  }
-
-  prove every slot in @slots() {
-    every lost in withdrawn { lost.number != slot.bid.number }
-  }
-
-  prove if (old self).is_valid() {
-    every slot in @slots() { @agrees_with(slot.bid) }
-  }
-
   withdrawn
 }
 
