@@ -91,11 +91,14 @@ fn times(passage: Passage) -> Text {
   "starts={stamp(passage.starts_at)} loads={stamp(passage.loads_at)} free={stamp(passage.free_at)}"
 }
 
+// Unlike `Passage.is_late`, this goes by whole seconds, as the reply does. The clock can add a
+// fraction to `loads_at`, and a line mustn't say that a cargo missed the very time that it loads.
 fn missed(passage: Passage) -> Text {
   latest = passage.bid.cargo.latest
   if passage.loads_at.round_down(1s) > latest { " missed={stamp(latest)}" } else { "" }
 }
 
+// RFC 3339 ends here, but a report can push the plan past it.
 const last_second = time.Date { year: 9999, month: 12, day: 31 }.start_of_day() + 24h - 1s
 
 fn stamp(moment: Moment) -> Text {

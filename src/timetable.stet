@@ -15,6 +15,8 @@ pub fn Passage.end(self) -> Position {
   Position { port: @bid.cargo.to, last_cargo: @bid.cargo.kind, free_at: @free_at }
 }
 
+// This is exact, as `worst_case.fit` is, so a promise that's late by any fraction of a second gets
+// the late time that it needs to stay in the plan.
 pub fn Passage.is_late(self) -> Bool { @loads_at > @bid.cargo.latest }
 
 // Returns none if the ship can't get to the cargo, or can't carry it. It may be late.

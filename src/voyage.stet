@@ -23,7 +23,8 @@ pub type Voyage {
   pub readonly slots: List<Slot> = [],
 }
   // Every bid can be honored, whichever of the open ones are won.
-  // allow(slow-guard): It's only read from our own store, and has at most `max_bids` slots.
+  // allow(slow-guard): It's only read from our own store. Bidding stops at `max_bids` slots, and
+  // only a report that returns promises can take it past that.
   claim worst_case.is_safe(@ship, @position, @slots)
   // allow(slow-guard): as above
   claim promises_have_no_alternatives(@slots)

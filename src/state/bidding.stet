@@ -50,7 +50,7 @@ pub fn State.announce(edit self, costs: Costs, cargo: Cargo, now: Moment) -> Bid
 
   number = @next_bid
 
-  // allow(slow-guard): It reads at most `max_bids` numbers, which is little beside the pricing.
+  // allow(slow-guard): It reads each number in the plan once, which is little beside saving it.
   bid = @voyage().offer(costs, number, cargo)
   @next_bid += 1
   bid

@@ -41,6 +41,8 @@ pub fn State.report(edit self, loaded: BidNumber?, position: Position, now: Mome
   }
 
   @advance(now)
+
+  // The clock's fraction of a second could make a cargo late in the last second of its dates.
   free_at = max(position.free_at, now.round_down(1s))
   if loaded is some(number) {
     award = @awards.get(number) else fail CannotReport.not_started
@@ -91,6 +93,8 @@ fn State.relocate(edit self, loaded: BidNumber?, position: Position, returning: 
       }
   }
 
+  // allow(slow-guard): `report` proves `can_take_back` for a valid state, but nothing checks that
+  // an older build's data is valid. So the guard stays, and costs little beside the replanning.
   withdrawn = @voyage().report(loaded, position, returning)
   discharges.forget(edit @discharges, returning)
   losses.record_all(edit @losses, numbers_of(withdrawn), :withdrawn)
