@@ -1,35 +1,28 @@
 # Cargo Bidding Ship
 
-One ship's agent in a fleet's cargo auction. A caller announces a cargo of grain, coal or ore. The agent tries each place in its voyage plan, and bids what the cargo adds to its costs, or declines. It only bids if it could still load every cargo in time, whichever of its open bids are won and however late the awards come. When the ship is held up, a caller reports where it really is, and the agent says which promises will be late. It's a TCP server that speaks lines of text, and keeps its plan on disk.
+This program bids for one ship in a fleet's cargo auction. You announce a cargo of grain, coal or ore, and it bids what that cargo would add to the ship's costs, or declines. It only bids if the ship could still load every cargo in time, whichever of its open bids are won. A bid that you award becomes a promise. When the ship is held up, you report where it really is, and the program says which promises will be late.
 
-## Running it
+It's a TCP server that speaks lines of text, and it keeps the ship's plan on disk.
+
+## Running an auction
+Build the server, and start it with the sample ship:
 
     stet build
     TOKENS=desk:0123456789abcdef tmp/main --listen 127.0.0.1:7400 --ship ship.json
 
-TOKENS lists the callers, as `name:token` with commas between them. Make each token from 16 random bytes. The connection isn't encrypted, so keep it on a network that you trust. The plan is saved in `data`, or the folder given by `--data`. Data from any older build still opens, but an older build won't open data that has something new to it, such as a late promise, a release or a record of a discharged cargo.
-
-The server won't start with too little memory to take its awards, and it stops bidding before it gets that short. It can then still restart in the memory that it was running in. The limit is STET_MEMORY, or else the container's or the machine's. This is enough for ten callers at a time:
-- 32 MB, which includes the lost bids that it remembers
-- 2.5 KB for each distance in the ship's file
-- 1.2 KB for each past award, since those stay in memory for good. That allows for the longest names, and half of it will do with ids and groups of 36 characters.
-
-So the sample ship with 150,000 past awards needs at most 210 MB. With a larger crowd and no more memory, some callers may get no reply and have to send again.
-
-Then, in another bash:
+In another bash, sign in, announce four cargoes and award the first bid:
 
     exec 3<> /dev/tcp/127.0.0.1/7400
-    cat >&3 <<END
-    AUTH 0123456789abcdef
-    ANNOUNCE soy grain 60000 Santos Qingdao 2035-04-20 2035-04-30 2035-02-20T12:00:00Z april
-    ANNOUNCE iron ore 70000 Tubarao Rotterdam 2035-04-15 2035-04-25 2035-02-20T12:00:00Z april
-    ANNOUNCE corn grain 60000 New_Orleans Rotterdam 2035-04-18 2035-04-28 2035-02-20T12:00:00Z
-    ANNOUNCE coke coal 65000 Norfolk Tubarao 2035-03-10 2035-03-20 2035-02-20T12:00:00Z
-    AWARD 1
-    END
+    printf '%s\n' >&3 \
+      'AUTH 0123456789abcdef' \
+      'ANNOUNCE soy grain 60000 Santos Qingdao 2035-04-20 2035-04-30 2035-02-20T12:00:00Z april' \
+      'ANNOUNCE iron ore 70000 Tubarao Rotterdam 2035-04-15 2035-04-25 2035-02-20T12:00:00Z april' \
+      'ANNOUNCE corn grain 60000 New_Orleans Rotterdam 2035-04-18 2035-04-28 2035-02-20T12:00:00Z' \
+      'ANNOUNCE coke coal 65000 Norfolk Tubarao 2035-03-10 2035-03-20 2035-02-20T12:00:00Z' \
+      'AWARD 1'
     sed '/^END$/q' <&3
 
-Soy and iron want the same days, but they're alternatives in the group `april`, so both get a bid. Corn isn't, so it's declined. The award for soy withdraws the bid for iron.
+The first cargo is 60,000 tonnes of grain from Santos to Qingdao. It has to start loading from April 20 to 30, and its bid expires on February 20. The server replies:
 
     OK desk
     BID 1 cargo=soy price=2185500
@@ -42,8 +35,41 @@ Soy and iron want the same days, but they're alternatives in the group `april`, 
     PROMISED 1 cargo=soy kind=grain from=Santos to=Qingdao price=2185500 starts=2035-03-29T05:00:00Z loads=2035-04-20T00:00:00Z free=2035-06-03T16:00:00Z loads_by=2035-04-20T00:00:00Z
     END
 
+Soy, iron and corn all want the same days. Soy and iron are alternatives in the group `april`, so both get a bid, but corn is declined. The award withdraws the bid for iron. Its reply ends with the plan, in which soy is promised and coke is still open ahead of it.
+
+The plan is saved in the folder `data`, or the one that you give with `--data`, so use a new folder to run the example afresh. TOKENS lists the callers, as `name:token` with commas between them. For real use, make each token from 16 random bytes.
+
+## What's proved and what's only tested
+The plan *has room* if every cargo starts loading in time, whichever open bids are won. A promise that a report or a release has made late gets a *late time* to load by, in place of its own dates.
+
+`stet prove` proves these things for every input, and `stet prove --list-claims` has the details:
+- **Every open bid can be honored.** The plan always has room for all of its bids. An award that comes in time is accepted, and withdraws only that bid's alternatives.
+- **Nothing is awarded late or twice.** A late or repeated award adds nothing, and no cargo or group has two awards at once.
+- **A promise keeps its dates.** The ship sets out just in time, and loads by the `loads_by` in the plan. Only a report or a release can make a promise late, and only as late as the promises alone would make it. Once the plan has room for it within its own dates again, no bid, extension or change to the ship's file takes it out of them.
+- **Only a release cancels a promise.** Until then, it's in the plan, under way or recorded as discharged. A release cancels just the promise that it names, and never one that the ship has set out on.
+- **A cargo that fits gets a bid,** if it's new, its expiry is still to come, its group isn't won and the plan isn't full. It takes the cheapest place that has room, and costs the plan no other bid. Announcing it again while it's in the plan gets the same bid.
+- **A bid keeps its number, cargo and price,** and the number is never used again. An extension only puts off an open bid's expiry, is accepted just if there's room, and withdraws no bid. A change to the ship's file keeps every bid too.
+- **An accepted report puts the ship where it says.** No promise then counts as discharged before its first loading time, unless it or a later one was named as loaded. A report or a release only withdraws a bid that has no room beside the promises and the lower numbers that stay.
+- **A repeated award, rejection, expiry or release changes nothing.** Nor does a repeated extension, while its bid is open.
+- **Nobody acts without a token.** No request is carried out on a connection until its token has been accepted.
+
+The proofs are about the plan, and not the real ship. They assume that Stet's store works as its authors say, and that the data began as an empty folder, since nothing checks that an older build's records agree with its plan. They don't rule out `ERR down`, or a panic, which saves nothing and ends that connection.
+
+These things are only tested, by `stet test --scripts`:
+- Sailing, cleaning and handling times, late times and prices are worked out correctly, and so are which ports have routes and which cargoes are alternatives. The proofs rely on these.
+- The server reads each request, saves the result and words the reply correctly. That includes the reason for a decline or a refusal, and when a report or a release is refused.
+- A refused extension, report or release saves nothing, and the repeats above write nothing to the disk.
+- Awards, rejections and passing time never take a late promise out of its dates once it's back within them.
+- Discharged cargoes return to the plan in the order that they were carried, and no others return.
+- The plan outlasts restarts, crashes and disk faults, and callers can act at the same time.
+- The server asks for enough memory, and keeps its limits on connections.
+
+Two things are neither proved nor tested: that the store's reserve takes a request when the disk is full or memory is over 75% full, and that a public address gets `ERR busy` after trying too many tokens.
+
+The tests in src/scenes/ run the whole server, and src/auctions.tests compares random auctions with a slow model that tries every combination of awards. The scripts in slow/ take minutes, so run them by hand after a change to what's saved.
+
 ## The protocol
-A request is one line of words, of up to 1,024 bytes. A name has up to 64 letters, digits, dots, dashes and underscores. A time is in RFC 3339. Any fraction of a second is dropped from it, and no reply shows one. Prices are in dollars.
+A request is one line of words. Times are in RFC 3339, and any fraction of a second is dropped. Prices are in dollars. An extension, a report or a release that's refused changes nothing.
 
 | Request | Reply |
 |-|-|
@@ -55,84 +81,71 @@ A request is one line of words, of up to 1,024 bytes. A name has up to 64 letter
 | `RELEASE number` | `OK number released` or `REFUSED number reason`, any `WITHDRAWN` lines, and then the plan |
 | `PLAN` | The plan |
 
-**Announcing.** Loading has to start from `first` to `last`. Each is a time, or a date that stands for the whole day in UTC. An award has to come before the time `expires`. Cargoes with the same `group` are alternatives. The reasons to decline are `too_heavy`, `no_route`, `no_room`, `plan_full`, `expired`, `group_won` and `different_terms`, which means that the id belongs to an open or awarded bid with other terms.
+**ANNOUNCE** asks for a bid. Loading has to start from `first` to `last`, each of which is a time, or a date that stands for the whole day in UTC. An award has to come before `expires`. Cargoes are only alternatives if you give them the same `group`. A price may be negative, as when a cargo spares a long cleaning. A decline gives the first of these reasons that applies:
 
-**Settling.** The first verdict decides a bid, and it expires by itself if none comes. The outcome is `awarded`, `rejected`, `expired`, `withdrawn`, `released` or `unknown`. An AWARD is OK if the bid is awarded, and a REJECT or an EXPIRE is OK if it's lost.
+| Reason | Meaning |
+|-|-|
+| `different_terms` | The id belongs to an open or awarded bid with other terms. |
+| `expired` | The time for an award has passed. |
+| `group_won` | One of its alternatives has been awarded. |
+| `too_heavy` | It weighs more than the ship can take. |
+| `no_route` | No distance is listed between its ports. |
+| `plan_full` | The plan has as many bids as it can take. |
+| `no_room` | Wherever it went in the plan, a cargo could be late or out of reach. |
 
-**Extending** puts off an open bid's expiry to the time `expires`. That's then one of the cargo's terms, so announcing it with the old expiry gets `different_terms`. No bid changes its number, price or place, and none is withdrawn. A repeat is OK, and changes nothing. Nor does a refusal, whose reason is the outcome of a bid that isn't open, `earlier` for a time before the present expiry, or `no_room`. The ship waits for an open bid, so an extension can hold up the cargoes behind it, and `no_room` means that one of those, or the bid's own, could then load too late. A shorter extension may still fit.
+**AWARD, REJECT and EXPIRE** are verdicts. The first one decides a bid, and it expires by itself if none comes. The outcome is `awarded`, `rejected`, `expired`, `withdrawn`, `released` or `unknown`. An AWARD is OK if the bid is awarded, and the other two are OK if it's lost.
 
-**Reporting.** The ship will next be empty in `port` at `time`, which counts as now if it has passed. `holds` is `grain`, `coal`, `ore` or `clean`, and `loaded` is the bid number of the last cargo loaded, or `none`. If that's the cargo under way, it stays so until `time`. Otherwise a cargo under way returns to the head of the plan as a promise, even if the plan is full. A report is refused as `not_started` if `loaded` isn't a promise that the ship has set out on, or else as `too_soon` if `time` isn't after that cargo's first loading time, or else as `no_route` if the port has no routes or a promise would be out of reach. **Check the time before you send it, since it has no limit.** A mistyped time withdraws the open bids that it leaves no room for. Another report mends the promises, but those bids' cargoes must be announced again.
+**EXTEND** puts off an open bid's expiry, and the new one becomes part of the cargo's terms. The ship waits for an open bid, so it's refused as `no_room` if any cargo could then load too late. It's also refused as `earlier` for a time before the present expiry, or with the outcome of a bid that isn't open. A repeat is OK.
 
-**A promise that can't have been loaded returns,** as after a clock that was ahead, or a report that named the wrong cargo. A report looks at the promises that the plan counts as discharged after `loaded`, or at all of them for `none`. If one's first loading time is still to come by the clock, it and those after it return to the head of the plan. They keep their old order, ahead of a returning cargo that was under way, even if the plan is full. There are three limits:
-- **No other discharged cargo returns,** so report a delay before that cargo's `free` time.
-- Bids that expired while the clock was ahead stay expired.
-- A promise that an older build had already counted as discharged doesn't return, since that build kept no record of it.
+**REPORT** says that the ship will next be empty in `port` at `time`, which counts as now if it has passed. `holds` is `grain`, `coal`, `ore` or `clean`, and `loaded` is the bid number of the last cargo loaded, or `none`.
+- The cargo under way stays so until `time` if it's the one loaded. Otherwise it returns to the head of the plan.
+- A promise that the plan counts as discharged after `loaded` also returns if its first loading time is still to come, as after a clock that was ahead. So do those after it. They keep their old order, and go first.
+- A report is refused as `not_started` if `loaded` isn't a promise that the ship has set out on, or else as `too_soon` if `time` isn't after that cargo's first loading time, or else as `no_route` if the port has no routes or a promise would be out of reach.
 
-**Releasing** hands a promise back to the fleet. It's then a lost bid, and its id and group can be won again under a new number. A repeat is OK. The reasons to refuse are `open`, `started` (the ship has set out on it), `no_route` (another promise would be out of reach), `unknown`, `rejected`, `expired` and `withdrawn`.
+**RELEASE** hands a promise back to the fleet. It's then a lost bid, and its id and group can be won again under a new number. A repeat is OK. It's refused as `started` if the ship has set out on it, or `no_route` if another promise would be out of reach. A bid that was never a promise is refused as `open`, `rejected`, `expired`, `withdrawn` or `unknown`.
 
-**After a report or a release,** the plan is worked out again, and no bid changes its order or its price. A refusal changes nothing.
-1. The promises are timed alone. One that would start loading after its dates is late, and is carried as soon as the ship can.
-2. That late time stands in for its last loading time, so no bid, extension or new figures can make it later still. Once it would load within its own dates whichever open bids are won, it's held to those dates again, and only another report or release can make it miss them. Until then, it can be put back to its late time.
-3. Lowest number first, each open bid stays if it has room beside the promises and the bids kept so far. Each of the rest is lost for good, and gets a line `WITHDRAWN number cargo=id`.
+After a report or a release, no bid changes its order or its price. The promises are timed first, and one that can't load within its dates is carried as soon as possible. Then each open bid stays if it still has room, lowest number first. Each of the rest gets a line `WITHDRAWN number cargo=id`.
 
-**The plan** has a line for the cargo that's `UNDER_WAY` if there is one, a line for where the ship is `FREE` after that, a line for each `PROMISED` or `OPEN` bid in order, and `END`. `starts`, `loads` and `free` say what happens if no more messages come. `loads_by` is a limit that holds whichever open bids are won or lost. A new bid or an extension can move it, up to the cargo's last loading time or the late one that stands in for that. A `PROMISED` or `UNDER_WAY` line whose `loads` is after the cargo's own last loading time ends with `missed=` and that time.
+**PLAN** shows the cargo that's `UNDER_WAY` if there is one, where the ship is `FREE` after that, each `PROMISED` or `OPEN` bid in order, and `END`. `starts`, `loads` and `free` say what happens if no more requests come. `loads_by` is true whichever open bids are won, though a new bid or an extension can move it as far as the cargo's last loading time or its late time. A promise that loads after its own last loading time ends with `missed=` and that time.
 
-**Errors.** A malformed request gets `ERR` and a word such as `bad_time`. The server closes the connection after `ERR unauthorized`, `unknown_command`, `too_long`, `busy` and `down`. After `ERR down` or no reply, the request may or may not have been saved, so send it again, which is safe. A repeat doesn't list the bids that the first try withdrew, but its plan shows which are left.
+**Errors.** A malformed request gets `ERR` and a word such as `bad_time`. The server closes the connection after `ERR unauthorized`, `unknown_command`, `too_long`, `busy` and `down`. After `ERR down` or no reply, the request may or may not have been saved. Send it again, unless it's a report (see [Limits](#limits)). A repeat doesn't list the bids that the first try withdrew, but its plan shows which are left.
 
 ## The ship's file
-[ship.json](ship.json) is a sample, with rough distances in nautical miles. `cleaning_hours` is by the last cargo and then the next. A distance serves both ways unless both are listed. Leave out `last_cargo` if the holds are clean.
+[ship.json](ship.json) is a sample. Its chart, `miles`, has rough distances in nautical miles, and each serves both ways unless both are listed. `cleaning_hours` is by the last cargo and then the next. Leave out `last_cargo` if the holds are clean.
 
-`start` only counts the first time. The rest can be changed for a restart, but the server won't start with figures that could break a promise or an open bid or make a late promise later, or with no route from the port where the ship is next free.
+`start` only counts the first time. You can change the rest for a restart, but the server won't start with figures that could break a promise or an open bid or make a late promise later, or with no route from the port where the ship is next free.
 
-## What's proved
-A promise that a report or a release makes late gets a *late time*, which is when it can load instead. The plan *has room* if, whichever open bids are won, every cargo starts loading within its dates or by its late time. A *verdict* is an AWARD, a REJECT or an EXPIRE, and *new figures* are changes to the ship in its file.
+## Limits
+**Mistakes that are hard to undo**
+- Sending a report again isn't safe once a later one has been taken, since it puts the ship back. Look at the plan first.
+- A report's time has no limit, and a mistyped one can withdraw open bids for good. Another report mends the promises, but those bids' cargoes must be announced again.
+- An extension can't be taken back.
+- A cargo counts as discharged once its `free` time has passed, and it only returns as described under REPORT. So report a delay before then.
+- Bids whose expiry was saved while the clock was ahead stay expired.
 
-**The plan**
-- It always has room for all of its bids, and never holds a promise beside one of its alternatives.
-- Only a report or a release gives a promise a late time or moves it, and only to when it would load if there were no open bids. No mix of awards takes a promise past its late time, or past its dates if it has none.
-- If the plan has room for a late promise within its own dates, a new bid, an extension or new figures keep it within them. Otherwise they leave it its late time. That verdicts and passing time never take that room away is only tested.
-- The ship sets out on a promise when it's time to, and no sooner. It then has time to clean and sail, and starts loading by its `loads_by`, and within its dates or by its late time. Only a new bid, an extension, new figures, a report or a release can move that limit. Only a report or passing time moves the ship.
-- New figures keep every bid, in order and at its price, and don't change what the ship has already set out on. They're only taken up if they list a route from the port where it's next free.
+**Alternatives**
+- The server is cautious around alternatives. It leaves room for both if a third cargo could come between them, and has each wait for the expiry of one that's ahead of it. So it may decline a cargo, refuse an extension or pass over a place that trying every combination would allow, and the order of the announcements can decide that. It never errs the other way. "Room" in the proofs means this cautious test.
 
-**Each request**
-- A new cargo gets a bid if it's in time, its group isn't won, the plan isn't full and some place has room. The bid takes the cheapest such place, and costs the plan no other bid. Announcing a cargo that's in the plan again gets the same bid, whatever the fractions of a second in its times.
-- An award for an open bid is accepted if it comes before the bid expires, and withdraws only that bid's alternatives. A rejection or an expiry in time takes the bid out of the plan.
-- A late award, a repeated one, a rejection or an expiry adds no award and removes none.
-- A verdict leaves its bid no longer open, and changes nothing at all unless the saved plan had it open. A repeated release changes nothing either. That the store then writes nothing is only tested.
-- An extension is only accepted for a bid that's still open, and never brings its expiry forward. A later expiry is accepted if the plan has room for it, and refused if not. Repeating it while the bid is open changes nothing.
-- An extension withdraws no bid, and changes no bid's number, price, place or other terms. It can change when the cargoes load.
-- A report that's accepted puts the ship where it says, and cancels no promise. The cargo under way stays so if it was loaded, and otherwise returns to the plan.
-- After such a report, no promise is still recorded as discharged while its first loading time is to come, unless it or a later one was named as loaded. The report's time is after the first loading time of the one that was named.
-- A release cancels no promise but the one that it names, and never one that the ship has set out on.
-- A report or a release only withdraws a bid that has no room beside the promises and the lower numbers that stay. The rest keep their order.
-- No request is carried out on a connection until its token has been accepted. A request that reaches the plan is passed on just as it was parsed, and none of its times has a fraction of a second.
-- A verdict, an extension, a report or a release asks to be saved even when memory or the disk is short. An announcement only reaches the plan, and the server only listens, if a check has found memory to spare. That those checks ask for enough is only tested.
+**Sizes and speed**
+- A request has up to 1,024 bytes, and a name has up to 64 letters, digits, dots, dashes and underscores. Loading dates have to end before the year 9900.
+- The plan takes 200 bids. With that many and 100 ports, the slowest request that we found takes about 0.2 s. A report can return cargoes even to a full plan, and with 3,000 of them a change takes about a second.
+- The chart is saved again with each change. With every distance listed, that takes 3 ms at 100 ports, 0.1 s at 600 and 1 s at 2,000.
+- An award is remembered until it's released, but only the 100,000 lost bids with the highest numbers are. An older one is `unknown`, even to a repeated release.
 
-**Every change to the saved data,** including any that's added later
-- Only an open bid is awarded, before it expires by the store's clock. An award is never changed, and is only removed if it's recorded as released. No cargo or group has two awards at once.
-- An award puts a promise in the plan, with the same cargo and price, and every promise has its award. A promise only leaves when the ship sets out on it, or it's released. A cargo that time has left under way stays so, or returns to the plan.
-- Until it's released, a promise is always in the plan, under way or recorded as discharged.
-- A bid's number is never used again, and its cargo and price never change, except that its expiry can be put off while it's open.
-- An open bid only leaves the plan with a record of how it ended. Once 100,000 lost bids are remembered, that's only tested.
+**The disk**
+- A full disk can stop awards on any chart. Verdicts, extensions, reports and releases draw on a small reserve, and then get `ERR down` until space is freed. On a simulated full disk, the sample chart took 32 of 200 awards, 100 ports took 8 to 15, and 390 took none. Repeating a report with a past time uses up the same reserve.
+- After a crash on a full disk, the server may not start until space is freed.
+- Cutting the data's files or swapping its folder from outside can lose confirmed awards.
+- Only one server can use a data folder at a time. A second one exits with code 3.
 
-**Where the proofs stop**
-- They say what a request does to the plan. That the server passes every request on, saves the result and tells the caller what really happened is only tested.
-- They're about the plan, and not the real ship. A cargo counts as delivered once its `free` time has passed, and a report only takes that back as described above.
-- They rely on these being worked out correctly, which is only tested: the ship's sailing, cleaning and handling times, the late times, the cost of each place, which ports have routes, and which cargoes are alternatives.
-- "Room" is by the agent's own check, which is more careful than it need be about alternatives (NOTES.md).
-- They're about requests that finish. They don't rule out a panic, which saves nothing and ends that connection, or `ERR down` when memory or the disk is short.
-- They assume that the store works as its authors say. That the plan agrees with the records of won, lost and discharged bids, and with the next bid number, is proved starting from an empty store. Nothing checks it in data from an earlier version.
+**Memory**
+- The server won't start with too little memory to take its awards, and it answers ANNOUNCE with `ERR down` before it gets that short. It can still restart in the memory that it was running in. The limit is STET_MEMORY, or else the container's or the machine's.
+- For ten callers at a time, allow 32 MB, plus 2.5 KB for each distance in the chart and 1.2 KB for each past award. With more callers and no more memory, some may get no reply.
 
-**Also checked as it runs:** a change isn't saved if it would give a cargo or a group two awards, change an award, remove one that isn't released, award a bid that isn't open, or set the count of bids back. A saved plan isn't read unless it has room for its bids.
+**Callers**
+- The connection isn't encrypted, so keep it on a network that you trust. Any caller with a token can send any request, about any bid.
+- A connection is closed after an hour of silence, or a minute if it hasn't signed in.
 
-**Only tested**
-- Prices, the reason given for any decline or refusal, and when a report or a release is refused.
-- That a refused extension, report or release saves nothing.
-- That discharged cargoes are recorded, and return, in the order that they were carried, and that no others return.
-- Reading requests and writing replies. That includes the `WITHDRAWN` lines, `missed`, the clock that PLAN uses, and whether a lost bid is called `expired` or `withdrawn`.
-- Keeping the plan through restarts, crashes and disk faults.
-- Callers who act at once, the limits on connections, running out of memory, and working with the least memory that the server accepts. The scripts in slow/ do that with many past awards. They take minutes, so run them by hand after a change to what's saved.
-
-Random auctions have to match a slow model on every request and on the plan's reply, and the model checks each bid against every combination of open bids. With a full plan of 200 bids and 100 ports, the slowest request that we found takes under 0.2 s. A plan that reports have made far larger is slower: with 3,000 cargoes returned, a change takes about a second.
-
-**Neither proved nor tested:** that the store's reserve does take a verdict, an extension, a report or a release when the disk is full or memory is over 75% full, and the `ERR busy` reply to a public address that has tried too many tokens.
+**Older builds**
+- Data from any older build still opens, though it may need more memory than it did. A promise that such a build discharged without keeping a record can't return.
+- An older build won't open data that has something new to it, such as a late promise, a release or a discharged cargo.
