@@ -76,7 +76,7 @@ fn can_honor(spot: Spot, jobs: [Job], won: [Job]) -> Bool {
   trip(held, job) is some(made) and can_honor(made.end, jobs[1..], won + [job])
 }
 
-// The agent is more careful than `can_honor`, as NOTES.md says: it only rules out a job straight
+// The agent is more careful than `can_honor`, as README.md says: it only rules out a job straight
 // after its alternative. Returns each job's number with each time that it might then load, or none
 // if one could be late.
 fn careful_loadings(spot: Spot, jobs: [Job], last: Job?) -> List<(Int, Int)>? {
