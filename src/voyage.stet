@@ -184,6 +184,7 @@ pub fn Voyage.passages(self) -> List<Passage> {
   // A verdict's reply needs these, so a panic here would stop every award.
   claim never panics
 
+  // A plan that has room for its bids has a route to each promise.
   prove timetable.has_routes(@ship, @position, @bids())
   timetable.passages(@ship, @position, @bids()) else panic("every promise has a route")
 }
